@@ -1,0 +1,42 @@
+// Who is calling. The operator's token is a setting, and registrars' tokens are in the store.
+import codec
+import error
+import keys
+import settings
+import server/auth
+import server/http
+import server/saved_state { Tx }
+import ./state { database, operator_role, registrar_role }
+
+pub type Operator = http.Staff<Text>
+
+pub fn operator_key() -> keys.Key {
+  key = Keys.get("OPERATOR_TOKEN") else fail settings.invalid("OPERATOR_TOKEN", "is required")
+  if not keys.has_min_size(key, 16) {
+    fail settings.invalid("OPERATOR_TOKEN", "needs at least 16 bytes")
+  }
+
+  key
+}
+
+// The operator's id is the setting's name. It has capitals, so no registrar can have it.
+pub fn sign_in(request: http.SignInRequest, operator_key: keys.Key) -> auth.SignIn<Text> {
+  operator = auth.verify_key("OPERATOR_TOKEN", request.bearer(), operator_key) catch e {
+    return auth.key_unavailable(e)
+  }
+
+  if operator is not none { return auth.by_proof(operator, operator_role) }
+
+  auth.by_hash(request.bearer(), hash => {
+    match database.state().registrars.find(it => it.token_hash, codec.hex(hash)) {
+      some((id, _)) => :found(id, registrar_role)
+      none => :unknown
+    }
+  })
+}
+
+// A route that takes an `Operator` has already tested this, but the rules' proofs only see what's
+// tested inside the change.
+pub fn require_operator(tx: Tx) {
+  if tx.role != operator_role { fail error.forbidden() }
+}

@@ -1,0 +1,43 @@
+// The Domain Transfer Desk, where registrars move domain names between them.
+//
+// NOTES.md lists what must always hold. `State.rules` in state.stet enforces it on every change,
+// whichever route or job makes it.
+
+import cores
+import settings
+import system
+import server/config
+import server/http
+import server/saved_state
+import ./access
+import ./registrars
+import ./state { database, operator_role }
+
+fn add_routes(edit router: http.Router<Text>) {
+  registrars.add_routes(edit router)
+  router.health("/healthz", () => true)
+}
+
+pub fn main() {
+  system.private_file_modes()
+  host = settings.host("HOST") else "127.0.0.1"
+  port = settings.port("PORT") else 8080
+  operator_key = access.operator_key()
+  http_config = http.Config { max_body: 65_536, staff_role: operator_role }
+
+  // Check the settings first, since opening the data may upgrade it, and that can't be undone.
+  http_config.validate(host)
+  with saved_state.Store = database.open() {
+    cores.each(config.core_count(port), _ => {
+      http.serve(
+        host,
+        port,
+        http_config,
+        request => access.sign_in(request, operator_key),
+        http.coded_errors,
+        add_routes,
+        store: database.upkeep(),
+      )
+    })
+  }
+}

@@ -1,0 +1,32 @@
+import server/scenarios { anonymous, count_writes_containing, kill, start }
+import ./desk { add_registrar, operator, refusal, with_server, with_token }
+
+with scenarios
+
+test "only the operator adds a registrar" {
+  with_server(() => {
+    ann = add_registrar("ann")
+    kill()
+    start([])
+    expect ann.post("/registrars", `{"id":"bo"}`).status() == 403
+    expect anonymous().post("/registrars", `{"id":"bo"}`).status() == 401
+    stranger = with_token("stranger", "a-token-that-was-never-issued")
+    expect stranger.post("/registrars", `{"id":"bo"}`).status() == 401
+  })
+}
+
+test "a registrar's id has to be valid and unused" {
+  with_server(() => {
+    _ = add_registrar("ann")
+    expect refusal(operator().post("/registrars", `{"id":"ann"}`)) == "409 already_exists"
+    expect operator().post("/registrars", `{"id":"Ann"}`).status() == 400
+  })
+}
+
+test "a token is never written to the disk" {
+  with_server(() => {
+    added = operator().with_header("idempotency-key", "k").post("/registrars", `{"id":"annika"}`)
+    expect count_writes_containing("annika") > 0
+    expect count_writes_containing(added.text_at("token")) == 0
+  })
+}

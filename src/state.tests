@@ -1,0 +1,30 @@
+// These tests break each rule in `State.rules` on purpose. The routes never do, so nothing else
+// would notice if a rule were weakened.
+
+const operator = "OPERATOR_TOKEN"
+const noon = Moment.from_seconds(1_800_014_400)
+
+// Returns the name of the first rule that this change breaks.
+fn broken_rule(before: State, by: Str, now: Moment, change: fn(edit State, Tx)) -> Text? {
+  role = if by == operator { operator_role } else { registrar_role }
+  var after = copy before, tx = saved_state.fake_tx(by, now, role)
+  change(edit after, tx)
+  saved_state.run_rules(before, after, edit tx)
+  broken = try tx.broken_rule
+  copy Str(broken.text())
+}
+
+fn with_registrars() -> State {
+  var state = State {}
+  for id in ["ann", "bo", "cy"] { state.registrars.insert(id, Registrar { token_hash: id }) }
+  state
+}
+
+test "only the operator changes registrars, and none is removed" {
+  rule = "only the operator changes registrars, and none is removed"
+  before = with_registrars()
+  other = Registrar { token_hash: "other" }
+  expect broken_rule(before, operator, noon, (s, _) => s.registrars.put("bo", other)) is none
+  expect broken_rule(before, "ann", noon, (s, _) => s.registrars.put("bo", other)) == rule
+  expect broken_rule(before, operator, noon, (s, _) => s.registrars.remove("bo")) == rule
+}
