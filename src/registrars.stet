@@ -7,9 +7,14 @@ import server/http { Request, Response }
 import server/verbs { Verbs }
 import ./access { Operator }
 import ./names { RegistrarId }
+import ./paging { Page }
 import ./state { database, Registrar }
 
-pub fn add_routes(edit router: http.Router<Text>) { router.write("POST /registrars", add) }
+pub fn add_routes(edit router: http.Router<Text>) {
+  router.write("POST /registrars", add)
+  router.write("POST /registrars/:id/token", replace_token)
+  router.read("GET /registrars", list)
+}
 
 data NewRegistrar is Json { id: RegistrarId }
 data RegistrarView is Json { id: Text }
@@ -24,5 +29,24 @@ fn add(caller: Operator, request: Request, new: NewRegistrar) -> Response {
 
     state.registrars.insert(new.id, Registrar { token_hash: codec.hex(token.hash) })
     http.json_of(201, RegistrarView { id: new.id }).with_token("token", token)
+  })
+}
+
+// The old token stops working at once. This is how to recover from one that's lost or leaked.
+fn replace_token(caller: Operator, request: Request, id: RegistrarId) -> Response {
+  token = auth.new_token()
+  database.write(request, caller, (state, tx) => {
+    access.require_operator(tx)
+    if not state.registrars.has(id) { fail error.not_found() }
+    tx.allow_when_full()
+    state.registrars.put(id, Registrar { token_hash: codec.hex(token.hash) })
+    http.json_of(200, RegistrarView { id }).with_token("token", token)
+  })
+}
+
+fn list(_: Operator, request: Request, wanted: paging.Wanted) -> Page<RegistrarView> {
+  database.read(request, state => {
+    rows = state.registrars.all()
+    Page.of(rows.page(wanted.from, wanted.limit, (id, _) => some(RegistrarView { id })))
   })
 }

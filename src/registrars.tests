@@ -30,3 +30,26 @@ test "a token is never written to the disk" {
     expect count_writes_containing(added.text_at("token")) == 0
   })
 }
+
+test "a replaced token stops working" {
+  with_server(() => {
+    ann = add_registrar("ann")
+    expect ann.post("/registrars/ann/token", "").status() == 403
+    expect operator().post("/registrars/bo/token", "").status() == 404
+
+    renewed = with_token("ann", operator().post("/registrars/ann/token", "").text_at("token"))
+    expect ann.get("/registrars").status() == 401
+    expect renewed.get("/registrars").status() == 403  // Ann is signed in, but isn't the operator.
+  })
+}
+
+test "registrars are listed a page at a time" {
+  with_server(() => {
+    for id in ["cy", "ann", "bo"] { _ = add_registrar(id) }
+    first = operator().get("/registrars?limit=2")
+    expect first.json_at("items") == `[{"id":"ann"},{"id":"bo"}]`
+    second = operator().get("/registrars?limit=2&from={first.text_at("next")}")
+    expect second.body == `{"items":[{"id":"cy"}],"next":null}`
+    expect operator().get("/registrars?limit={each(0, 1001)}").status() == 400
+  })
+}
