@@ -35,6 +35,8 @@ pub fn sign_in(request: http.SignInRequest, operator_key: keys.Key) -> auth.Sign
   })
 }
 
+pub fn is_operator(caller: http.SignedIn<Text>) -> Bool { caller.role == operator_role }
+
 // A route that takes an `Operator` has already tested this, but the rules' proofs only see what's
 // tested inside the change.
 pub fn require_operator(tx: Tx) {

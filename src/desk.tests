@@ -21,5 +21,10 @@ pub fn add_registrar(id: Str) -> TestClient {
   with_token(id, added.text_at("token"))
 }
 
+pub fn add_domain(name: Str, registrar: Str) {
+  new = json.object().put("name", name).put("registrar", registrar).finish()
+  expect operator().post("/domains", new).status() == 201
+}
+
 // A refusal's status and code, as in "409 locked".
 pub fn refusal(reply: Reply) -> Text { "{reply.status()} {reply.text_at("error")}" }

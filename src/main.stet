@@ -11,10 +11,12 @@ import server/http
 import server/saved_state
 import ./access
 import ./registrars
+import ./domains
 import ./state { database, operator_role }
 
 fn add_routes(edit router: http.Router<Text>) {
   registrars.add_routes(edit router)
+  domains.add_routes(edit router)
   router.health("/healthz", () => true)
 }
 

@@ -2,6 +2,7 @@
 import error
 import server/saved_state { Tx }
 import server/store
+import ./names { DomainName }
 
 pub const registrar_role = 0
 pub const operator_role = 1
@@ -15,8 +16,16 @@ RegistrarIndexes is store.Indexes<Text, Registrar> {
   }
 }
 
+pub data Domain { registrar: Text }
+pub data DomainIndexes { registrar: store.Index<Text> }
+
+DomainIndexes is store.Indexes<DomainName, Domain> {
+  fn add_keys(edit self, _name: DomainName, domain: Domain) { @registrar.add(domain.registrar) }
+}
+
 pub type State {
   pub registrars: store.Table<Text, Registrar, store.InMemory, RegistrarIndexes> = store.Table(),
+  pub domains: store.Table<DomainName, Domain, store.InMemory, DomainIndexes> = store.Table(),
 }
 
 pub State is store.Tables
@@ -32,7 +41,7 @@ pub State is saved_state.Stored {
 
   // These don't call the routes' helpers, so that a slip in one isn't repeated here.
   fn rules(before: State, after: State, edit tx: Tx) {
-    State { registrars } = after
+    State { registrars, domains } = after
     is_operator = tx.role == operator_role
 
     kept_registrars = tx.keeps_rule(
@@ -40,5 +49,19 @@ pub State is saved_state.Stored {
       registrars.all_changes(before.registrars, (_, _, now) => is_operator and now is not none),
     )
     proved require kept_registrars
+
+    kept_registration = tx.keeps_rule(
+      "only the operator registers a name, and none is removed",
+      domains.all_changes(before.domains, (_, was, now) => {
+        now is not none and (was is not none or is_operator)
+      }),
+    )
+    proved require kept_registration
+
+    kept_registrar_exists = tx.keeps_rule(
+      "a domain's registrar exists",
+      domains.all_new_values(before.domains, domain => domain.registrar, id => registrars.has(id)),
+    )
+    proved require kept_registrar_exists
   }
 }

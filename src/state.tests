@@ -2,6 +2,7 @@
 // would notice if a rule were weakened.
 
 const operator = "OPERATOR_TOKEN"
+const name = DomainName("a.example")
 const noon = Moment.from_seconds(1_800_014_400)
 
 // Returns the name of the first rule that this change breaks.
@@ -27,4 +28,25 @@ test "only the operator changes registrars, and none is removed" {
   expect broken_rule(before, operator, noon, (s, _) => s.registrars.put("bo", other)) is none
   expect broken_rule(before, "ann", noon, (s, _) => s.registrars.put("bo", other)) == rule
   expect broken_rule(before, operator, noon, (s, _) => s.registrars.remove("bo")) == rule
+}
+
+fn register(edit state: State, registrar: Str) { state.domains.put(name, Domain { registrar }) }
+
+// Ann has the domain.
+fn with_domain() -> State {
+  var state = with_registrars()
+  register(edit state, "ann")
+  state
+}
+
+test "only the operator registers a name, and none is removed" {
+  rule = "only the operator registers a name, and none is removed"
+  expect broken_rule(with_registrars(), operator, noon, (s, _) => register(edit s, "ann")) is none
+  expect broken_rule(with_registrars(), "ann", noon, (s, _) => register(edit s, "ann")) == rule
+  expect broken_rule(with_domain(), operator, noon, (s, _) => s.domains.remove(name)) == rule
+}
+
+test "a domain's registrar exists" {
+  expect broken_rule(with_registrars(), operator, noon, (s, _) => register(edit s, "nobody"))
+    == "a domain's registrar exists"
 }

@@ -1,0 +1,57 @@
+// The routes for domains.
+import error
+import json { Json }
+import server/http { Request, Response, SignedIn }
+import server/verbs { Verbs }
+import ./access { Operator }
+import ./names { DomainName, RegistrarId }
+import ./paging { Page }
+import ./state { database, Domain }
+
+pub fn add_routes(edit router: http.Router<Text>) {
+  router.write("POST /domains", register)
+  router.read("GET /domains", list)
+  router.read("GET /domains/:name", show)
+}
+
+data DomainView is Json { name: DomainName, registrar: Text }
+
+fn view(name: DomainName, domain: Domain) -> DomainView {
+  DomainView { name, registrar: domain.registrar }
+}
+
+data NewDomain is Json { name: DomainName, registrar: RegistrarId }
+
+fn register(caller: Operator, request: Request, new: NewDomain) -> Response {
+  database.write(request, caller, (state, tx) => {
+    access.require_operator(tx)
+    if state.domains.has(new.name) {
+      fail error.conflict("That name is already registered.", code: "already_exists")
+    }
+
+    if not state.registrars.has(new.registrar) {
+      fail error.new(422, "There is no such registrar.", code: "unknown_registrar")
+    }
+
+    domain = Domain { registrar: new.registrar }
+    state.domains.insert(new.name, domain)
+    http.json_of(201, view(new.name, domain))
+  })
+}
+
+// Any caller may look up any name, since a registrar has to before it asks for one.
+fn show(_: SignedIn<Text>, request: Request, name: DomainName) -> DomainView {
+  view(name, error.found(database.read(request, state => state.domains.get(name))))
+}
+
+fn list(caller: SignedIn<Text>, request: Request, wanted: paging.Wanted) -> Page<DomainView> {
+  database.read(request, state => {
+    if access.is_operator(caller) {
+      all = state.domains.all()
+      Page.of(all.page(wanted.from, wanted.limit, (name, domain) => some(view(name, domain))))
+    } else {
+      own = state.domains.all_with_key(it => it.registrar, caller.id)
+      Page.of(own.page(wanted.from, wanted.limit, (name, domain) => some(view(name, domain))))
+    }
+  })
+}
