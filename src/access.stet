@@ -10,6 +10,9 @@ import ./state { database, operator_role, registrar_role }
 
 pub type Operator = http.Staff<Text>
 
+// What history calls the operator. No registrar can have this id, because of the colon.
+const operator_id = "registry:operator"
+
 pub fn operator_key() -> keys.Key {
   key = Keys.get("OPERATOR_TOKEN") else fail settings.invalid("OPERATOR_TOKEN", "is required")
   if not keys.has_min_size(key, 16) {
@@ -19,13 +22,14 @@ pub fn operator_key() -> keys.Key {
   key
 }
 
-// The operator's id is the setting's name. It has capitals, so no registrar can have it.
 pub fn sign_in(request: http.SignInRequest, operator_key: keys.Key) -> auth.SignIn<Text> {
   operator = auth.verify_key("OPERATOR_TOKEN", request.bearer(), operator_key) catch e {
     return auth.key_unavailable(e)
   }
 
-  if operator is not none { return auth.by_proof(operator, operator_role) }
+  if operator is not none {
+    return auth.by_proof_lookup(operator, _ => :found(operator_id, operator_role))
+  }
 
   auth.by_hash(request.bearer(), hash => {
     match database.state().registrars.find(it => it.token_hash, codec.hex(hash)) {

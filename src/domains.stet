@@ -34,7 +34,7 @@ fn register(caller: Operator, request: Request, new: NewDomain) -> Response {
     }
 
     domain = Domain { registrar: new.registrar }
-    state.domains.insert(new.name, domain)
+    state.record(tx, new.name, domain, :registered)
     http.json_of(201, view(new.name, domain))
   })
 }

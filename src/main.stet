@@ -12,11 +12,13 @@ import server/saved_state
 import ./access
 import ./registrars
 import ./domains
+import ./history
 import ./state { database, operator_role }
 
 fn add_routes(edit router: http.Router<Text>) {
   registrars.add_routes(edit router)
   domains.add_routes(edit router)
+  history.add_routes(edit router)
   router.health("/healthz", () => true)
 }
 

@@ -42,5 +42,5 @@ test "a domain name has up to 253 bytes, and 63 in a label" {
 test "a registrar's id is one lower-case label" {
   expect RegistrarId.of(each("a", "acme-2", "a".repeat(63))) is not none
   expect RegistrarId.of(each("", "Acme", "-a", "a-", "a.b", "key:a", "é", "a".repeat(64))) is none
-  expect RegistrarId.of("OPERATOR_TOKEN") is none
+  expect RegistrarId.of("registry:operator") is none
 }

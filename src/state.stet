@@ -23,14 +23,27 @@ DomainIndexes is store.Indexes<DomainName, Domain> {
   fn add_keys(edit self, _name: DomainName, domain: Domain) { @registrar.add(domain.registrar) }
 }
 
+pub type Action = registered
+
+// One change to a domain. `registrar` is who had the domain afterward.
+pub data Event { at: Moment, action: Action, by: Text, registrar: Text }
+
 pub type State {
   pub registrars: store.Table<Text, Registrar, store.InMemory, RegistrarIndexes> = store.Table(),
   pub domains: store.Table<DomainName, Domain, store.InMemory, DomainIndexes> = store.Table(),
+  pub history: store.Table<(DomainName, Int), Event> = store.Table(),  // numbered from 1
 }
 
 pub State is store.Tables
 
 pub const database = saved_state.Database<State>.new()
+
+// Saves a domain, and adds the change to its history.
+pub fn State.record(edit self, tx: Tx, name: DomainName, domain: Domain, action: Action) {
+  event = Event { at: tx.now, action, by: tx.user_id, registrar: domain.registrar }
+  @history.insert((name, @history.count_under(name) + 1), event)
+  @domains.put(name, domain)
+}
 
 pub State is saved_state.Stored {
   // A request that began with a token which has since been replaced saves nothing.
@@ -41,7 +54,7 @@ pub State is saved_state.Stored {
 
   // These don't call the routes' helpers, so that a slip in one isn't repeated here.
   fn rules(before: State, after: State, edit tx: Tx) {
-    State { registrars, domains } = after
+    State { registrars, domains, history } = after
     is_operator = tx.role == operator_role
 
     kept_registrars = tx.keeps_rule(
@@ -63,5 +76,22 @@ pub State is saved_state.Stored {
       domains.all_new_values(before.domains, domain => domain.registrar, id => registrars.has(id)),
     )
     proved require kept_registrar_exists
+
+    kept_recorded = tx.keeps_rule(
+      "each change to a domain is the next event in its history",
+      domains.all_changes(before.domains, (name, _, now) => {
+        next = (copy name, before.history.count_under(name) + 1)
+        event = history.get(next) else return false
+        not before.history.has(next)
+          and event.at == tx.now
+          and event.by == tx.user_id
+          and event.registrar == now?.registrar
+      }),
+    )
+    proved require kept_recorded
+
+    kept_history =
+      tx.keeps_rule("history is never rewritten", history.all_old_rows(before.history, _ => false))
+    proved require kept_history
   }
 }

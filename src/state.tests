@@ -1,7 +1,7 @@
 // These tests break each rule in `State.rules` on purpose. The routes never do, so nothing else
 // would notice if a rule were weakened.
 
-const operator = "OPERATOR_TOKEN"
+const operator = "registry:operator"
 const name = DomainName("a.example")
 const noon = Moment.from_seconds(1_800_014_400)
 
@@ -30,23 +30,44 @@ test "only the operator changes registrars, and none is removed" {
   expect broken_rule(before, operator, noon, (s, _) => s.registrars.remove("bo")) == rule
 }
 
-fn register(edit state: State, registrar: Str) { state.domains.put(name, Domain { registrar }) }
+fn register(edit state: State, tx: Tx, registrar: Str) {
+  state.record(tx, name, Domain { registrar }, :registered)
+}
 
 // Ann has the domain.
 fn with_domain() -> State {
   var state = with_registrars()
-  register(edit state, "ann")
+  register(edit state, saved_state.fake_tx(operator, noon), "ann")
   state
 }
 
 test "only the operator registers a name, and none is removed" {
   rule = "only the operator registers a name, and none is removed"
-  expect broken_rule(with_registrars(), operator, noon, (s, _) => register(edit s, "ann")) is none
-  expect broken_rule(with_registrars(), "ann", noon, (s, _) => register(edit s, "ann")) == rule
+  expect broken_rule(with_registrars(), operator, noon, (s, tx) => register(edit s, tx, "ann"))
+    is none
+  expect broken_rule(with_registrars(), "ann", noon, (s, tx) => register(edit s, tx, "ann")) == rule
   expect broken_rule(with_domain(), operator, noon, (s, _) => s.domains.remove(name)) == rule
 }
 
 test "a domain's registrar exists" {
-  expect broken_rule(with_registrars(), operator, noon, (s, _) => register(edit s, "nobody"))
+  expect broken_rule(with_registrars(), operator, noon, (s, tx) => register(edit s, tx, "nobody"))
     == "a domain's registrar exists"
+}
+
+test "each change to a domain is the next event in its history" {
+  rule = "each change to a domain is the next event in its history"
+  before = with_registrars()
+  unrecorded = Domain { registrar: "ann" }
+  expect broken_rule(before, operator, noon, (s, _) => s.domains.put(name, unrecorded)) == rule
+
+  untrue = each(saved_state.fake_tx("bo", noon), saved_state.fake_tx(operator, noon - 1s))
+  expect broken_rule(before, operator, noon, (s, _) => register(edit s, untrue, "ann")) == rule
+}
+
+test "history is never rewritten" {
+  rule = "history is never rewritten"
+  other = Event { at: noon, action: :registered, by: operator, registrar: "bo" }
+  expect broken_rule(with_domain(), operator, noon, (s, _) => s.history.remove((name, 1))) == rule
+  expect broken_rule(with_domain(), operator, noon, (s, _) => s.history.put((name, 1), other))
+    == rule
 }
