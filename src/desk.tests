@@ -28,3 +28,31 @@ pub fn add_domain(name: Str, registrar: Str) {
 
 // A refusal's status and code, as in "409 locked".
 pub fn refusal(reply: Reply) -> Text { "{reply.status()} {reply.text_at("error")}" }
+
+// Most scenes are about this one domain.
+pub const domain_path = "/domains/a.example"
+pub const lock_path = "/domains/a.example/lock"
+
+// Starts with the registrars Ann, Bo and Cy, of whom Ann has the domain.
+pub fn with_desk(scene: fn(TestClient, TestClient, TestClient)) {
+  with_server(() => {
+    (ann, bo, cy) = (add_registrar("ann"), add_registrar("bo"), add_registrar("cy"))
+    add_domain("a.example", "ann")
+    scene(ann, bo, cy)
+  })
+}
+
+// The domain's registrar and status, as in "ann locked".
+pub fn holder() -> Text {
+  shown = operator().get(domain_path)
+  "{shown.text_at("registrar")} {shown.text_at("status")}"
+}
+
+// One field of each item in a list.
+pub fn column(list: Reply, field: Str) -> List<Text> {
+  List.filled_by(list.int_at("items.size"), i => list.text_at("items.{i}.{field}"))
+}
+
+pub fn actions() -> List<Text> {
+  column(operator().get("/domains/a.example/history"), "action")
+}

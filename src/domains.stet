@@ -14,10 +14,15 @@ pub fn add_routes(edit router: http.Router<Text>) {
   router.read("GET /domains/:name", show)
 }
 
-data DomainView is Json { name: DomainName, registrar: Text }
+pub data DomainView is Json { name: DomainName, registrar: Text, status: Text }
 
-fn view(name: DomainName, domain: Domain) -> DomainView {
-  DomainView { name, registrar: domain.registrar }
+pub fn view(name: DomainName, domain: Domain) -> DomainView {
+  status = match domain.status {
+    :unlocked => "unlocked"
+    :locked => "locked"
+  }
+
+  DomainView { name, registrar: domain.registrar, status }
 }
 
 data NewDomain is Json { name: DomainName, registrar: RegistrarId }

@@ -13,12 +13,14 @@ import ./access
 import ./registrars
 import ./domains
 import ./history
+import ./locks
 import ./state { database, operator_role }
 
 fn add_routes(edit router: http.Router<Text>) {
   registrars.add_routes(edit router)
   domains.add_routes(edit router)
   history.add_routes(edit router)
+  locks.add_routes(edit router)
   router.health("/healthz", () => true)
 }
 

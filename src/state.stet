@@ -16,14 +16,15 @@ RegistrarIndexes is store.Indexes<Text, Registrar> {
   }
 }
 
-pub data Domain { registrar: Text }
+pub type DomainStatus = unlocked | locked
+pub data Domain { registrar: Text, status: DomainStatus = :unlocked }
 pub data DomainIndexes { registrar: store.Index<Text> }
 
 DomainIndexes is store.Indexes<DomainName, Domain> {
   fn add_keys(edit self, _name: DomainName, domain: Domain) { @registrar.add(domain.registrar) }
 }
 
-pub type Action = registered
+pub type Action = registered | locked | unlocked
 
 // One change to a domain. `registrar` is who had the domain afterward.
 pub data Event { at: Moment, action: Action, by: Text, registrar: Text }
@@ -76,6 +77,15 @@ pub State is saved_state.Stored {
       domains.all_new_values(before.domains, domain => domain.registrar, id => registrars.has(id)),
     )
     proved require kept_registrar_exists
+
+    kept_locks = tx.keeps_rule(
+      "only a domain's registrar locks or unlocks it",
+      domains.all_changes(before.domains, (_, was, now) => {
+        (was?.status is some(:locked)) == (now?.status is some(:locked))
+          or was?.registrar == tx.user_id
+      }),
+    )
+    proved require kept_locks
 
     kept_recorded = tx.keeps_rule(
       "each change to a domain is the next event in its history",

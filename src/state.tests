@@ -71,3 +71,25 @@ test "history is never rewritten" {
   expect broken_rule(with_domain(), operator, noon, (s, _) => s.history.put((name, 1), other))
     == rule
 }
+
+fn set_domain(edit state: State, tx: Tx, registrar: Str, status: DomainStatus) {
+  state.record(tx, name, Domain { registrar, status }, :locked)
+}
+
+fn with_lock() -> State {
+  var state = with_domain()
+  set_domain(edit state, saved_state.fake_tx("ann", noon), "ann", :locked)
+  state
+}
+
+test "only a domain's registrar locks or unlocks it" {
+  by = each("ann", "bo", operator)
+  (before, status) =
+    each((with_domain(), DomainStatus.locked), (with_lock(), DomainStatus.unlocked))
+  broken = broken_rule(before, by, noon, (s, tx) => set_domain(edit s, tx, "ann", status))
+  expect if by == "ann" {
+    broken is none
+  } else {
+    broken == "only a domain's registrar locks or unlocks it"
+  }
+}

@@ -1,0 +1,58 @@
+// A domain's registrar locks it to block requests for it.
+import error
+import server/http { Request, Response, SignedIn }
+import server/saved_state { Tx }
+import server/verbs { Verbs }
+import ./domains
+import ./names { DomainName }
+import ./state { database, Domain, State }
+
+pub fn add_routes(edit router: http.Router<Text>) {
+  router.write("PUT /domains/:name/lock", put_lock)
+  router.write("DELETE /domains/:name/lock", delete_lock)
+}
+
+fn put_lock(caller: SignedIn<Text>, request: Request, name: DomainName) -> Response {
+  database.write(request, caller, (state, tx) => {
+    tx.allow_when_full()
+    http.json_of(200, domains.view(name, lock(edit state, tx, name)))
+  })
+}
+
+fn delete_lock(caller: SignedIn<Text>, request: Request, name: DomainName) -> Response {
+  database.write(request, caller, (state, tx) => {
+    http.json_of(200, domains.view(name, unlock(edit state, tx, name)))
+  })
+}
+
+pub fn lock(edit state: State, tx: Tx, name: DomainName) -> Domain {
+  var domain = own_domain(state, tx, name)
+  match domain.status {
+    :locked => {}
+    :unlocked => {
+      domain.status = :locked
+      state.record(tx, name, domain, :locked)
+    }
+  }
+
+  domain
+}
+
+pub fn unlock(edit state: State, tx: Tx, name: DomainName) -> Domain {
+  var domain = own_domain(state, tx, name)
+  if domain.status is :locked {
+    domain.status = :unlocked
+    state.record(tx, name, domain, :unlocked)
+  }
+
+  domain
+}
+
+fn own_domain(state: State, tx: Tx, name: DomainName) -> Domain {
+  domain = error.found(state.domains.get(name))
+  if domain.registrar != tx.user_id {
+    fail error.forbidden("Only the domain's registrar may do that.", code: "not_allowed")
+  }
+
+  domain
+}
