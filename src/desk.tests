@@ -26,6 +26,11 @@ pub fn add_domain(name: Str, registrar: Str) {
   expect operator().post("/domains", new).status() == 201
 }
 
+pub fn set_period(period: Duration) {
+  policy = json.object().put("response_seconds", period.seconds()).finish()
+  expect operator().put("/policy", policy).status() == 200
+}
+
 // A refusal's status and code, as in "409 locked".
 pub fn refusal(reply: Reply) -> Text { "{reply.status()} {reply.text_at("error")}" }
 

@@ -14,6 +14,7 @@ import ./registrars
 import ./domains
 import ./history
 import ./locks
+import ./policy
 import ./state { database, operator_role }
 
 fn add_routes(edit router: http.Router<Text>) {
@@ -21,6 +22,7 @@ fn add_routes(edit router: http.Router<Text>) {
   domains.add_routes(edit router)
   history.add_routes(edit router)
   locks.add_routes(edit router)
+  policy.add_routes(edit router)
   router.health("/healthz", () => true)
 }
 

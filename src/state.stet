@@ -29,10 +29,13 @@ pub type Action = registered | locked | unlocked
 // One change to a domain. `registrar` is who had the domain afterward.
 pub data Event { at: Moment, action: Action, by: Text, registrar: Text }
 
+pub type ResponseSeconds = Int where 1 <= it <= 365 * 86_400
+
 pub type State {
   pub registrars: store.Table<Text, Registrar, store.InMemory, RegistrarIndexes> = store.Table(),
   pub domains: store.Table<DomainName, Domain, store.InMemory, DomainIndexes> = store.Table(),
   pub history: store.Table<(DomainName, Int), Event> = store.Table(),  // numbered from 1
+  pub response_seconds: ResponseSeconds = 5 * 86_400,
 }
 
 pub State is store.Tables
@@ -55,7 +58,7 @@ pub State is saved_state.Stored {
 
   // These don't call the routes' helpers, so that a slip in one isn't repeated here.
   fn rules(before: State, after: State, edit tx: Tx) {
-    State { registrars, domains, history } = after
+    State { registrars, domains, history, response_seconds } = after
     is_operator = tx.role == operator_role
 
     kept_registrars = tx.keeps_rule(
@@ -63,6 +66,12 @@ pub State is saved_state.Stored {
       registrars.all_changes(before.registrars, (_, _, now) => is_operator and now is not none),
     )
     proved require kept_registrars
+
+    kept_period = tx.keeps_rule(
+      "only the operator sets the response period",
+      is_operator or response_seconds == before.response_seconds,
+    )
+    proved require kept_period
 
     kept_registration = tx.keeps_rule(
       "only the operator registers a name, and none is removed",

@@ -93,3 +93,9 @@ test "only a domain's registrar locks or unlocks it" {
     broken == "only a domain's registrar locks or unlocks it"
   }
 }
+
+test "only the operator sets the response period" {
+  expect broken_rule(State {}, operator, noon, (s, _) => s.response_seconds = 1) is none
+  expect broken_rule(State {}, "ann", noon, (s, _) => s.response_seconds = 1)
+    == "only the operator sets the response period"
+}
