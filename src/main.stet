@@ -1,6 +1,6 @@
 // The Domain Transfer Desk, where registrars move domain names between them.
 //
-// NOTES.md lists what must always hold. `State.rules` in state.stet enforces it on every change,
+// NOTES.md lists what must always hold. state_rules.stet enforces it on every change,
 // whichever route or job makes it.
 
 import cores
