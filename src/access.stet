@@ -6,7 +6,7 @@ import settings
 import server/auth
 import server/http
 import server/saved_state { Tx }
-import ./state { database, operator_role, registrar_role }
+import ./state { database, operator_role, registrar_role, Transfer }
 
 pub type Operator = http.Staff<Text>
 
@@ -40,6 +40,10 @@ pub fn sign_in(request: http.SignInRequest, operator_key: keys.Key) -> auth.Sign
 }
 
 pub fn is_operator(caller: http.SignedIn<Text>) -> Bool { caller.role == operator_role }
+
+pub fn may_see(user_id: Str, role: Int, transfer: Transfer) -> Bool {
+  role == operator_role or user_id == transfer.losing or user_id == transfer.gaining
+}
 
 // A route that takes an `Operator` has already tested this, but the rules' proofs only see what's
 // tested inside the change.

@@ -61,3 +61,14 @@ pub fn column(list: Reply, field: Str) -> List<Text> {
 pub fn actions() -> List<Text> {
   column(operator().get("/domains/a.example/history"), "action")
 }
+
+pub fn ask(registrar: TestClient) -> Reply {
+  registrar.post("/transfers", `{"domain":"a.example"}`)
+}
+
+// Returns the new transfer's path.
+pub fn open_transfer(registrar: TestClient) -> Text {
+  opened = ask(registrar)
+  expect opened.status() == 201
+  "/transfers/{opened.text_at("id")}"
+}

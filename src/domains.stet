@@ -20,6 +20,7 @@ pub fn view(name: DomainName, domain: Domain) -> DomainView {
   status = match domain.status {
     :unlocked => "unlocked"
     :locked => "locked"
+    :pending(_) => "pending"
   }
 
   DomainView { name, registrar: domain.registrar, status }

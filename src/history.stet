@@ -12,12 +12,20 @@ pub fn add_routes(edit router: http.Router<Text>) {
   router.read("GET /domains/:name/history", list)
 }
 
-data EventView { number: Int, at: Moment, action: Action, by: Text, registrar: Text }
+data EventView {
+  number: Int,
+  at: Moment,
+  action: Action,
+  by: Text,
+  registrar: Text,
+  transfer: Text?,
+}
+
 EventView is Json { writes_null = true }
 
 fn view(number: Int, event: Event) -> EventView {
-  Event { at, action, by, registrar } = event
-  EventView { number, at, action, by, registrar }
+  Event { at, action, by, registrar, transfer } = event
+  EventView { number, at, action, by, registrar, transfer }
 }
 
 fn list(_: Operator, request: Request, name: DomainName, wanted: paging.Wanted) -> Page<EventView> {

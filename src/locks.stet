@@ -6,6 +6,7 @@ import server/verbs { Verbs }
 import ./domains
 import ./names { DomainName }
 import ./state { database, Domain, State }
+import ./transfers
 
 pub fn add_routes(edit router: http.Router<Text>) {
   router.write("PUT /domains/:name/lock", put_lock)
@@ -29,6 +30,7 @@ pub fn lock(edit state: State, tx: Tx, name: DomainName) -> Domain {
   var domain = own_domain(state, tx, name)
   match domain.status {
     :locked => {}
+    :pending(_) => fail transfers.already_pending()
     :unlocked => {
       domain.status = :locked
       state.record(tx, name, domain, :locked)

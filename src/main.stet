@@ -16,6 +16,7 @@ import ./history
 import ./locks
 import ./policy
 import ./state { database, operator_role }
+import ./transfers
 
 fn add_routes(edit router: http.Router<Text>) {
   registrars.add_routes(edit router)
@@ -23,6 +24,7 @@ fn add_routes(edit router: http.Router<Text>) {
   history.add_routes(edit router)
   locks.add_routes(edit router)
   policy.add_routes(edit router)
+  transfers.add_routes(edit router)
   router.health("/healthz", () => true)
 }
 

@@ -17,7 +17,9 @@ RegistrarIndexes is store.Indexes<Text, Registrar> {
   }
 }
 
-pub type DomainStatus = unlocked | locked
+// A pending domain names its one transfer, and can't be locked as well.
+pub type DomainStatus = unlocked | locked | pending(Text)
+
 pub data Domain { registrar: Text, status: DomainStatus = :unlocked }
 pub data DomainIndexes { registrar: store.Index<Text> }
 
@@ -25,16 +27,29 @@ DomainIndexes is store.Indexes<DomainName, Domain> {
   fn add_keys(edit self, _name: DomainName, domain: Domain) { @registrar.add(domain.registrar) }
 }
 
-pub type Action = registered | locked | unlocked
+pub type TransferStatus = pending
+
+// `losing` had the domain when `gaining` asked for it.
+pub data Transfer {
+  domain: DomainName,
+  losing: Text,
+  gaining: Text,
+  requested_at: Moment,
+  deadline: Moment,
+  status: TransferStatus = :pending,
+}
+
+pub type Action = registered | locked | unlocked | requested
 
 // One change to a domain. `registrar` is who had the domain afterward.
-pub data Event { at: Moment, action: Action, by: Text, registrar: Text }
+pub data Event { at: Moment, action: Action, by: Text, registrar: Text, transfer: Text? = none }
 
 pub type ResponseSeconds = Int where 1 <= it <= 365 * 86_400
 
 pub type State {
   pub registrars: store.Table<Text, Registrar, store.InMemory, RegistrarIndexes> = store.Table(),
   pub domains: store.Table<DomainName, Domain, store.InMemory, DomainIndexes> = store.Table(),
+  pub transfers: store.Table<Text, Transfer> = store.Table(),
   pub history: store.Table<(DomainName, Int), Event> = store.Table(),  // numbered from 1
   pub response_seconds: ResponseSeconds = 5 * 86_400,
 }
@@ -44,8 +59,15 @@ pub State is store.Tables
 pub const database = saved_state.Database<State>.new()
 
 // Saves a domain, and adds the change to its history.
-pub fn State.record(edit self, tx: Tx, name: DomainName, domain: Domain, action: Action) {
-  event = Event { at: tx.now, action, by: tx.user_id, registrar: domain.registrar }
+pub fn State.record(
+  edit self,
+  tx: Tx,
+  name: DomainName,
+  domain: Domain,
+  action: Action,
+  transfer: Str? = none,
+) {
+  event = Event { at: tx.now, action, by: tx.user_id, registrar: domain.registrar, transfer }
   @history.insert((name, @history.count_under(name) + 1), event)
   @domains.put(name, domain)
 }

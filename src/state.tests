@@ -99,3 +99,35 @@ test "only the operator sets the response period" {
   expect broken_rule(State {}, "ann", noon, (s, _) => s.response_seconds = 1)
     == "only the operator sets the response period"
 }
+
+const deadline = noon + 120h
+const to_bo = Transfer { domain: name, losing: "ann", gaining: "bo", requested_at: noon, deadline }
+
+fn open(edit state: State, tx: Tx, id: Str, transfer: Transfer) {
+  state.transfers.put(id, transfer)
+  set_domain(edit state, tx, "ann", :pending(id))
+}
+
+// Bo has asked for Ann's domain, in the transfer "t".
+fn with_transfer() -> State {
+  var state = with_domain()
+  open(edit state, saved_state.fake_tx("bo", noon), "t", to_bo)
+  state
+}
+
+test "a registrar requests a transfer for itself, of another's unlocked domain" {
+  expect broken_rule(with_domain(), "bo", noon, (s, tx) => open(edit s, tx, "u", to_bo)) is none
+
+  (before, by, transfer) = each(
+    (with_domain(), "cy", to_bo),
+    (with_transfer(), "bo", to_bo),
+    (with_domain(), "ann", Transfer { ..to_bo, gaining: "ann" }),
+    (with_domain(), operator, Transfer { ..to_bo, gaining: operator }),
+    (with_domain(), "bo", Transfer { ..to_bo, losing: "cy" }),
+    (with_domain(), "bo", Transfer { ..to_bo, deadline: deadline - 1ms }),
+  )
+  expect broken_rule(before, by, noon, (s, tx) => open(edit s, tx, "u", transfer))
+    == "a registrar requests a transfer for itself, of another's unlocked domain"
+  expect broken_rule(with_lock(), "bo", noon, (s, _) => s.transfers.put("u", to_bo))
+    == "a registrar requests a transfer for itself, of another's unlocked domain"
+}

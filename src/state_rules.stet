@@ -12,7 +12,7 @@ pub State is saved_state.Stored {
 
   // These don't call the routes' helpers, so that a slip in one isn't repeated here.
   fn rules(before: State, after: State, edit tx: Tx) {
-    State { registrars, domains, history, response_seconds } = after
+    State { registrars, domains, transfers, history, response_seconds } = after
     is_operator = tx.role == operator_role
 
     kept_registrars = tx.keeps_rule(
@@ -50,6 +50,14 @@ pub State is saved_state.Stored {
     )
     proved require kept_locks
 
+    kept_requests = tx.keeps_rule(
+      "a registrar requests a transfer for itself, of another's unlocked domain",
+      transfers.all_changes(before.transfers, (_, was, now) => {
+        was is not none or (now is some(transfer) and is_fair_request(before, tx, transfer))
+      }),
+    )
+    proved require kept_requests
+
     kept_recorded = tx.keeps_rule(
       "each change to a domain is the next event in its history",
       domains.all_changes(before.domains, (name, _, now) => {
@@ -67,4 +75,16 @@ pub State is saved_state.Stored {
       tx.keeps_rule("history is never rewritten", history.all_old_rows(before.history, _ => false))
     proved require kept_history
   }
+}
+
+// An `unlocked` domain has neither a lock nor a pending transfer, so whichever came first wins.
+fn is_fair_request(before: State, tx: Tx, transfer: Transfer) -> Bool {
+  transfer.status == :pending
+    and transfer.gaining == tx.user_id
+    and transfer.gaining != transfer.losing
+    and before.registrars.has(transfer.gaining)
+    and before.domains.get(transfer.domain)
+      == Domain { registrar: transfer.losing, status: :unlocked }
+    and transfer.requested_at == tx.now
+    and transfer.deadline == tx.now + Duration.from_seconds(before.response_seconds)
 }

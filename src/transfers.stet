@@ -1,0 +1,81 @@
+// Requesting a transfer, and looking one up.
+import error
+import json { Json }
+import server/http { Request, Response, SignedIn }
+import server/saved_state { Tx }
+import server/verbs { Verbs }
+import ./access
+import ./names { DomainName }
+import ./state { database, Domain, State, Transfer, TransferStatus }
+
+pub fn add_routes(edit router: http.Router<Text>) {
+  router.write("POST /transfers", create)
+  router.read("GET /transfers/:id", show)
+}
+
+pub data TransferView {
+  id: Text,
+  domain: DomainName,
+  losing: Text,
+  gaining: Text,
+  status: TransferStatus,
+  requested_at: Moment,
+  deadline: Moment,
+}
+
+pub TransferView is Json { writes_null = true }
+
+pub fn view(id: Str, transfer: Transfer) -> TransferView {
+  Transfer { domain, losing, gaining, status, requested_at, deadline } = transfer
+  TransferView { id, domain, losing, gaining, status, requested_at, deadline }
+}
+
+data NewTransfer is Json { domain: DomainName }
+
+fn create(caller: SignedIn<Text>, request: Request, new: NewTransfer) -> Response {
+  database.write(request, caller, (state, tx) => {
+    id = tx.new_id()
+    http.json_of(201, view(id, open(edit state, tx, id, new.domain)))
+  })
+}
+
+// Opens a transfer of the domain to the caller, under an unused id.
+pub fn open(edit state: State, tx: Tx, id: Str, name: DomainName) -> Transfer {
+  if not state.registrars.has(tx.user_id) {
+    fail error.forbidden("Only a registrar may request a transfer.", code: "not_allowed")
+  }
+
+  domain = error.found(state.domains.get(name))
+  if domain.registrar == tx.user_id {
+    fail error.conflict("You already have that domain.", code: "already_yours")
+  }
+
+  match domain.status {
+    :unlocked => {}
+    :locked => fail error.conflict("The domain is locked.", code: "locked")
+    :pending(_) => fail already_pending()
+  }
+
+  transfer = Transfer {
+    domain: name,
+    losing: domain.registrar,
+    gaining: tx.user_id,
+    requested_at: tx.now,
+    deadline: tx.now + Duration.from_seconds(state.response_seconds),
+  }
+
+  state.transfers.insert(id, transfer)
+  state.record(tx, name, Domain { ..domain, status: :pending(id) }, :requested, id)
+  transfer
+}
+
+pub fn already_pending() -> error.Error {
+  error.conflict("A transfer of the domain is pending.", code: "transfer_pending")
+}
+
+// To a registrar that has no part in it, a transfer doesn't exist.
+fn show(caller: SignedIn<Text>, request: Request, id: Str) -> TransferView {
+  transfer = error.found(database.read(request, state => state.transfers.get(id)))
+  if not access.may_see(caller.id, caller.role, transfer) { fail error.not_found() }
+  view(id, transfer)
+}
