@@ -10,6 +10,7 @@ import server/config
 import server/http
 import server/saved_state
 import ./access
+import ./answers
 import ./registrars
 import ./domains
 import ./history
@@ -25,6 +26,7 @@ fn add_routes(edit router: http.Router<Text>) {
   locks.add_routes(edit router)
   policy.add_routes(edit router)
   transfers.add_routes(edit router)
+  answers.add_routes(edit router)
   router.health("/healthz", () => true)
 }
 

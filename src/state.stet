@@ -27,7 +27,13 @@ DomainIndexes is store.Indexes<DomainName, Domain> {
   fn add_keys(edit self, _name: DomainName, domain: Domain) { @registrar.add(domain.registrar) }
 }
 
-pub type TransferStatus = pending
+// `action` is what history records when a transfer gets this status.
+pub table TransferStatus | action: Action | moves_domain: Bool {
+  pending                | :requested     | false
+  approved               | :approved      | true
+  rejected               | :rejected      | false
+  canceled               | :canceled      | false
+}
 
 // `losing` had the domain when `gaining` asked for it.
 pub data Transfer {
@@ -37,9 +43,13 @@ pub data Transfer {
   requested_at: Moment,
   deadline: Moment,
   status: TransferStatus = :pending,
+  closed_at: Moment? = none,
 }
 
-pub type Action = registered | locked | unlocked | requested
+// Whether silence has approved it. The instant of the deadline is already too late to answer.
+pub fn Transfer.is_due(self, now: Moment) -> Bool { @status == :pending and now >= @deadline }
+
+pub type Action = registered | locked | unlocked | requested | approved | rejected | canceled
 
 // One change to a domain. `registrar` is who had the domain afterward.
 pub data Event { at: Moment, action: Action, by: Text, registrar: Text, transfer: Text? = none }

@@ -131,3 +131,46 @@ test "a registrar requests a transfer for itself, of another's unlocked domain" 
   expect broken_rule(with_lock(), "bo", noon, (s, _) => s.transfers.put("u", to_bo))
     == "a registrar requests a transfer for itself, of another's unlocked domain"
 }
+
+fn close(edit state: State, tx: Tx, status: TransferStatus, registrar: Str) {
+  state.transfers.put("t", Transfer { ..to_bo, status, closed_at: tx.now })
+  set_domain(edit state, tx, registrar, :unlocked)
+}
+
+fn broken_by_closing(by: Str, now: Moment, status: TransferStatus, registrar: Str) -> Text? {
+  broken_rule(with_transfer(), by, now, (s, tx) => close(edit s, tx, status, registrar))
+}
+
+test "a closed transfer never changes" {
+  var rejected = with_transfer()
+  close(edit rejected, saved_state.fake_tx("ann", noon), :rejected, "ann")
+  rule = "a closed transfer never changes"
+  expect broken_rule(rejected, "ann", noon, (s, tx) => close(edit s, tx, :approved, "bo")) == rule
+  expect broken_rule(rejected, "ann", noon, (s, _) => s.transfers.remove("t")) == rule
+}
+
+test "a transfer is closed by the right side, at the right time" {
+  rule = "a transfer is closed by the right side, at the right time"
+  (status, by, other, registrar) = each(
+    (TransferStatus.approved, "ann", "bo", "bo"),
+    (TransferStatus.rejected, "ann", "bo", "ann"),
+    (TransferStatus.canceled, "bo", "ann", "ann"),
+  )
+  expect broken_by_closing(by, deadline - 1ms, status, registrar) is none
+  expect broken_by_closing(by, deadline, status, registrar) == rule
+  expect broken_by_closing(each(other, operator, ""), noon, status, registrar) == rule
+
+  extended = Transfer { ..to_bo, deadline: deadline + 1h }
+  expect broken_rule(with_transfer(), by, noon, (s, _) => s.transfers.put("t", extended)) == rule
+}
+
+test "a domain follows its transfer" {
+  (status, registrar) = each((TransferStatus.rejected, "bo"), (TransferStatus.approved, "ann"))
+  expect broken_by_closing("ann", noon, status, registrar) == "a domain follows its transfer"
+}
+
+test "only an approved transfer moves a domain" {
+  before = each(with_domain(), with_transfer())
+  expect broken_rule(before, operator, noon, (s, tx) => set_domain(edit s, tx, "bo", :unlocked))
+    == "only an approved transfer moves a domain"
+}

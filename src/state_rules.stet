@@ -27,28 +27,25 @@ pub State is saved_state.Stored {
     )
     proved require kept_period
 
-    kept_registration = tx.keeps_rule(
+    only_operator_registers = domains.all_changes(before.domains, (_, was, now) => {
+      now is not none and (was is not none or is_operator)
+    })
+
+    tx.guard_rule(
       "only the operator registers a name, and none is removed",
-      domains.all_changes(before.domains, (_, was, now) => {
-        now is not none and (was is not none or is_operator)
-      }),
+      only_operator_registers,
     )
-    proved require kept_registration
 
-    kept_registrar_exists = tx.keeps_rule(
-      "a domain's registrar exists",
-      domains.all_new_values(before.domains, domain => domain.registrar, id => registrars.has(id)),
-    )
-    proved require kept_registrar_exists
+    registrar_exists =
+      domains.all_new_values(before.domains, domain => domain.registrar, id => registrars.has(id))
+    tx.guard_rule("a domain's registrar exists", registrar_exists)
 
-    kept_locks = tx.keeps_rule(
-      "only a domain's registrar locks or unlocks it",
-      domains.all_changes(before.domains, (_, was, now) => {
-        (was?.status is some(:locked)) == (now?.status is some(:locked))
-          or was?.registrar == tx.user_id
-      }),
-    )
-    proved require kept_locks
+    only_own_locks = domains.all_changes(before.domains, (_, was, now) => {
+      (was?.status is some(:locked)) == (now?.status is some(:locked))
+        or was?.registrar == tx.user_id
+    })
+
+    tx.guard_rule("only a domain's registrar locks or unlocks it", only_own_locks)
 
     kept_requests = tx.keeps_rule(
       "a registrar requests a transfer for itself, of another's unlocked domain",
@@ -57,6 +54,41 @@ pub State is saved_state.Stored {
       }),
     )
     proved require kept_requests
+
+    kept_final = tx.keeps_rule(
+      "a closed transfer never changes",
+      transfers.all_old_rows(before.transfers, was => was.status == :pending),
+    )
+    proved require kept_final
+
+    kept_closings = tx.keeps_rule(
+      "a transfer is closed by the right side, at the right time",
+      transfers.all_changes(before.transfers, (_, was, now) => {
+        pending = was else return true
+        now is some(closed) and is_fair_closing(tx, pending, closed)
+      }),
+    )
+    proved require kept_closings
+
+    kept_settled = tx.keeps_rule(
+      "a domain follows its transfer",
+      transfers.all_changes(before.transfers, (id, _, now) => {
+        now is some(transfer) and domains.get(transfer.domain) == domain_after(id, transfer)
+      }),
+    )
+    proved require kept_settled
+
+    only_approved_moves = domains.all_changes(before.domains, (name, was, now) => {
+      domain = was else return true
+      if now?.registrar == domain.registrar { return true }
+      :pending(id) = domain.status else return false
+      transfer = transfers.get(id) else return false
+      transfer.status is :approved
+        and transfer.domain == name
+        and transfer.gaining == now?.registrar
+    })
+
+    tx.guard_rule("only an approved transfer moves a domain", only_approved_moves)
 
     kept_recorded = tx.keeps_rule(
       "each change to a domain is the next event in its history",
@@ -74,6 +106,16 @@ pub State is saved_state.Stored {
     kept_history =
       tx.keeps_rule("history is never rewritten", history.all_old_rows(before.history, _ => false))
     proved require kept_history
+
+    // The guarded rules are proved too, but only from a state that's consistent. The `if` leaves
+    // out the tests that break a rule on purpose.
+    if not tx.skips_proof {
+      proved require if before.is_consistent() { after.is_consistent() }
+      proved require if before.is_consistent() { only_operator_registers }
+      proved require if before.is_consistent() { registrar_exists }
+      proved require if before.is_consistent() { only_own_locks }
+      proved require if before.is_consistent() { only_approved_moves }
+    }
   }
 }
 
@@ -87,4 +129,55 @@ fn is_fair_request(before: State, tx: Tx, transfer: Transfer) -> Bool {
       == Domain { registrar: transfer.losing, status: :unlocked }
     and transfer.requested_at == tx.now
     and transfer.deadline == tx.now + Duration.from_seconds(before.response_seconds)
+}
+
+fn is_fair_closing(tx: Tx, pending: Transfer, closed: Transfer) -> Bool {
+  is_allowed = match closed.status {
+    :pending => false
+    :approved | :rejected => tx.user_id == pending.losing and tx.now < pending.deadline
+    :canceled => tx.user_id == pending.gaining and tx.now < pending.deadline
+  }
+
+  is_allowed and closed == Transfer { ..pending, status: closed.status, closed_at: tx.now }
+}
+
+fn domain_after(id: Str, transfer: Transfer) -> Domain {
+  match transfer.status {
+    :pending => Domain { registrar: transfer.losing, status: :pending(id) }
+    :approved => Domain { registrar: transfer.gaining, status: :unlocked }
+    :rejected | :canceled => Domain { registrar: transfer.losing, status: :unlocked }
+  }
+}
+
+// Pending transfers and pending domains name each other, and each such transfer would go to a
+// registrar that exists.
+pub spec fn State.is_consistent(self) -> Bool {
+  transfers_have_domains = every id: Text {
+    if @transfers.row(id) is some(transfer) and transfer.status == :pending {
+      @domains.row(transfer.domain) == Domain { registrar: transfer.losing, status: :pending(id) }
+        and @registrars.row(transfer.gaining) is not none
+    }
+  }
+
+  domains_have_transfers = every name: DomainName {
+    if @domains.row(name) is some(domain) and domain.status is :pending(id) {
+      @transfers.row(id) is some(transfer)
+        and transfer.status == :pending
+        and transfer.domain == name
+    }
+  }
+
+  transfers_have_domains and domains_have_transfers
+}
+
+pub proof fn new_state_is_consistent() { claim State {}.is_consistent() }
+
+pub proof fn one_pending_transfer_for_a_domain(state: State, id: Text, other_id: Text) {
+  require state.is_consistent()
+  claim if state.transfers.row(id) is some(one) and state.transfers.row(other_id) is some(other) {
+    id == other_id
+      or one.domain != other.domain
+      or one.status != :pending
+      or other.status != :pending
+  }
 }

@@ -1,4 +1,4 @@
-// Requesting a transfer, and looking one up.
+// Opening, closing and looking up transfers. answers.stet says who may close one.
 import error
 import json { Json }
 import server/http { Request, Response, SignedIn }
@@ -21,13 +21,14 @@ pub data TransferView {
   status: TransferStatus,
   requested_at: Moment,
   deadline: Moment,
+  closed_at: Moment?,
 }
 
 pub TransferView is Json { writes_null = true }
 
 pub fn view(id: Str, transfer: Transfer) -> TransferView {
-  Transfer { domain, losing, gaining, status, requested_at, deadline } = transfer
-  TransferView { id, domain, losing, gaining, status, requested_at, deadline }
+  Transfer { domain, losing, gaining, status, requested_at, deadline, closed_at } = transfer
+  TransferView { id, domain, losing, gaining, status, requested_at, deadline, closed_at }
 }
 
 data NewTransfer is Json { domain: DomainName }
@@ -67,6 +68,21 @@ pub fn open(edit state: State, tx: Tx, id: Str, name: DomainName) -> Transfer {
   state.transfers.insert(id, transfer)
   state.record(tx, name, Domain { ..domain, status: :pending(id) }, :requested, id)
   transfer
+}
+
+// Closes a pending transfer and settles its domain, in one change.
+pub fn close(
+  edit state: State,
+  tx: Tx,
+  id: Str,
+  pending: Transfer,
+  status: TransferStatus,
+) -> Transfer {
+  closed = Transfer { ..pending, status, closed_at: tx.now }
+  state.transfers.put(id, closed)
+  registrar = if status.moves_domain { closed.gaining } else { closed.losing }
+  state.record(tx, closed.domain, Domain { registrar, status: :unlocked }, status.action, id)
+  closed
 }
 
 pub fn already_pending() -> error.Error {

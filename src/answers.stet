@@ -1,0 +1,67 @@
+// Before its deadline, a transfer's losing registrar may approve or reject it, and its gaining
+// registrar may cancel it.
+import error
+import server/http { Request, Response, SignedIn }
+import server/saved_state { Tx }
+import server/verbs { Verbs }
+import ./access
+import ./state { database, State, Transfer, TransferStatus }
+import ./transfers
+
+pub table Answer | status: TransferStatus {
+  approve        | :approved
+  reject         | :rejected
+  cancel         | :canceled
+}
+
+pub fn add_routes(edit router: http.Router<Text>) {
+  router.write("POST /transfers/:id/approve", approve)
+  router.write("POST /transfers/:id/reject", reject)
+  router.write("POST /transfers/:id/cancel", cancel)
+}
+
+fn approve(caller: SignedIn<Text>, request: Request, id: Str) -> Response {
+  respond(caller, request, id, :approve)
+}
+
+fn reject(caller: SignedIn<Text>, request: Request, id: Str) -> Response {
+  respond(caller, request, id, :reject)
+}
+
+fn cancel(caller: SignedIn<Text>, request: Request, id: Str) -> Response {
+  respond(caller, request, id, :cancel)
+}
+
+fn respond(caller: SignedIn<Text>, request: Request, id: Str, answer: Answer) -> Response {
+  database.write(request, caller, (state, tx) => {
+    tx.allow_when_full()  // Otherwise a full store would turn a rejection into silence.
+    http.json_of(200, transfers.view(id, give(edit state, tx, id, answer)))
+  })
+}
+
+// The answer counts as received at `tx.now`.
+pub fn give(edit state: State, tx: Tx, id: Str, answer: Answer) -> Transfer {
+  transfer = error.found(state.transfers.get(id))
+  if not access.may_see(tx.user_id, tx.role, transfer) { fail error.not_found() }
+
+  entitled = match answer {
+    :approve | :reject => transfer.losing
+    :cancel => transfer.gaining
+  }
+
+  if tx.user_id != entitled {
+    fail error.forbidden("That answer isn't yours to give.", code: "not_allowed")
+  }
+
+  if transfer.is_due(tx.now) { fail too_late() }
+  match transfer.status {
+    :pending => transfers.close(edit state, tx, id, transfer, answer.status)
+    :approved => fail error.conflict("The transfer was approved.", code: "already_approved")
+    :rejected => fail error.conflict("The transfer was rejected.", code: "already_rejected")
+    :canceled => fail error.conflict("The transfer was canceled.", code: "already_canceled")
+  }
+}
+
+fn too_late() -> error.Error {
+  error.conflict("The deadline has passed, so the transfer is approved.", code: "too_late")
+}
