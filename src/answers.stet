@@ -59,6 +59,7 @@ pub fn give(edit state: State, tx: Tx, id: Str, answer: Answer) -> Transfer {
     :approved => fail error.conflict("The transfer was approved.", code: "already_approved")
     :rejected => fail error.conflict("The transfer was rejected.", code: "already_rejected")
     :canceled => fail error.conflict("The transfer was canceled.", code: "already_canceled")
+    :auto_approved => fail too_late()
   }
 }
 

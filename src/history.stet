@@ -16,7 +16,7 @@ data EventView {
   number: Int,
   at: Moment,
   action: Action,
-  by: Text,
+  by: Text?,
   registrar: Text,
   transfer: Text?,
 }
@@ -25,7 +25,7 @@ EventView is Json { writes_null = true }
 
 fn view(number: Int, event: Event) -> EventView {
   Event { at, action, by, registrar, transfer } = event
-  EventView { number, at, action, by, registrar, transfer }
+  EventView { number, at, action, by: if by == "" { none } else { by }, registrar, transfer }
 }
 
 fn list(_: Operator, request: Request, name: DomainName, wanted: paging.Wanted) -> Page<EventView> {

@@ -11,6 +11,7 @@ import server/http
 import server/saved_state
 import ./access
 import ./answers
+import ./deadlines
 import ./registrars
 import ./domains
 import ./history
@@ -27,6 +28,7 @@ fn add_routes(edit router: http.Router<Text>) {
   policy.add_routes(edit router)
   transfers.add_routes(edit router)
   answers.add_routes(edit router)
+  deadlines.add_job(edit router)
   router.health("/healthz", () => true)
 }
 

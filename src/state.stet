@@ -33,6 +33,7 @@ pub table TransferStatus | action: Action | moves_domain: Bool {
   approved               | :approved      | true
   rejected               | :rejected      | false
   canceled               | :canceled      | false
+  auto_approved          | :auto_approved | true
 }
 
 // `losing` had the domain when `gaining` asked for it.
@@ -49,9 +50,26 @@ pub data Transfer {
 // Whether silence has approved it. The instant of the deadline is already too late to answer.
 pub fn Transfer.is_due(self, now: Moment) -> Bool { @status == :pending and now >= @deadline }
 
-pub type Action = registered | locked | unlocked | requested | approved | rejected | canceled
+pub data TransferIndexes { deadline: store.Due }
 
-// One change to a domain. `registrar` is who had the domain afterward.
+TransferIndexes is store.Indexes<Text, Transfer> {
+  fn add_keys(edit self, _id: Text, transfer: Transfer) {
+    if transfer.status == :pending { @deadline.add(transfer.deadline) }
+  }
+}
+
+pub type Action =
+  | registered
+  | locked
+  | unlocked
+  | requested
+  | approved
+  | rejected
+  | canceled
+  | auto_approved
+
+// One change to a domain. `by` is "" if the desk made it, and `registrar` is who had the domain
+// afterward.
 pub data Event { at: Moment, action: Action, by: Text, registrar: Text, transfer: Text? = none }
 
 pub type ResponseSeconds = Int where 1 <= it <= 365 * 86_400
@@ -59,7 +77,7 @@ pub type ResponseSeconds = Int where 1 <= it <= 365 * 86_400
 pub type State {
   pub registrars: store.Table<Text, Registrar, store.InMemory, RegistrarIndexes> = store.Table(),
   pub domains: store.Table<DomainName, Domain, store.InMemory, DomainIndexes> = store.Table(),
-  pub transfers: store.Table<Text, Transfer> = store.Table(),
+  pub transfers: store.Table<Text, Transfer, store.InMemory, TransferIndexes> = store.Table(),
   pub history: store.Table<(DomainName, Int), Event> = store.Table(),  // numbered from 1
   pub response_seconds: ResponseSeconds = 5 * 86_400,
 }

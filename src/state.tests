@@ -146,6 +146,8 @@ test "a closed transfer never changes" {
   close(edit rejected, saved_state.fake_tx("ann", noon), :rejected, "ann")
   rule = "a closed transfer never changes"
   expect broken_rule(rejected, "ann", noon, (s, tx) => close(edit s, tx, :approved, "bo")) == rule
+  expect broken_rule(rejected, "", deadline, (s, tx) => close(edit s, tx, :auto_approved, "bo"))
+    == rule
   expect broken_rule(rejected, "ann", noon, (s, _) => s.transfers.remove("t")) == rule
 }
 
@@ -159,6 +161,9 @@ test "a transfer is closed by the right side, at the right time" {
   expect broken_by_closing(by, deadline - 1ms, status, registrar) is none
   expect broken_by_closing(by, deadline, status, registrar) == rule
   expect broken_by_closing(each(other, operator, ""), noon, status, registrar) == rule
+
+  expect broken_by_closing("", deadline - 1ms, :auto_approved, "bo") == rule
+  expect broken_by_closing("", deadline, :auto_approved, "bo") is none
 
   extended = Transfer { ..to_bo, deadline: deadline + 1h }
   expect broken_rule(with_transfer(), by, noon, (s, _) => s.transfers.put("t", extended)) == rule

@@ -83,7 +83,7 @@ pub State is saved_state.Stored {
       if now?.registrar == domain.registrar { return true }
       :pending(id) = domain.status else return false
       transfer = transfers.get(id) else return false
-      transfer.status is :approved
+      transfer.status is :approved | :auto_approved
         and transfer.domain == name
         and transfer.gaining == now?.registrar
     })
@@ -136,6 +136,7 @@ fn is_fair_closing(tx: Tx, pending: Transfer, closed: Transfer) -> Bool {
     :pending => false
     :approved | :rejected => tx.user_id == pending.losing and tx.now < pending.deadline
     :canceled => tx.user_id == pending.gaining and tx.now < pending.deadline
+    :auto_approved => tx.now >= pending.deadline
   }
 
   is_allowed and closed == Transfer { ..pending, status: closed.status, closed_at: tx.now }
@@ -144,7 +145,7 @@ fn is_fair_closing(tx: Tx, pending: Transfer, closed: Transfer) -> Bool {
 fn domain_after(id: Str, transfer: Transfer) -> Domain {
   match transfer.status {
     :pending => Domain { registrar: transfer.losing, status: :pending(id) }
-    :approved => Domain { registrar: transfer.gaining, status: :unlocked }
+    :approved | :auto_approved => Domain { registrar: transfer.gaining, status: :unlocked }
     :rejected | :canceled => Domain { registrar: transfer.losing, status: :unlocked }
   }
 }
