@@ -5,6 +5,7 @@ import server/http { Request, Response, SignedIn }
 import server/saved_state { Tx }
 import server/verbs { Verbs }
 import ./access
+import ./deadlines
 import ./state { database, State, Transfer, TransferStatus }
 import ./transfers
 
@@ -33,6 +34,7 @@ fn cancel(caller: SignedIn<Text>, request: Request, id: Str) -> Response {
 }
 
 fn respond(caller: SignedIn<Text>, request: Request, id: Str, answer: Answer) -> Response {
+  deadlines.catch_up_transfer(id)
   database.write(request, caller, (state, tx) => {
     tx.allow_when_full()  // Otherwise a full store would turn a rejection into silence.
     http.json_of(200, transfers.view(id, give(edit state, tx, id, answer)))

@@ -4,7 +4,9 @@
 // never depends on when this module gets to a transfer. It only records what's already decided.
 import server/http
 import server/jobs
+import server/rules
 import server/saved_state { Tx }
+import ./names { DomainName }
 import ./state { database, State }
 import ./transfers
 
@@ -12,6 +14,19 @@ pub fn add_job(edit router: http.Router<Text>) {
   router.background(
     () => jobs.when_due(database, s => s.transfers.times(it => it.deadline), settle)
   )
+}
+
+// The job can run late, as after a restart. So a route calls one of these two before its write, and
+// acts on the domain as it should be by now. This is a change of its own so that it's kept when the
+// write is refused: once a rejection is called late, setting the clock back can't let it in.
+pub fn catch_up_transfer(id: Str) {
+  if database.state().transfers.get(id) is some(transfer) and transfer.is_due(Clock.now()) {
+    database.change(rules.no_caller(), (state, tx) => settle(edit state, edit tx, id))
+  }
+}
+
+pub fn catch_up_domain(name: DomainName) {
+  if database.state().domains.get(name)?.status is some(:pending(id)) { catch_up_transfer(id) }
 }
 
 // Approves the transfer if it's due. The row is read again here, because an answer that came in

@@ -1,6 +1,8 @@
 import tasks
 import server/scenarios { day, kill, move_clock, power_loss, set_disk_fault, start, wait }
-import ./desk { actions, holder, open_transfer, operator, refusal, set_period, with_desk }
+import ./desk {
+  actions, ask, holder, lock_path, open_transfer, operator, refusal, set_period, with_desk,
+}
 
 with scenarios
 
@@ -83,5 +85,90 @@ test "a deadline ends only its own transfer" {
     expect holder() == "ann pending"
     wait(16s)
     expect holder() == "bo unlocked"
+  })
+}
+
+// The job takes a moment to notice that the clock has moved, which makes it late.
+fn pass_deadline_unnoticed() {
+  wait(100ms)
+  move_clock(day * 6)
+  expect holder() == "ann pending"
+}
+
+test "a late rejection is refused though the job hasn't run, and the approval is then final" {
+  with_desk((ann, bo, _) => {
+    transfer = open_transfer(bo)
+    pass_deadline_unnoticed()
+    expect refusal(ann.post("{transfer}/reject", "")) == "409 too_late"
+
+    power_loss()
+    move_clock(day * -6)
+    start([])
+    expect refusal(ann.post("{transfer}/reject", "")) == "409 too_late"
+    expect holder() == "bo unlocked"
+  })
+}
+
+test "a domain is its new registrar's from the deadline on, though the job hasn't run" {
+  with_desk((ann, bo, cy) => {
+    _ = open_transfer(bo)
+    pass_deadline_unnoticed()
+    match each(0..4) {
+      0 => expect bo.put(lock_path, "").status() == 200
+      1 => expect ann.delete(lock_path).status() == 403
+      2 => expect ask(cy).text_at("losing") == "bo"
+      else => expect refusal(ask(bo)) == "409 already_yours"
+    }
+
+    wait(5s)
+    expect actions().count(action => action == "auto_approved") == 1
+  })
+}
+
+test "when a rejection races the deadline, its reply says what happened" {
+  with_desk((ann, bo, _) => {
+    set_period(1s)
+    transfer = open_transfer(bo)
+    delay = each(990ms, 998ms, 999ms, 1s, 1001ms)
+    reply = simulate(only: [], () => {
+      wait(delay)
+      ann.post("{transfer}/reject", "")
+    })
+
+    wait(5s)
+    if reply.status() == 200 {
+      expect holder() == "ann unlocked" and actions() == ["registered", "requested", "rejected"]
+    } else {
+      expect refusal(reply) == "409 too_late" and holder() == "bo unlocked"
+      expect actions() == ["registered", "requested", "auto_approved"]
+    }
+  })
+}
+
+test "whatever fails around the deadline, a rejection that was acknowledged is final" {
+  with_desk((ann, bo, _) => {
+    set_period(2s)
+    transfer = open_transfer(bo)
+    reply = simulate(() => {
+      sent = ann.post("{transfer}/reject", "")
+      wait(3s)
+      sent
+    })
+
+    wait(2m)
+    status = bo.get(transfer).text_at("status")
+    if reply.end is :status(200) { expect status == "rejected" }
+    expect holder() == if status == "rejected" { "ann unlocked" } else { "bo unlocked" }
+    expect actions() == ["registered", "requested", status] and status != "pending"
+  })
+}
+
+test "whatever fails, silence approves a transfer exactly once" {
+  with_desk((_, bo, _) => {
+    set_period(1s)
+    _ = open_transfer(bo)
+    simulate(() => wait(3s))
+    wait(2m)
+    expect holder() == "bo unlocked" and actions() == ["registered", "requested", "auto_approved"]
   })
 }

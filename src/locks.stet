@@ -3,6 +3,7 @@ import error
 import server/http { Request, Response, SignedIn }
 import server/saved_state { Tx }
 import server/verbs { Verbs }
+import ./deadlines
 import ./domains
 import ./names { DomainName }
 import ./state { database, Domain, State }
@@ -14,6 +15,7 @@ pub fn add_routes(edit router: http.Router<Text>) {
 }
 
 fn put_lock(caller: SignedIn<Text>, request: Request, name: DomainName) -> Response {
+  deadlines.catch_up_domain(name)
   database.write(request, caller, (state, tx) => {
     tx.allow_when_full()
     http.json_of(200, domains.view(name, lock(edit state, tx, name)))
@@ -21,6 +23,7 @@ fn put_lock(caller: SignedIn<Text>, request: Request, name: DomainName) -> Respo
 }
 
 fn delete_lock(caller: SignedIn<Text>, request: Request, name: DomainName) -> Response {
+  deadlines.catch_up_domain(name)
   database.write(request, caller, (state, tx) => {
     http.json_of(200, domains.view(name, unlock(edit state, tx, name)))
   })

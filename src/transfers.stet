@@ -5,6 +5,7 @@ import server/http { Request, Response, SignedIn }
 import server/saved_state { Tx }
 import server/verbs { Verbs }
 import ./access
+import ./deadlines
 import ./names { DomainName }
 import ./state { database, Domain, State, Transfer, TransferStatus }
 
@@ -34,6 +35,7 @@ pub fn view(id: Str, transfer: Transfer) -> TransferView {
 data NewTransfer is Json { domain: DomainName }
 
 fn create(caller: SignedIn<Text>, request: Request, new: NewTransfer) -> Response {
+  deadlines.catch_up_domain(new.domain)
   database.write(request, caller, (state, tx) => {
     id = tx.new_id()
     http.json_of(201, view(id, open(edit state, tx, id, new.domain)))
