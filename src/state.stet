@@ -50,11 +50,21 @@ pub data Transfer {
 // Whether silence has approved it. The instant of the deadline is already too late to answer.
 pub fn Transfer.is_due(self, now: Moment) -> Bool { @status == :pending and now >= @deadline }
 
-pub data TransferIndexes { deadline: store.Due }
+pub data TransferIndexes {
+  party: store.Index<Text>,
+  pending_party: store.Index<Text>,
+  deadline: store.Due,  // only while it's pending
+}
 
 TransferIndexes is store.Indexes<Text, Transfer> {
   fn add_keys(edit self, _id: Text, transfer: Transfer) {
-    if transfer.status == :pending { @deadline.add(transfer.deadline) }
+    @party.add(transfer.losing)
+    @party.add(transfer.gaining)
+    if transfer.status == :pending {
+      @pending_party.add(transfer.losing)
+      @pending_party.add(transfer.gaining)
+      @deadline.add(transfer.deadline)
+    }
   }
 }
 

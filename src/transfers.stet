@@ -3,14 +3,17 @@ import error
 import json { Json }
 import server/http { Request, Response, SignedIn }
 import server/saved_state { Tx }
+import server/store
 import server/verbs { Verbs }
 import ./access
 import ./deadlines
 import ./names { DomainName }
+import ./paging { Page }
 import ./state { database, Domain, State, Transfer, TransferStatus }
 
 pub fn add_routes(edit router: http.Router<Text>) {
   router.write("POST /transfers", create)
+  router.read("GET /transfers", list)
   router.read("GET /transfers/:id", show)
 }
 
@@ -96,4 +99,31 @@ fn show(caller: SignedIn<Text>, request: Request, id: Str) -> TransferView {
   transfer = error.found(database.read(request, state => state.transfers.get(id)))
   if not access.may_see(caller.id, caller.role, transfer) { fail error.not_found() }
   view(id, transfer)
+}
+
+data Filter is http.Query { pending: Bool = false }
+
+// This is how a registrar learns that one of its domains has been requested.
+fn list(
+  caller: SignedIn<Text>,
+  request: Request,
+  filter: Filter,
+  wanted: paging.Wanted,
+) -> Page<TransferView> {
+  database.read(request, state => {
+    match (access.is_operator(caller), filter.pending) {
+      (true, false) => page_of(state.transfers.all(), wanted)
+      (true, true) => page_of(state.transfers.all_by(it => it.deadline.index), wanted)
+      (false, false) => page_of(state.transfers.all_with_key(it => it.party, caller.id), wanted)
+      (false, true) =>
+        page_of(state.transfers.all_with_key(it => it.pending_party, caller.id), wanted)
+    }
+  })
+}
+
+fn page_of<Order: store.Order<Text, Transfer, store.InMemory>>(
+  take rows: store.Iter<Text, Transfer, store.InMemory, Order>,
+  wanted: paging.Wanted,
+) -> Page<TransferView> {
+  Page.of(rows.page(wanted.from, wanted.limit, (id, transfer) => some(view(id, transfer))))
 }

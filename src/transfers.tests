@@ -2,7 +2,7 @@ import tasks
 import time
 import server/scenarios { Reply }
 import ./desk {
-  actions, ask, holder, lock_path, open_transfer, operator, refusal, set_period, with_desk,
+  actions, ask, column, holder, lock_path, open_transfer, operator, refusal, set_period, with_desk,
 }
 
 with scenarios
@@ -79,5 +79,24 @@ test "when a lock and two requests race, the first that's recorded wins" {
     for i, (caller, success) in [("ann", 200), ("bo", 201), ("cy", 201)] {
       expect replies[i].status() == if caller == winner { success } else { 409 }
     }
+  })
+}
+
+test "a registrar lists the transfers that it has a part in, and the operator lists all" {
+  with_desk((ann, bo, cy) => {
+    _ = ann.post("{open_transfer(bo)}/reject", "")
+    _ = open_transfer(cy)
+    for (viewer, all, pending) in [
+      (ann, "bo cy", "cy"),
+      (bo, "bo", ""),
+      (cy, "cy", "cy"),
+      (operator(), "bo cy", "cy"),
+    ] {
+      expect column(viewer.get("/transfers"), "gaining").join(" ") == all
+      expect column(viewer.get("/transfers?pending=true"), "gaining").join(" ") == pending
+    }
+
+    next = ann.get("/transfers?limit=1").text_at("next")
+    expect column(ann.get("/transfers?from={next}"), "gaining") == ["cy"]
   })
 }
