@@ -9,10 +9,10 @@ import ./deadlines
 import ./state { database, State, Transfer, TransferStatus }
 import ./transfers
 
-pub table Answer | status: TransferStatus {
-  approve        | :approved
-  reject         | :rejected
-  cancel         | :canceled
+table Answer | status: TransferStatus {
+  approve    | :approved
+  reject     | :rejected
+  cancel     | :canceled
 }
 
 pub fn add_routes(edit router: http.Router<Text>) {
@@ -42,7 +42,24 @@ fn respond(caller: SignedIn<Text>, request: Request, id: Str, answer: Answer) ->
 }
 
 // The answer counts as received at `tx.now`.
-pub fn give(edit state: State, tx: Tx, id: Str, answer: Answer) -> Transfer {
+fn give(edit state: State, tx: Tx, id: Str, answer: Answer) -> Transfer {
+  // The right side's answer is always taken before the deadline, and no other answer is.
+  claim succeeds
+    == ((old state).transfers.row(id) is some(was)
+      and was.status == :pending
+      and tx.now < was.deadline
+      and tx.user_id == if answer == :cancel { was.gaining } else { was.losing })
+
+  // What's saved is the answer that was given, and only an approval moves the domain.
+  claim if succeeds {
+    state.transfers.row(id) == result
+      and (result.status == :approved) == (answer == :approve)
+      and (result.status == :rejected) == (answer == :reject)
+      and (result.status == :canceled) == (answer == :cancel)
+      and state.domains.row(result.domain)?.registrar
+        == if answer == :approve { result.gaining } else { result.losing }
+  }
+
   transfer = error.found(state.transfers.get(id))
   if not access.may_see(tx.user_id, tx.role, transfer) { fail error.not_found() }
 

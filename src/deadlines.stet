@@ -31,7 +31,16 @@ pub fn catch_up_domain(name: DomainName) {
 
 // Approves the transfer if it's due. The row is read again here, because an answer that came in
 // time may have been recorded since the caller looked.
-pub fn settle(edit state: State, edit tx: Tx, id: Str) {
+fn settle(edit state: State, edit tx: Tx, id: Str) {
+  claim if (old state).transfers.row(id) is some(was) {
+    if was.status == :pending and (old tx).now >= was.deadline {
+      state.transfers.row(id)?.status == :auto_approved
+        and state.domains.row(was.domain)?.registrar == was.gaining
+    } else {
+      identical(state, old state)
+    }
+  }
+
   transfer = state.transfers.get(id) else panic("a transfer is never removed")
   if transfer.is_due(tx.now) {
     tx.allow_when_full()

@@ -29,7 +29,13 @@ fn delete_lock(caller: SignedIn<Text>, request: Request, name: DomainName) -> Re
   })
 }
 
-pub fn lock(edit state: State, tx: Tx, name: DomainName) -> Domain {
+fn lock(edit state: State, tx: Tx, name: DomainName) -> Domain {
+  claim succeeds
+    == ((old state).domains.row(name) is some(was)
+      and was.registrar == tx.user_id
+      and was.status is not :pending(_))
+  claim if succeeds { state.domains.row(name)?.status == :locked }
+
   var domain = own_domain(state, tx, name)
   match domain.status {
     :locked => {}
@@ -43,7 +49,7 @@ pub fn lock(edit state: State, tx: Tx, name: DomainName) -> Domain {
   domain
 }
 
-pub fn unlock(edit state: State, tx: Tx, name: DomainName) -> Domain {
+fn unlock(edit state: State, tx: Tx, name: DomainName) -> Domain {
   var domain = own_domain(state, tx, name)
   if domain.status is :locked {
     domain.status = :unlocked

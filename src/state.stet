@@ -45,7 +45,7 @@ pub data Transfer {
   deadline: Moment,
   status: TransferStatus = :pending,
   closed_at: Moment? = none,
-}
+} where (status == :pending) == (closed_at is none)
 
 // Whether silence has approved it. The instant of the deadline is already too late to answer.
 pub fn Transfer.is_due(self, now: Moment) -> Bool { @status == :pending and now >= @deadline }

@@ -179,3 +179,15 @@ test "only an approved transfer moves a domain" {
   expect broken_rule(before, operator, noon, (s, tx) => set_domain(edit s, tx, "bo", :unlocked))
     == "only an approved transfer moves a domain"
 }
+
+// The other rules trust a pending transfer to be from the domain's registrar. This one doesn't.
+test "nobody loses a domain without a chance to refuse" {
+  var before = with_transfer()
+  before.domains.put(name, Domain { registrar: "cy", status: :pending("t") })
+  expect broken_rule(before, "ann", noon, (s, tx) => close(edit s, tx, :approved, "bo"))
+    == "nobody loses a domain without a chance to refuse"
+}
+
+test "the instant of the deadline belongs to the automatic approval" {
+  expect not to_bo.is_due(deadline - 1ms) and to_bo.is_due(deadline)
+}

@@ -90,6 +90,14 @@ pub State is saved_state.Stored {
 
     tx.guard_rule("only an approved transfer moves a domain", only_approved_moves)
 
+    // The harm that the rules above are meant to prevent, from the losing registrar's side.
+    nobody_is_robbed = domains.all_changes(before.domains, (_, was, now) => {
+      domain = was else return true
+      now?.registrar == domain.registrar or could_have_refused(before, tx, domain)
+    })
+
+    tx.guard_rule("nobody loses a domain without a chance to refuse", nobody_is_robbed)
+
     kept_recorded = tx.keeps_rule(
       "each change to a domain is the next event in its history",
       domains.all_changes(before.domains, (name, _, now) => {
@@ -115,6 +123,7 @@ pub State is saved_state.Stored {
       proved require if before.is_consistent() { registrar_exists }
       proved require if before.is_consistent() { only_own_locks }
       proved require if before.is_consistent() { only_approved_moves }
+      proved require if before.is_consistent() { nobody_is_robbed }
     }
   }
 }
@@ -140,6 +149,16 @@ fn is_fair_closing(tx: Tx, pending: Transfer, closed: Transfer) -> Bool {
   }
 
   is_allowed and closed == Transfer { ..pending, status: closed.status, closed_at: tx.now }
+}
+
+// The domain's registrar was asked, hadn't answered, and is now either acting itself or out of
+// time.
+fn could_have_refused(before: State, tx: Tx, domain: Domain) -> Bool {
+  :pending(id) = domain.status else return false
+  asked = before.transfers.get(id) else return false
+  asked.losing == domain.registrar
+    and asked.closed_at is none
+    and (tx.user_id == domain.registrar or tx.now >= asked.deadline)
 }
 
 fn domain_after(id: Str, transfer: Transfer) -> Domain {

@@ -46,7 +46,14 @@ fn create(caller: SignedIn<Text>, request: Request, new: NewTransfer) -> Respons
 }
 
 // Opens a transfer of the domain to the caller, under an unused id.
-pub fn open(edit state: State, tx: Tx, id: Str, name: DomainName) -> Transfer {
+fn open(edit state: State, tx: Tx, id: Str, name: DomainName) -> Transfer {
+  claim succeeds
+    == ((old state).registrars.row(tx.user_id) is not none
+      and (old state).domains.row(name) is some(was)
+      and was.registrar != tx.user_id
+      and was.status == :unlocked)
+  claim if succeeds { state.transfers.row(id) == result and result.domain == name }
+
   if not state.registrars.has(tx.user_id) {
     fail error.forbidden("Only a registrar may request a transfer.", code: "not_allowed")
   }
@@ -83,6 +90,8 @@ pub fn close(
   pending: Transfer,
   status: TransferStatus,
 ) -> Transfer {
+  require status != :pending
+
   closed = Transfer { ..pending, status, closed_at: tx.now }
   state.transfers.put(id, closed)
   registrar = if status.moves_domain { closed.gaining } else { closed.losing }
