@@ -6,6 +6,7 @@ import server/verbs { Verbs }
 import ./deadlines
 import ./domains
 import ./names { DomainName }
+import ./quota
 import ./state { database, Domain, State }
 import ./transfers
 
@@ -23,6 +24,7 @@ fn put_lock(caller: SignedIn<Text>, request: Request, name: DomainName) -> Respo
 }
 
 fn delete_lock(caller: SignedIn<Text>, request: Request, name: DomainName) -> Response {
+  quota.spend(caller)
   deadlines.catch_up_domain(name)
   database.write(request, caller, (state, tx) => {
     http.json_of(200, domains.view(name, unlock(edit state, tx, name)))

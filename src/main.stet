@@ -12,11 +12,12 @@ import server/saved_state
 import ./access
 import ./answers
 import ./deadlines
-import ./registrars
 import ./domains
 import ./history
 import ./locks
 import ./policy
+import ./quota
+import ./registrars
 import ./state { database, operator_role }
 import ./transfers
 
@@ -37,11 +38,12 @@ pub fn main() {
   host = settings.host("HOST") else "127.0.0.1"
   port = settings.port("PORT") else 8080
   operator_key = access.operator_key()
+  daily_quota = quota.from_settings()
   http_config = http.Config { max_body: 65_536, staff_role: operator_role }
 
   // Check the settings first, since opening the data may upgrade it, and that can't be undone.
   http_config.validate(host)
-  with saved_state.Store = database.open() {
+  with settings.Given = settings.give(daily_quota), saved_state.Store = database.open() {
     cores.each(config.core_count(port), _ => {
       http.serve(
         host,

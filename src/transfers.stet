@@ -9,6 +9,7 @@ import ./access
 import ./deadlines
 import ./names { DomainName }
 import ./paging { Page }
+import ./quota
 import ./state { database, Domain, State, Transfer, TransferStatus }
 
 pub fn add_routes(edit router: http.Router<Text>) {
@@ -38,6 +39,7 @@ pub fn view(id: Str, transfer: Transfer) -> TransferView {
 data NewTransfer is Json { domain: DomainName }
 
 fn create(caller: SignedIn<Text>, request: Request, new: NewTransfer) -> Response {
+  quota.spend(caller)
   deadlines.catch_up_domain(new.domain)
   database.write(request, caller, (state, tx) => {
     id = tx.new_id()

@@ -1,0 +1,18 @@
+// Nothing is ever deleted, so each registrar has a quota on what it can add to the store.
+//
+// Only requests and unlocks spend it. Every answer follows a request and every new lock follows an
+// unlock, so those are bounded too, and a registrar can always defend its domains.
+import settings
+import server/http { SignedIn }
+import server/rate
+
+pub data Quota { per_day: Int }
+
+pub fn from_settings() -> Quota {
+  Quota { per_day: settings.int("DAILY_QUOTA", 1, 1_000_000_000) else 100_000 }
+}
+
+pub fn spend(caller: SignedIn<Text>) {
+  n = settings.Given<Quota>.get().per_day
+  rate.enforce(rate.Rate { name: "daily quota", n, per: 24h, burst: n }, caller.id)
+}
