@@ -1,5 +1,6 @@
-import server/scenarios { anonymous, count_writes_containing, kill, start }
-import ./desk { add_registrar, operator, refusal, with_server, with_token }
+import tasks
+import server/scenarios { anonymous, count_writes_containing, kill, start, wait }
+import ./desk { add_registrar, ask, holder, operator, refusal, with_desk, with_server, with_token }
 
 with scenarios
 
@@ -51,5 +52,19 @@ test "registrars are listed a page at a time" {
     second = operator().get("/registrars?limit=2&from={first.text_at("next")}")
     expect second.body == `{"items":[{"id":"cy"}],"next":null}`
     expect operator().get("/registrars?limit={each(0, 1001)}").status() == 400
+  })
+}
+
+test "a request that's still arriving when its token is replaced saves nothing" {
+  with_desk((_, bo, _) => {
+    (asked, _) = tasks.all(
+      () => ask(bo.with_slow_body(2s)),
+      () => {
+        wait(1s)
+        operator().post("/registrars/bo/token", "")
+      },
+    )
+
+    expect asked.status() == 401 and holder() == "ann unlocked"
   })
 }
