@@ -1,0 +1,123 @@
+#!/usr/bin/env python3
+"""Runs the built server on real sockets, files and time, with many callers at once.
+
+Set DOMAINS to try a larger registry.
+"""
+import http.client
+import json
+import os
+import subprocess
+import threading
+import time
+from concurrent.futures import ThreadPoolExecutor
+
+OPERATOR = "the-operator-token-for-this-script"
+DOMAINS = int(os.environ.get("DOMAINS", "1200"))
+connections = threading.local()
+
+
+def environment(token):
+    return {**os.environ, "OPERATOR_TOKEN": token}
+
+
+def start():
+    with open("server.log", "a") as log:
+        started = subprocess.Popen(
+            [os.environ["PROGRAM"]], env=environment(OPERATOR), stdout=subprocess.PIPE, stderr=log
+        )
+    assert started.stdout.readline().startswith(b"ready"), "the server didn't start"
+    return started
+
+
+def call(token, method, path, body=None):
+    """Returns the status and the JSON. Each thread keeps a connection to the current server."""
+    if getattr(connections, "server", None) is not server:
+        connections.server = server
+        connections.open = http.client.HTTPConnection("127.0.0.1", os.environ["PORT"], timeout=60)
+    headers = {"authorization": f"Bearer {token}", "content-type": "application/json"}
+    connections.open.request(method, path, body and json.dumps(body), headers)
+    response = connections.open.getresponse()
+    return response.status, json.loads(response.read())
+
+
+def expect(status, *request):
+    got, body = call(*request)
+    assert got == status, (request[1:3], got, body)
+    return body
+
+
+def list_all(path):
+    items, cursor = [], ""
+    while cursor is not None:
+        page = expect(200, OPERATOR, "GET", f"{path}limit=1000&from={cursor}")
+        items += page["items"]
+        cursor = page["next"]
+    return items
+
+
+def race_lock_and_request(name, pool):
+    """Returns the transfer. If the lock wins, it is lifted and the request is made again."""
+    lock = pool.submit(call, tokens[LOSING], "PUT", f"/domains/{name}/lock")
+    status, transfer = call(tokens[GAINING], "POST", "/transfers", {"domain": name})
+    assert (lock.result()[0], status) in [(200, 409), (409, 201)], (name, lock.result(), status)
+    if status == 409:
+        expect(200, tokens[LOSING], "DELETE", f"/domains/{name}/lock")
+        transfer = expect(201, tokens[GAINING], "POST", "/transfers", {"domain": name})
+    return transfer
+
+
+def is_kept(index, name, pool):
+    """Ignores every third transfer, and rejects the others at about their deadlines."""
+    transfer = race_lock_and_request(name, pool)
+    if index % 3 == 0:
+        return False
+    if index % 20 == 1:
+        time.sleep(0.98 + index % 7 / 200)
+    status, body = call(tokens[LOSING], "POST", f"/transfers/{transfer['id']}/reject")
+    assert status == 200 or (status, body["error"]) == (409, "too_late"), (status, body)
+    return status == 200
+
+
+# The longest ids and names that are allowed.
+LOSING, GAINING = "l" * 63, "g" * 63
+names = [f"{index:061}." + ".".join(["x" * 63] * 3) for index in range(DOMAINS)]
+
+weak = subprocess.run([os.environ["PROGRAM"]], env=environment("short"), capture_output=True, timeout=60)
+assert weak.returncode == 2 and b"OPERATOR_TOKEN" in weak.stderr, weak
+
+server = start()
+try:
+    tokens = {
+        id: expect(201, OPERATOR, "POST", "/registrars", {"id": id})["token"]
+        for id in [LOSING, GAINING]
+    }
+    expect(200, OPERATOR, "PUT", "/policy", {"response_seconds": 1})
+    expect(400, OPERATOR, "POST", "/domains", {"name": "a." * 32_000 + "a", "registrar": LOSING})
+    with ThreadPoolExecutor(32) as callers, ThreadPoolExecutor(32) as lockers:
+        register = lambda name: expect(201, OPERATOR, "POST", "/domains", {"name": name, "registrar": LOSING})
+        list(callers.map(register, names))
+        kept = list(callers.map(lambda pair: is_kept(*pair, lockers), enumerate(names)))
+
+    # The last deadlines pass while the server is down.
+    server.kill()
+    server.wait()
+    time.sleep(1)
+    server = start()
+    give_up = time.monotonic() + 60
+    while expect(200, OPERATOR, "GET", "/transfers?pending=true&limit=1")["items"]:
+        assert time.monotonic() < give_up, "the deadlines weren't processed"
+        time.sleep(0.1)
+
+    holders = [(domain["name"], domain["registrar"]) for domain in list_all("/domains?")]
+    assert holders == [(name, LOSING if stays else GAINING) for name, stays in zip(names, kept)]
+    transfers = sorted(list_all("/transfers?"), key=lambda transfer: transfer["domain"])
+    assert [transfer["domain"] for transfer in transfers] == names
+    for transfer, stays in zip(transfers, kept):
+        assert transfer["status"] == ("rejected" if stays else "auto_approved"), transfer
+        assert (transfer["closed_at"] < transfer["deadline"]) == stays, transfer
+    assert list_all(f"/domains/{names[0]}/history?")[-1]["action"] == "auto_approved"
+
+    server.terminate()
+    assert server.wait(60) == 0, "the server didn't stop cleanly"
+finally:
+    server.kill()
