@@ -6,6 +6,7 @@ import server/http
 import server/jobs
 import server/rules
 import server/saved_state { Tx }
+import server/store
 import ./names { DomainName }
 import ./state { database, State }
 import ./transfers
@@ -20,7 +21,8 @@ pub fn add_job(edit router: http.Router<Text>) {
 // acts on the domain as it should be by now. This is a change of its own so that it's kept when the
 // write is refused: once a rejection is called late, setting the clock back can't let it in.
 pub fn catch_up_transfer(id: Str) {
-  if database.state().transfers.get(id) is some(transfer) and transfer.is_due(Clock.now()) {
+  saved = store.read_state(database.state(), state => state.transfers.get(id))
+  if saved is some(transfer) and transfer.is_due(Clock.now()) {
     database.change(rules.no_caller(), (state, tx) => settle(edit state, edit tx, id))
   }
 }

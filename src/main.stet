@@ -9,6 +9,7 @@ import system
 import server/config
 import server/http
 import server/saved_state
+import server/saved_state_disk
 import ./access
 import ./answers
 import ./deadlines
@@ -43,7 +44,8 @@ pub fn main() {
 
   // Check the settings first, since opening the data may upgrade it, and that can't be undone.
   http_config.validate(host)
-  with settings.Given = settings.give(daily_quota), saved_state.Store = database.open() {
+  with settings.Given = settings.give(daily_quota),
+      saved_state.Store = saved_state_disk.open(database) {
     cores.each(config.core_count(port), _ => {
       http.serve(
         host,

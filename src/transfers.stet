@@ -132,8 +132,8 @@ fn list(
   })
 }
 
-fn page_of<Order: store.Order<Text, Transfer, store.InMemory>>(
-  take rows: store.Iter<Text, Transfer, store.InMemory, Order>,
+fn page_of<Order: store.Order<Text, Transfer, store.OnDisk>>(
+  take rows: store.Iter<Text, Transfer, store.OnDisk, Order>,
   wanted: paging.Wanted,
 ) -> Page<TransferView> {
   Page.of(rows.page(wanted.from, wanted.limit, (id, transfer) => some(view(id, transfer))))

@@ -3,56 +3,14 @@
 
 Set DOMAINS to try a larger registry.
 """
-import http.client
-import json
 import os
 import subprocess
-import threading
 import time
 from concurrent.futures import ThreadPoolExecutor
 
-OPERATOR = "the-operator-token-for-this-script"
+from support.desk import OPERATOR, add_registrar, call, environment, expect, list_all, longest_name, start
+
 DOMAINS = int(os.environ.get("DOMAINS", "1200"))
-connections = threading.local()
-
-
-def environment(token):
-    return {**os.environ, "OPERATOR_TOKEN": token}
-
-
-def start():
-    with open("server.log", "a") as log:
-        started = subprocess.Popen(
-            [os.environ["PROGRAM"]], env=environment(OPERATOR), stdout=subprocess.PIPE, stderr=log
-        )
-    assert started.stdout.readline().startswith(b"ready"), "the server didn't start"
-    return started
-
-
-def call(token, method, path, body=None):
-    """Returns the status and the JSON. Each thread keeps a connection to the current server."""
-    if getattr(connections, "server", None) is not server:
-        connections.server = server
-        connections.open = http.client.HTTPConnection("127.0.0.1", os.environ["PORT"], timeout=60)
-    headers = {"authorization": f"Bearer {token}", "content-type": "application/json"}
-    connections.open.request(method, path, body and json.dumps(body), headers)
-    response = connections.open.getresponse()
-    return response.status, json.loads(response.read())
-
-
-def expect(status, *request):
-    got, body = call(*request)
-    assert got == status, (request[1:3], got, body)
-    return body
-
-
-def list_all(path):
-    items, cursor = [], ""
-    while cursor is not None:
-        page = expect(200, OPERATOR, "GET", f"{path}limit=1000&from={cursor}")
-        items += page["items"]
-        cursor = page["next"]
-    return items
 
 
 def race_lock_and_request(name, pool):
@@ -80,17 +38,14 @@ def is_kept(index, name, pool):
 
 # The longest ids and names that are allowed.
 LOSING, GAINING = "l" * 63, "g" * 63
-names = [f"{index:061}." + ".".join(["x" * 63] * 3) for index in range(DOMAINS)]
+names = [longest_name(index) for index in range(DOMAINS)]
 
 weak = subprocess.run([os.environ["PROGRAM"]], env=environment("short"), capture_output=True, timeout=60)
 assert weak.returncode == 2 and b"OPERATOR_TOKEN" in weak.stderr, weak
 
 server = start()
 try:
-    tokens = {
-        id: expect(201, OPERATOR, "POST", "/registrars", {"id": id})["token"]
-        for id in [LOSING, GAINING]
-    }
+    tokens = {id: add_registrar(id) for id in [LOSING, GAINING]}
     expect(200, OPERATOR, "PUT", "/policy", {"response_seconds": 1})
     expect(400, OPERATOR, "POST", "/domains", {"name": "a." * 32_000 + "a", "registrar": LOSING})
     with ThreadPoolExecutor(32) as callers, ThreadPoolExecutor(32) as lockers:

@@ -1,0 +1,59 @@
+"""Starts the built server and calls it."""
+import http.client
+import json
+import os
+import subprocess
+import threading
+
+OPERATOR = "the-operator-token-for-this-script"
+connections = threading.local()
+current = None
+
+
+def longest_name(index):
+    return f"{index:061}." + ".".join(["x" * 63] * 3)
+
+
+def add_registrar(id):
+    """Returns its token."""
+    return expect(201, OPERATOR, "POST", "/registrars", {"id": id})["token"]
+
+
+def environment(token):
+    return {**os.environ, "OPERATOR_TOKEN": token}
+
+
+def start():
+    global current
+    with open("server.log", "a") as log:
+        current = subprocess.Popen(
+            [os.environ["PROGRAM"]], env=environment(OPERATOR), stdout=subprocess.PIPE, stderr=log
+        )
+    assert current.stdout.readline().startswith(b"ready"), "the server didn't start"
+    return current
+
+
+def call(token, method, path, body=None):
+    """Returns the status and the JSON. Each thread keeps a connection to the current server."""
+    if getattr(connections, "server", None) is not current:
+        connections.server = current
+        connections.open = http.client.HTTPConnection("127.0.0.1", os.environ["PORT"], timeout=60)
+    headers = {"authorization": f"Bearer {token}", "content-type": "application/json"}
+    connections.open.request(method, path, body and json.dumps(body), headers)
+    response = connections.open.getresponse()
+    return response.status, json.loads(response.read())
+
+
+def expect(status, *request):
+    got, body = call(*request)
+    assert got == status, (request[1:3], got, body)
+    return body
+
+
+def list_all(path):
+    items, cursor = [], ""
+    while cursor is not None:
+        page = expect(200, OPERATOR, "GET", f"{path}limit=1000&from={cursor}")
+        items += page["items"]
+        cursor = page["next"]
+    return items
