@@ -1,8 +1,8 @@
 # Notes
 
 ## Open questions
-- **When is a rejection "received"?** When the desk takes it up, in the one order that all changes share. A slow disk doesn't delay that, but time on the network, or queued at an overloaded server, counts against the sender. A rejection is only sure to be kept once it has been answered with 200.
-- **Should an outage extend a deadline?** It doesn't. A deadline that passes while the service is down is an approval, though the registrar couldn't have answered.
+- **When is a rejection "received"?** When the desk takes it up, in the one order that all changes share. Waiting for the disk to save it doesn't count against the sender, but time on the network, or queued at an overloaded server, does. A rejection is only sure to be kept once it has been answered with 200.
+- **Should an outage extend a deadline?** It doesn't. A deadline that passes while the service is down, or can't save, is an approval, though the registrar couldn't have answered.
 - **Should a request need the customer's authorization code?** SPEC.md has none, so any registrar may ask for any unlocked name. Only a lock or a rejection stops it.
 - **Where do names and registrars come from?** SPEC.md doesn't say, so the operator enters both. Neither can be deleted.
 
@@ -14,3 +14,17 @@
 5. Nobody can request a domain that I've locked. If a lock races a request, the one that's recorded first wins and the other is refused.
 6. Nobody acts in my name, or outside their role.
 7. Every change to a domain is in its history, and history is never rewritten.
+
+## Other rules
+- A domain name is ASCII, with at least two labels and at most 253 bytes. Capitals and a final dot are ignored. An international name goes in its `xn--` form.
+- Names are independent of each other: a.example.com doesn't move with example.com.
+- A registrar's id is 1 to 63 lower-case letters, digits and inner hyphens.
+- The operator can't request, answer, cancel, lock or unlock for a registrar.
+- A transfer is 404 to a registrar that has no part in it.
+- A domain arrives unlocked, and can be requested again at once, as it can after a rejection or a cancellation.
+- Locking a locked domain, or unlocking one that isn't locked, succeeds and adds nothing to its history. Refused attempts aren't in the history either.
+- In history, `by` is "registry:operator" for the operator, and null for an automatic approval. That approval's `at` and `closed_at` are when it was recorded, which may be after the deadline.
+- Transfers are listed oldest first, except that the operator's pending ones go by deadline.
+- Nobody is notified of a request, so a registrar has to poll `GET /transfers?pending=true`.
+- A refused request or unlock also spends the quota. The quota refills steadily, and in full at a restart. Over it, the reply is 429. Answers and locks never spend it.
+- Setting the clock back gives more time to a transfer whose approval hasn't been recorded, but reopens none that has.

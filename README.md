@@ -1,3 +1,86 @@
 # Domain Transfer Desk
 
-An HTTP service where registrars request, approve and reject transfers of domain names.
+An HTTP service where registrars move domain names between them. The gaining registrar requests a transfer, and the losing one has until a deadline to approve or reject it. Silence approves it. A registrar can lock its domains against requests. The registry's operator sets the response period and reviews each name's history.
+
+## Running it
+
+    stet build
+    export OPERATOR_TOKEN=$(openssl rand -hex 24)
+    tmp/main &
+
+| Setting | Default | |
+|-|-|-|
+| `OPERATOR_TOKEN` | required | The operator's token, of at least 16 bytes |
+| `HOST`, `PORT` | 127.0.0.1, 8080 | Where it listens. Put a proxy with TLS in front of it |
+| `HOSTS` | | The host names that it answers to |
+| `DATA` | data | The folder for its data |
+| `DAILY_QUOTA` | 100000 | How many transfer requests and unlocks one registrar may send in a day |
+
+A whole transfer, from the same shell:
+
+    call() { token=$1 path=$2; shift 2; curl -s -H "authorization: Bearer $token" "127.0.0.1:8080$path" "$@"; }
+    field() { python3 -c "import json, sys; print(json.load(sys.stdin)['$1'])"; }
+
+    ann=$(call $OPERATOR_TOKEN /registrars --json '{"id": "ann"}' | field token)
+    bo=$(call $OPERATOR_TOKEN /registrars --json '{"id": "bo"}' | field token)
+    call $OPERATOR_TOKEN /domains --json '{"name": "example.com", "registrar": "ann"}'
+
+    id=$(call $bo /transfers --json '{"domain": "example.com"}' | field id)
+    call $ann '/transfers?pending=true'
+    call $ann /transfers/$id/approve -X POST
+    call $OPERATOR_TOKEN /domains/example.com/history
+
+## The API
+
+Every route but `GET /healthz` needs `authorization: Bearer TOKEN`.
+
+| Route | Who | |
+|-|-|-|
+| `POST /registrars` `{"id"}` | operator | Adds a registrar. The reply has its `token`, which is shown only once |
+| `POST /registrars/:id/token` | operator | Replaces its token |
+| `GET /registrars` | operator | Lists the registrars |
+| `PUT /policy` `{"response_seconds"}` | operator | Sets the response period, from a second to 365 days. It starts at five days |
+| `GET /policy` | any | Shows it |
+| `POST /domains` `{"name", "registrar"}` | operator | Registers a name |
+| `GET /domains/:name` | any | Its `registrar` and `status`: `unlocked`, `locked` or `pending` |
+| `GET /domains` | any | A registrar's own domains, or all of them for the operator |
+| `GET /domains/:name/history` | operator | Its events, oldest first |
+| `PUT`, `DELETE /domains/:name/lock` | its registrar | Locks or unlocks it |
+| `POST /transfers` `{"domain"}` | another registrar | Requests a transfer to the caller |
+| `POST /transfers/:id/approve`, `/reject` | losing registrar | Answers it |
+| `POST /transfers/:id/cancel` | gaining registrar | Withdraws it |
+| `GET /transfers/:id` | either side, operator | Its `status` is `pending`, `approved`, `auto_approved`, `rejected` or `canceled` |
+| `GET /transfers` | any | A registrar's own transfers, or all of them for the operator. Add `?pending=true` for the open ones |
+
+A list is `{"items", "next"}`. Pass `next` as `?from=` for the following page, and `?limit=` for up to 1,000 items in place of 100.
+
+A refusal is `{"error", "message"}`. A 409's `error` is `locked`, `transfer_pending`, `already_yours`, `too_late`, `already_approved`, `already_rejected`, `already_canceled` or `already_exists`. A write can carry an `idempotency-key` header, so that retrying it within a day doesn't do it twice. Keys have their own 409s, and a limit of 100,000 a day for each caller.
+
+## Deadlines, cancellations and races
+
+- **The deadline** is the time of the request plus the response period at that time. A later change to the period doesn't move it.
+- **The exact instant is too late.** An answer counts only before the deadline, to the millisecond.
+- **A cancellation** is an answer like the others: it has to come before the deadline, and before any other answer.
+- **A background job records automatic approvals,** and catches up after a restart. If it's behind, a write to the domain or the transfer records the approval first. Reads show only what's been saved, so they may say `pending` until then.
+- **A lock and a request exclude each other.** Whichever is recorded second gets 409. To stop a pending transfer, reject it and then lock the domain.
+
+## What's proved
+
+These hold for every change that any route or job can save, starting from an empty store. They trust the store, the sign-in and the machine's clock.
+
+- A transfer that's been rejected, canceled or approved never changes again, so no automatic approval follows a rejection.
+- Only the losing registrar approves or rejects, and only the gaining one cancels, each before the deadline. Automatic approval never comes before the deadline, and a deadline never moves.
+- A domain always has one registrar, which exists. That changes when a transfer to the new one is approved, and at no other time.
+- A domain has at most one pending transfer, and is never both locked and pending. A transfer only opens on an unlocked domain, and only a domain's registrar locks or unlocks it.
+- Only the operator adds registrars and names, replaces tokens or sets the period.
+- Each change to a domain adds an event to its history, with the right time, caller and registrar. No event is edited or removed.
+
+The functions behind the routes are also proved not to refuse a timely answer from the right side, a fair request or a fair lock, and to approve a due transfer when they're given one.
+
+## What's only tested
+
+- That the job finds every due transfer, and that each route calls the right function.
+- That acknowledged changes survive crashes, power losses and disk faults, and that racing callers get the right replies.
+- Sign-in, who may read what, the replies' contents, the action and transfer that an event names, unlocking, the spelling of names and the quota.
+
+The tests compare the service with a plain model, simulate faults and races, and run the built program with 30,000 pending transfers in 64 MB of memory.
