@@ -61,7 +61,7 @@ A refusal is `{"error", "message"}`. A 409's `error` is `locked`, `transfer_pend
 - **The deadline** is the time of the request plus the response period at that time. A later change to the period doesn't move it.
 - **The exact instant is too late.** An answer counts only before the deadline, to the millisecond.
 - **A cancellation** is an answer like the others: it has to come before the deadline, and before any other answer.
-- **A background job records automatic approvals,** and catches up after a restart. If it's behind, a write to the domain or the transfer records the approval first. Reads show only what's been saved, so they may say `pending` until then.
+- **A background job records automatic approvals,** and catches up after a restart. If it's behind, a request, a lock, an unlock or a late answer records the approval before it replies. Reads show only what's been saved, so they may say `pending` until then.
 - **A lock and a request exclude each other.** Whichever is recorded second gets 409. To stop a pending transfer, reject it and then lock the domain.
 
 ## What's proved

@@ -34,11 +34,15 @@ fn cancel(caller: SignedIn<Text>, request: Request, id: Str) -> Response {
 }
 
 fn respond(caller: SignedIn<Text>, request: Request, id: Str, answer: Answer) -> Response {
-  deadlines.catch_up_transfer(id)
   database.write(request, caller, (state, tx) => {
     tx.allow_when_full()  // Otherwise a full store would turn a rejection into silence.
     http.json_of(200, transfers.view(id, give(edit state, tx, id, answer)))
-  })
+  }) catch e {
+    // This comes after the write, so that it can't delay an answer that's in time. It comes before
+    // the reply, so that once an answer is called late, setting the clock back can't let it in.
+    if e.status == 409 { deadlines.catch_up_transfer(id) }
+    fail e
+  }
 }
 
 // The answer counts as received at `tx.now`.

@@ -32,7 +32,9 @@ test "each answer belongs to one side" {
       expect refusal(other_side.post("{transfer}/{verb}", "")) == "403 not_allowed"
       expect refusal(operator().post("{transfer}/{verb}", "")) == "403 not_allowed"
       expect cy.post("{transfer}/{verb}", "").status() == 404
-      expect ann.post("/transfers/unknown/{verb}", "").status() == 404
+      for unknown in ["unknown", "f".repeat(4000)] {
+        expect ann.post("/transfers/{unknown}/{verb}", "").status() == 404
+      }
     }
 
     expect holder() == "ann pending"

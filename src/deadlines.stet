@@ -17,9 +17,8 @@ pub fn add_job(edit router: http.Router<Text>) {
   )
 }
 
-// The job can run late, as after a restart. So a route calls one of these two before its write, and
-// acts on the domain as it should be by now. This is a change of its own so that it's kept when the
-// write is refused: once a rejection is called late, setting the clock back can't let it in.
+// The job can run late, as after a restart, so a route that writes does its work for the one
+// transfer that it's about. That's a change of its own, so it's kept even if the write is refused.
 pub fn catch_up_transfer(id: Str) {
   saved = store.read_state(database.state(), state => state.transfers.get(id))
   if saved is some(transfer) and transfer.is_due(Clock.now()) {

@@ -90,7 +90,7 @@ pub type State {
   pub registrars: store.Table<Text, Registrar, store.InMemory, RegistrarIndexes> = store.Table(),
   pub domains: store.Table<DomainName, Domain, store.InMemory, DomainIndexes> = store.Table(),
   pub transfers: store.Table<Text, Transfer, store.OnDisk, TransferIndexes> = store.Table(),
-  // numbered from 1
+  // Each name's events are numbered from 1.
   pub history: store.Table<(DomainName, Int), Event, store.OnDisk> = store.Table(),
   pub response_seconds: ResponseSeconds = 5 * 86_400,
 }
