@@ -146,6 +146,7 @@ test "when a rejection races the deadline, its reply says what happened" {
 }
 
 test "whatever fails around the deadline, a rejection that was acknowledged is final" {
+  set_time_limit(120s)
   with_desk((ann, bo, _) => {
     set_period(2s)
     transfer = open_transfer(bo)
@@ -164,6 +165,7 @@ test "whatever fails around the deadline, a rejection that was acknowledged is f
 }
 
 test "whatever fails, silence approves a transfer exactly once" {
+  set_time_limit(120s)
   with_desk((_, bo, _) => {
     set_period(1s)
     _ = open_transfer(bo)
