@@ -7,7 +7,7 @@
 - **Where do names and registrars come from?** SPEC.md doesn't say, so the operator enters both. Neither can be deleted.
 
 ## Rules that must always hold
-1. If I reject a transfer in time, I keep the domain. Nothing approves that transfer later, even after a restart.
+1. If I reject a transfer in time, I keep the domain, whatever I've spent of my quota or my idempotency keys. Nothing approves that transfer later, even after a restart.
 2. If I stay silent until the deadline, the domain moves, and never sooner. A late answer can't undo that.
 3. A domain always has exactly one registrar, and only an approved transfer changes it.
 4. A domain has at most one pending transfer.
@@ -27,4 +27,5 @@
 - Transfers are listed oldest first, except that the operator's pending ones go by deadline.
 - Nobody is notified of a request, so a registrar has to poll `GET /transfers?pending=true`.
 - A refused request or unlock also spends the quota. The quota refills steadily, and in full at a restart. Over it, the reply is 429. Answers and locks never spend it.
+- A registrar that has used up its idempotency keys can still lock, unlock and request without one.
 - Setting the clock back gives more time to a transfer whose approval hasn't been recorded, but reopens none that has.

@@ -2,6 +2,7 @@
 // registrar may cancel it.
 import error
 import server/http { Request, Response, SignedIn }
+import server/rules
 import server/saved_state { Tx }
 import server/verbs { Verbs }
 import ./access
@@ -33,10 +34,14 @@ fn cancel(caller: SignedIn<Text>, request: Request, id: Str) -> Response {
   respond(caller, request, id, :cancel)
 }
 
+// The store would refuse an idempotency key that's been used or is over the caller's limit, and
+// that would turn a rejection into silence. So it isn't given the key. A closed transfer never
+// changes, so a retry can be answered from the transfer itself.
 fn respond(caller: SignedIn<Text>, request: Request, id: Str, answer: Answer) -> Response {
-  database.write(request, caller, (state, tx) => {
-    tx.allow_when_full()  // Otherwise a full store would turn a rejection into silence.
-    http.json_of(200, transfers.view(id, give(edit state, tx, id, answer)))
+  may_be_retry = request.header("idempotency-key") is not none
+  database.write(request, rules.caller(caller).ignore_idempotency_key(), (state, tx) => {
+    tx.allow_when_full()  // A full store mustn't silence a rejection either.
+    http.json_of(200, transfers.view(id, give(edit state, tx, id, answer, may_be_retry)))
   }) catch e {
     // This comes after the write, so that it can't delay an answer that's in time. It comes before
     // the reply, so that once an answer is called late, setting the clock back can't let it in.
@@ -46,13 +51,20 @@ fn respond(caller: SignedIn<Text>, request: Request, id: Str, answer: Answer) ->
 }
 
 // The answer counts as received at `tx.now`.
-fn give(edit state: State, tx: Tx, id: Str, answer: Answer) -> Transfer {
-  // The right side's answer is always taken before the deadline, and no other answer is.
+fn give(edit state: State, tx: Tx, id: Str, answer: Answer, may_be_retry: Bool) -> Transfer {
+  // The right side's answer is always taken before the deadline, and no other answer is. A retry of
+  // the one that was taken succeeds again, and changes nothing.
+  spec was_open = (old state).transfers.row(id)?.status == :pending
   claim succeeds
     == ((old state).transfers.row(id) is some(was)
-      and was.status == :pending
-      and tx.now < was.deadline
-      and tx.user_id == if answer == :cancel { was.gaining } else { was.losing })
+      and tx.user_id == (if answer == :cancel { was.gaining } else { was.losing })
+      and if was_open {
+        tx.now < was.deadline
+      } else {
+        may_be_retry and was.status == answer.status
+      })
+
+  claim if not was_open { identical(state, old state) }
 
   // What's saved is the answer that was given, and only an approval moves the domain.
   claim if succeeds {
@@ -60,8 +72,11 @@ fn give(edit state: State, tx: Tx, id: Str, answer: Answer) -> Transfer {
       and (result.status == :approved) == (answer == :approve)
       and (result.status == :rejected) == (answer == :reject)
       and (result.status == :canceled) == (answer == :cancel)
-      and state.domains.row(result.domain)?.registrar
-        == if answer == :approve { result.gaining } else { result.losing }
+  }
+
+  claim if succeeds and was_open {
+    state.domains.row(result.domain)?.registrar
+      == if answer == :approve { result.gaining } else { result.losing }
   }
 
   transfer = error.found(state.transfers.get(id))
@@ -76,6 +91,7 @@ fn give(edit state: State, tx: Tx, id: Str, answer: Answer) -> Transfer {
     fail error.forbidden("That answer isn't yours to give.", code: "not_allowed")
   }
 
+  if may_be_retry and transfer.status == answer.status { return transfer }
   if transfer.is_due(tx.now) { fail too_late() }
   match transfer.status {
     :pending => transfers.close(edit state, tx, id, transfer, answer.status)

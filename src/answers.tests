@@ -1,6 +1,9 @@
 import tasks
-import server/scenarios
-import ./desk { actions, ask, holder, lock_path, open_transfer, operator, refusal, with_desk }
+import server/scenarios { day, move_clock, power_loss, set_disk_fault, start, wait }
+import ./desk {
+  actions, ask, holder, lock_path, open_transfer, operator, refusal, set_up_desk, with_desk,
+  with_key, with_two_keys,
+}
 
 with scenarios
 
@@ -71,5 +74,71 @@ test "of three answers at once, exactly one counts" {
 
     expect holder() == if status == "approved" { "bo unlocked" } else { "ann unlocked" }
     expect actions() == ["registered", "requested", status]
+  })
+}
+
+test "no idempotency key stands in the way of an answer" {
+  with_two_keys(() => {
+    (ann, bo, _) = set_up_desk()
+    for key in ["first", "second"] {
+      expect with_key(ann, key).delete(lock_path).status() == 200
+      expect ann.post("{open_transfer(with_key(bo, key))}/reject", "").status() == 200
+    }
+
+    expect refusal(with_key(ann, "third").put(lock_path, "")) == "429 too_many"
+    expect refusal(ask(with_key(bo, "third"))) == "429 too_many"
+
+    (caller, verb, status) =
+      each((ann, "approve", "approved"), (ann, "reject", "rejected"), (bo, "cancel", "canceled"))
+    key = each("third", "first", "")
+    transfer = open_transfer(bo)
+    expect with_key(caller, key).post("{transfer}/{verb}", "").status() == 200
+    wait(day * 6)
+    expect bo.get(transfer).text_at("status") == status
+  })
+}
+
+test "an answer that's retried under a key gets its first reply, and no other answer does" {
+  with_desk((ann, bo, cy) => {
+    answers = [(ann, "approve", bo), (ann, "reject", bo), (bo, "cancel", ann)]
+    (caller, verb, other_side) = answers[each(0..3)]
+    transfer = open_transfer(bo)
+    first = with_key(caller, "k").post("{transfer}/{verb}", "")
+    move_clock(day * 6)
+    next = open_transfer(cy)
+
+    again = with_key(caller, "k").post("{transfer}/{verb}", "")
+    expect again.status() == 200 and again.body == first.body
+    expect with_key(other_side, "k").post("{transfer}/{verb}", "").status() == 403
+    expect with_key(operator(), "k").post("{transfer}/{verb}", "").status() == 403
+    expect with_key(cy, "k").post("{transfer}/{verb}", "").status() == 404
+    status = first.text_at("status")
+    for (side, other_verb, _) in answers {
+      if other_verb == verb { continue }
+      expect refusal(with_key(side, "l").post("{transfer}/{other_verb}", ""))
+        == "409 already_{status}"
+    }
+
+    expect cy.get(next).text_at("status") == "pending"
+    expect actions() == ["registered", "requested", status, "requested"]
+  })
+}
+
+test "a retry isn't told that its rejection counts until that has been saved" {
+  with_desk((ann, bo, _) => {
+    transfer = open_transfer(bo)
+    set_disk_fault(:slow(5s))
+    _ = tasks.all(
+      () => with_key(ann, "k").post("{transfer}/reject", ""),
+      () => {
+        wait(1s)
+        expect with_key(ann, "k").post("{transfer}/reject", "").status() == 200
+        power_loss()
+      },
+    )
+
+    set_disk_fault(:ok)
+    start([])
+    expect bo.get(transfer).text_at("status") == "rejected"
   })
 }

@@ -1,5 +1,6 @@
 // Helpers for the scenes, which run the real server on a simulated network, disk and clock.
 import json
+import server/saved_state
 import server/scenarios { Reply, TestClient, as_user }
 import ./main
 
@@ -7,6 +8,20 @@ const operator_token = "the-operator's-token-for-tests"
 
 pub fn with_server(scene: fn()) {
   scenarios.run(main.main, settings: ["OPERATOR_TOKEN={operator_token}"], scene)
+}
+
+fn main_with_two_keys() -> u8 {
+  main.serve(saved_state.Options { max_idempotency_keys_per_caller: 2 }) catch _ { return 1 }
+  0
+}
+
+// Each caller may use two idempotency keys a day, in place of 100,000.
+pub fn with_two_keys(scene: fn()) {
+  scenarios.run(main_with_two_keys, settings: ["OPERATOR_TOKEN={operator_token}"], scene)
+}
+
+pub fn with_key(client: TestClient, key: Str) -> TestClient {
+  client.with_header("idempotency-key", key)
 }
 
 pub fn with_token(name: Str, token: Str) -> TestClient {
@@ -38,11 +53,16 @@ pub fn refusal(reply: Reply) -> Text { "{reply.status()} {reply.text_at("error")
 pub const domain_path = "/domains/a.example"
 pub const lock_path = "/domains/a.example/lock"
 
-// Starts with the registrars Ann, Bo and Cy, of whom Ann has the domain.
+// Adds the registrars Ann, Bo and Cy, of whom Ann has the domain.
+pub fn set_up_desk() -> (TestClient, TestClient, TestClient) {
+  registrars = (add_registrar("ann"), add_registrar("bo"), add_registrar("cy"))
+  add_domain("a.example", "ann")
+  registrars
+}
+
 pub fn with_desk(scene: fn(TestClient, TestClient, TestClient)) {
   with_server(() => {
-    (ann, bo, cy) = (add_registrar("ann"), add_registrar("bo"), add_registrar("cy"))
-    add_domain("a.example", "ann")
+    (ann, bo, cy) = set_up_desk()
     scene(ann, bo, cy)
   })
 }

@@ -34,7 +34,9 @@ fn add_routes(edit router: http.Router<Text>) {
   router.health("/healthz", () => true)
 }
 
-pub fn main() {
+pub fn main() { serve(saved_state.Options {}) }
+
+pub fn serve(store_options: saved_state.Options) {
   system.private_file_modes()
   host = settings.host("HOST") else "127.0.0.1"
   port = settings.port("PORT") else 8080
@@ -45,7 +47,7 @@ pub fn main() {
   // Check the settings first, since opening the data may upgrade it, and that can't be undone.
   http_config.validate(host)
   with settings.Given = settings.give(daily_quota),
-      saved_state.Store = saved_state_disk.open(database) {
+      saved_state.Store = saved_state_disk.open(database, store_options) {
     cores.each(config.core_count(port), _ => {
       http.serve(
         host,

@@ -4,7 +4,7 @@ import server/request_search
 import server/scenarios { move_clock, power_loss, start, wait }
 import ./desk {
   actions, add_domain, add_registrar, ask, holder, lock_path, operator, set_period, with_desk,
-  with_server,
+  with_key, with_server,
 }
 
 with scenarios
@@ -146,9 +146,8 @@ test "the service agrees with a plain model" (steps: Steps) {
 
 test "whatever fails, a request that's retried under its key opens one transfer" {
   with_desk((_, bo, _) => {
-    with_key = bo.with_header("idempotency-key", "k")
-    _ = simulate(() => ask(with_key))
-    expect ask(with_key).status() == 201
+    _ = simulate(() => ask(with_key(bo, "k")))
+    expect ask(with_key(bo, "k")).status() == 201
     expect actions() == ["registered", "requested"]
   })
 }

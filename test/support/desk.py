@@ -33,12 +33,14 @@ def start():
     return current
 
 
-def call(token, method, path, body=None):
+def call(token, method, path, body=None, key=None):
     """Returns the status and the JSON. Each thread keeps a connection to the current server."""
     if getattr(connections, "server", None) is not current:
         connections.server = current
         connections.open = http.client.HTTPConnection("127.0.0.1", os.environ["PORT"], timeout=60)
     headers = {"authorization": f"Bearer {token}", "content-type": "application/json"}
+    if key:
+        headers["idempotency-key"] = key
     connections.open.request(method, path, body and json.dumps(body), headers)
     response = connections.open.getresponse()
     return response.status, json.loads(response.read())
