@@ -13,7 +13,7 @@
 4. A domain has at most one pending transfer.
 5. Nobody can request a domain that I've locked. If a lock races a request, the one that's recorded first wins and the other is refused.
 6. Nobody acts in my name, or outside their role.
-7. Every change to a domain is in its history, and history is never rewritten.
+7. Every change to a domain is in its history, once, with what was done and in which transfer. Nothing else is, and history is never rewritten.
 
 ## Other rules
 - A domain name is ASCII, with at least two labels and at most 253 bytes. Capitals and a final dot are ignored. An international name goes in its `xn--` form.

@@ -62,6 +62,13 @@ test "each change to a domain is the next event in its history" {
 
   untrue = each(saved_state.fake_tx("bo", noon), saved_state.fake_tx(operator, noon - 1s))
   expect broken_rule(before, operator, noon, (s, _) => register(edit s, untrue, "ann")) == rule
+
+  misplaced = broken_rule(before, operator, noon, (s, tx) => {
+    register(edit s, tx, "bo")
+    s.domains.put(name, unrecorded)
+  })
+
+  expect misplaced == rule
 }
 
 test "history is never rewritten" {
@@ -73,7 +80,12 @@ test "history is never rewritten" {
 }
 
 fn set_domain(edit state: State, tx: Tx, registrar: Str, status: DomainStatus) {
-  state.record(tx, name, Domain { registrar, status }, :locked)
+  state.record(
+    tx,
+    name,
+    Domain { registrar, status },
+    if status == :locked { :locked } else { :unlocked },
+  )
 }
 
 fn with_lock() -> State {
@@ -105,7 +117,7 @@ const to_bo = Transfer { domain: name, losing: "ann", gaining: "bo", requested_a
 
 fn open(edit state: State, tx: Tx, id: Str, transfer: Transfer) {
   state.transfers.put(id, transfer)
-  set_domain(edit state, tx, "ann", :pending(id))
+  state.record(tx, name, Domain { registrar: "ann", status: :pending(id) }, :requested, id)
 }
 
 // Bo has asked for Ann's domain, in the transfer "t".
@@ -134,7 +146,7 @@ test "a registrar requests a transfer for itself, of another's unlocked domain" 
 
 fn close(edit state: State, tx: Tx, status: TransferStatus, registrar: Str) {
   state.transfers.put("t", Transfer { ..to_bo, status, closed_at: tx.now })
-  set_domain(edit state, tx, registrar, :unlocked)
+  state.record(tx, name, Domain { registrar }, status.action, "t")
 }
 
 fn broken_by_closing(by: Str, now: Moment, status: TransferStatus, registrar: Str) -> Text? {
@@ -186,6 +198,76 @@ test "nobody loses a domain without a chance to refuse" {
   before.domains.put(name, Domain { registrar: "cy", status: :pending("t") })
   expect broken_rule(before, "ann", noon, (s, tx) => close(edit s, tx, :approved, "bo"))
     == "nobody loses a domain without a chance to refuse"
+}
+
+const untrue_event = "an event says what happened to its domain"
+
+// Gives the latest event this action and transfer.
+fn retell(edit state: State, action: Action, transfer: Text?) {
+  _ = state.history.update((name, state.history.count_under(name)), event => {
+    event.action = action
+    event.transfer = transfer
+  })
+}
+
+fn make_change(edit state: State, tx: Tx, action: Action) {
+  match action {
+    :registered => register(edit state, tx, "ann")
+    :locked => set_domain(edit state, tx, "ann", :locked)
+    :unlocked => set_domain(edit state, tx, "ann", :unlocked)
+    :requested => open(edit state, tx, "t", to_bo)
+    :approved => close(edit state, tx, :approved, "bo")
+    :rejected => close(edit state, tx, :rejected, "ann")
+    :canceled => close(edit state, tx, :canceled, "ann")
+    :auto_approved => close(edit state, tx, :auto_approved, "bo")
+  }
+}
+
+test "an event has its change's action and transfer, and no others" {
+  (action, transfer, before, by, now): (Action, Text?, State, Text, Moment) = each(
+    (:registered, none, with_registrars(), operator, noon),
+    (:locked, none, with_domain(), "ann", noon),
+    (:unlocked, none, with_lock(), "ann", noon),
+    (:requested, "t", with_domain(), "bo", noon),
+    (:approved, "t", with_transfer(), "ann", noon),
+    (:rejected, "t", with_transfer(), "ann", noon),
+    (:canceled, "t", with_transfer(), "bo", noon),
+    (:auto_approved, "t", with_transfer(), "", deadline),
+  )
+  transfers: List<Text?> = [none, "t", "u"]
+  for told_action in Action.all {
+    for told_transfer in transfers {
+      broken = broken_rule(before, by, now, (s, tx) => {
+        make_change(edit s, tx, action)
+        retell(edit s, told_action, told_transfer)
+      })
+
+      is_true = told_action == action and told_transfer == transfer
+      expect if is_true { broken is none } else { broken == untrue_event }
+    }
+  }
+}
+
+test "an automatic approval is in nobody's name" {
+  expect broken_by_closing(each("ann", "bo", operator), deadline, :auto_approved, "bo")
+    == untrue_event
+}
+
+test "there is no event for a change that never happened" {
+  before = each(with_registrars(), with_domain(), with_lock(), with_transfer())
+  event = Event { at: noon, action: each(Action.all), by: "ann", registrar: "ann" }
+  next = (name, before.history.count_under(name) + 1)
+  expect broken_rule(before, "ann", noon, (s, _) => s.history.insert(next, event)) == untrue_event
+}
+
+test "a change has just one event" {
+  extra = each((name, 0), (name, 3), (DomainName("b.example"), 1))
+  broken = broken_rule(with_domain(), "ann", noon, (s, tx) => {
+    set_domain(edit s, tx, "ann", :locked)
+    s.history.insert(extra, Event { at: noon, action: :locked, by: "ann", registrar: "ann" })
+  })
+
+  expect broken == untrue_event
 }
 
 test "the instant of the deadline belongs to the automatic approval" {

@@ -115,6 +115,14 @@ pub State is saved_state.Stored {
       tx.keeps_rule("history is never rewritten", history.all_old_rows(before.history, _ => false))
     proved require kept_history
 
+    events_are_true = history.all_changes(before.history, ((name, number), _, now) => {
+      event = now else return false
+      number == before.history.count_under(name) + 1
+        and tells_change(event, before.domains.get(name), domains.get(name), after)
+    })
+
+    tx.guard_rule("an event says what happened to its domain", events_are_true)
+
     // The guarded rules are proved too, but only from a state that's consistent. The `if` leaves
     // out the tests that break a rule on purpose.
     if not tx.skips_proof {
@@ -124,6 +132,8 @@ pub State is saved_state.Stored {
       proved require if before.is_consistent() { only_own_locks }
       proved require if before.is_consistent() { only_approved_moves }
       proved require if before.is_consistent() { nobody_is_robbed }
+      proved require if before.is_consistent() { events_are_true }
+      proved require no_transfer_goes_untold(before, after)
     }
   }
 }
@@ -159,6 +169,41 @@ fn could_have_refused(before: State, tx: Tx, domain: Domain) -> Bool {
   asked.losing == domain.registrar
     and asked.closed_at is none
     and (tx.user_id == domain.registrar or tx.now >= asked.deadline)
+}
+
+// Whether the event has the action and the transfer that took a domain from `was` to `now`.
+fn tells_change(event: Event, was: Domain?, now: Domain?, after: State) -> Bool {
+  match (was?.status, now?.status) {
+    (none, some(:unlocked)) => event.action == :registered and event.transfer is none
+    (some(:unlocked), some(:locked)) => event.action == :locked and event.transfer is none
+    (some(:locked), some(:unlocked)) => event.action == :unlocked and event.transfer is none
+    (some(:unlocked), some(:pending(id))) => event.action == :requested and event.transfer == id
+    (some(:pending(id)), some(:unlocked)) => event.transfer == id
+      and after.transfers.get(id) is some(closed)
+      and tells_closing(event, closed)
+    else => false
+  }
+}
+
+fn tells_closing(event: Event, closed: Transfer) -> Bool {
+  match closed.status {
+    :pending => false
+    :approved => event.action == :approved
+    :rejected => event.action == :rejected
+    :canceled => event.action == :canceled
+    :auto_approved => event.action == :auto_approved and event.by == ""
+  }
+}
+
+// The rules on history start from the domain. This starts from the transfer, so it would notice one
+// that opened or closed without touching its domain.
+spec fn no_transfer_goes_untold(before: State, after: State) -> Bool {
+  every id: Text {
+    if after.transfers.row(id) is some(transfer) and before.transfers.row(id) != transfer {
+      next = (transfer.domain, before.history.count_in(:under(transfer.domain)) + 1)
+      after.history.row(next)?.transfer == id
+    }
+  }
 }
 
 fn domain_after(id: Str, transfer: Transfer) -> Domain {
