@@ -79,6 +79,12 @@ fn give(edit state: State, tx: Tx, id: Str, answer: Answer, may_be_retry: Bool) 
       == if answer == :approve { result.gaining } else { result.losing }
   }
 
+  claim if succeeds {
+    state.domains.differs_only_at((old state).domains, result.domain)
+  }
+
+  claim state.transfers.differs_only_at((old state).transfers, id)
+
   transfer = error.found(state.transfers.get(id))
   if not access.may_see(tx.user_id, tx.role, transfer) { fail error.not_found() }
 

@@ -33,10 +33,13 @@ pub fn catch_up_domain(name: DomainName) {
 // Approves the transfer if it's due. The row is read again here, because an answer that came in
 // time may have been recorded since the caller looked.
 fn settle(edit state: State, edit tx: Tx, id: Str) {
+  claim succeeds
   claim if (old state).transfers.row(id) is some(was) {
     if was.status == :pending and (old tx).now >= was.deadline {
       state.transfers.row(id)?.status == :auto_approved
         and state.domains.row(was.domain)?.registrar == was.gaining
+        and state.domains.differs_only_at((old state).domains, was.domain)
+        and state.transfers.differs_only_at((old state).transfers, id)
     } else {
       identical(state, old state)
     }

@@ -36,7 +36,12 @@ fn lock(edit state: State, tx: Tx, name: DomainName) -> Domain {
     == ((old state).domains.row(name) is some(was)
       and was.registrar == tx.user_id
       and was.status is not :pending(_))
-  claim if succeeds { state.domains.row(name)?.status == :locked }
+  claim if succeeds {
+    result == Domain { registrar: tx.user_id, status: :locked }
+      and state.domains.row(name) == result
+  }
+
+  claim state.domains.differs_only_at((old state).domains, name)
 
   var domain = own_domain(state, tx, name)
   match domain.status {
@@ -52,6 +57,18 @@ fn lock(edit state: State, tx: Tx, name: DomainName) -> Domain {
 }
 
 fn unlock(edit state: State, tx: Tx, name: DomainName) -> Domain {
+  // A domain's registrar can always lift its lock, and nobody else can.
+  spec was = (old state).domains.row(name)
+  claim succeeds == (was?.registrar == tx.user_id)
+  claim if succeeds { state.domains.row(name) == result }
+  claim if succeeds and was?.status == :locked {
+    result == Domain { registrar: tx.user_id, status: :unlocked }
+  } else {
+    identical(state, old state)  // In particular, an unlock doesn't end a pending transfer.
+  }
+
+  claim state.domains.differs_only_at((old state).domains, name)
+
   var domain = own_domain(state, tx, name)
   if domain.status is :locked {
     domain.status = :unlocked

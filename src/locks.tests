@@ -1,5 +1,8 @@
 import server/scenarios
-import ./desk { actions, holder, lock_path, operator, refusal, with_desk }
+import ./desk {
+  actions, add_domain, holder, lock_path, operator, refusal, set_up_desk, with_desk, with_key,
+  with_two_keys,
+}
 
 with scenarios
 
@@ -22,5 +25,29 @@ test "nobody else locks or unlocks it" {
     expect refusal(other.delete(lock_path)) == "403 not_allowed"
     expect holder() == "ann locked"
     expect ann.put("/domains/unknown.example/lock", "").status() == 404
+  })
+}
+
+test "an unlock that's retried under its key doesn't lift a later lock" {
+  with_desk((ann, _, _) => {
+    for _ in 0..2 {
+      expect ann.put(lock_path, "").status() == 200
+      expect with_key(ann, "k").delete(lock_path).status() == 200
+    }
+
+    expect holder() == "ann locked"
+  })
+}
+
+test "a registrar that has used up its keys can lock, unlock and request without one" {
+  with_two_keys(() => {
+    (ann, _, _) = set_up_desk()
+    add_domain("b.example", "bo")
+    for key in ["first", "second"] { expect with_key(ann, key).put(lock_path, "").status() == 200 }
+    expect refusal(with_key(ann, "third").delete(lock_path)) == "429 too_many"
+
+    expect ann.delete(lock_path).text_at("status") == "unlocked"
+    expect ann.put(lock_path, "").text_at("status") == "locked"
+    expect ann.post("/transfers", `{"domain":"b.example"}`).status() == 201
   })
 }

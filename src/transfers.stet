@@ -55,6 +55,8 @@ fn open(edit state: State, tx: Tx, id: Str, name: DomainName) -> Transfer {
       and was.registrar != tx.user_id
       and was.status == :unlocked)
   claim if succeeds { state.transfers.row(id) == result and result.domain == name }
+  claim state.domains.differs_only_at((old state).domains, name)
+  claim state.transfers.differs_only_at((old state).transfers, id)
 
   if not state.registrars.has(tx.user_id) {
     fail error.forbidden("Only a registrar may request a transfer.", code: "not_allowed")
