@@ -5,15 +5,14 @@ import server/http { Request, Response, SignedIn }
 import server/rules
 import server/saved_state { Tx }
 import server/verbs { Verbs }
-import ./access
 import ./deadlines
 import ./state { database, State, Transfer, TransferStatus }
 import ./transfers
 
-table Answer | status: TransferStatus {
-  approve    | :approved
-  reject     | :rejected
-  cancel     | :canceled
+pub table Answer | status: TransferStatus {
+  approve        | :approved
+  reject         | :rejected
+  cancel         | :canceled
 }
 
 pub fn add_routes(edit router: http.Router<Text>) {
@@ -51,7 +50,7 @@ fn respond(caller: SignedIn<Text>, request: Request, id: Str, answer: Answer) ->
 }
 
 // The answer counts as received at `tx.now`.
-fn give(edit state: State, tx: Tx, id: Str, answer: Answer, may_be_retry: Bool) -> Transfer {
+pub fn give(edit state: State, tx: Tx, id: Str, answer: Answer, may_be_retry: Bool) -> Transfer {
   // The right side's answer is always taken before the deadline, and no other answer is. A retry of
   // the one that was taken succeeds again, and changes nothing.
   spec was_open = (old state).transfers.row(id)?.status == :pending
@@ -85,9 +84,7 @@ fn give(edit state: State, tx: Tx, id: Str, answer: Answer, may_be_retry: Bool) 
 
   claim state.transfers.differs_only_at((old state).transfers, id)
 
-  transfer = error.found(state.transfers.get(id))
-  if not access.may_see(tx.user_id, tx.role, transfer) { fail error.not_found() }
-
+  transfer = transfers.find(state, tx.user_id, tx.role, id)
   entitled = match answer {
     :approve | :reject => transfer.losing
     :cancel => transfer.gaining

@@ -6,7 +6,7 @@ import server/verbs { Verbs }
 import ./access { Operator }
 import ./names { DomainName, RegistrarId }
 import ./paging { Page }
-import ./state { database, Domain }
+import ./state { database, Domain, State }
 
 pub fn add_routes(edit router: http.Router<Text>) {
   router.write("POST /domains", register)
@@ -47,7 +47,11 @@ fn register(caller: Operator, request: Request, new: NewDomain) -> Response {
 
 // Any caller may look up any name, since a registrar has to before it asks for one.
 fn show(_: SignedIn<Text>, request: Request, name: DomainName) -> DomainView {
-  view(name, error.found(database.read(request, state => state.domains.get(name))))
+  database.read(request, state => look_up(state, name))
+}
+
+pub fn look_up(state: State, name: DomainName) -> DomainView {
+  view(name, error.found(state.domains.get(name)))
 }
 
 fn list(caller: SignedIn<Text>, request: Request, wanted: paging.Wanted) -> Page<DomainView> {

@@ -31,7 +31,7 @@ fn delete_lock(caller: SignedIn<Text>, request: Request, name: DomainName) -> Re
   })
 }
 
-fn lock(edit state: State, tx: Tx, name: DomainName) -> Domain {
+pub fn lock(edit state: State, tx: Tx, name: DomainName) -> Domain {
   claim succeeds
     == ((old state).domains.row(name) is some(was)
       and was.registrar == tx.user_id
@@ -56,7 +56,7 @@ fn lock(edit state: State, tx: Tx, name: DomainName) -> Domain {
   domain
 }
 
-fn unlock(edit state: State, tx: Tx, name: DomainName) -> Domain {
+pub fn unlock(edit state: State, tx: Tx, name: DomainName) -> Domain {
   // A domain's registrar can always lift its lock, and nobody else can.
   spec was = (old state).domains.row(name)
   claim succeeds == (was?.registrar == tx.user_id)

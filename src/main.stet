@@ -17,6 +17,7 @@ import ./domains
 import ./history
 import ./locks
 import ./policy
+import ./privacy
 import ./quota
 import ./registrars
 import ./state { database, operator_role }

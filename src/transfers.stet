@@ -10,7 +10,7 @@ import ./deadlines
 import ./names { DomainName }
 import ./paging { Page }
 import ./quota
-import ./state { database, Domain, State, Transfer, TransferStatus }
+import ./state { database, operator_role, Domain, State, Transfer, TransferStatus }
 
 pub fn add_routes(edit router: http.Router<Text>) {
   router.write("POST /transfers", create)
@@ -48,7 +48,7 @@ fn create(caller: SignedIn<Text>, request: Request, new: NewTransfer) -> Respons
 }
 
 // Opens a transfer of the domain to the caller, under an unused id.
-fn open(edit state: State, tx: Tx, id: Str, name: DomainName) -> Transfer {
+pub fn open(edit state: State, tx: Tx, id: Str, name: DomainName) -> Transfer {
   claim succeeds
     == ((old state).registrars.row(tx.user_id) is not none
       and (old state).domains.row(name) is some(was)
@@ -107,11 +107,20 @@ pub fn already_pending() -> error.Error {
   error.conflict("A transfer of the domain is pending.", code: "transfer_pending")
 }
 
-// To a registrar that has no part in it, a transfer doesn't exist.
 fn show(caller: SignedIn<Text>, request: Request, id: Str) -> TransferView {
-  transfer = error.found(database.read(request, state => state.transfers.get(id)))
-  if not access.may_see(caller.id, caller.role, transfer) { fail error.not_found() }
-  view(id, transfer)
+  view(id, database.read(request, state => find(state, caller.id, caller.role, id)))
+}
+
+// To a registrar that has no part in it, a transfer doesn't exist.
+pub fn find(state: State, user_id: Str, role: Int, id: Str) -> Transfer {
+  claim succeeds
+    == (state.transfers.row(id) is some(saved)
+      and (role == operator_role or user_id == saved.losing or user_id == saved.gaining))
+  claim if succeeds { state.transfers.row(id) == result }
+
+  transfer = error.found(state.transfers.get(id))
+  if not access.may_see(user_id, role, transfer) { fail error.not_found() }
+  transfer
 }
 
 data Filter is http.Query { pending: Bool = false }
