@@ -9,6 +9,9 @@ import ./paging { Page }
 import ./state { database, Action, Event }
 
 pub fn add_routes(edit router: http.Router<Text>) {
+  // History names the transfers and their registrars.
+  claim before http.Router.adds(_, route, _) { route.entry is :staff }
+
   router.read("GET /domains/:name/history", list)
 }
 

@@ -24,6 +24,10 @@ import ./state { database, operator_role }
 import ./transfers
 
 fn add_routes(edit router: http.Router<Text>) {
+  claim before http.Router.adds(_, route, _) {
+    route.entry is :credential | :staff or route.text == "GET /healthz"
+  }
+
   registrars.add_routes(edit router)
   domains.add_routes(edit router)
   history.add_routes(edit router)

@@ -132,20 +132,38 @@ fn list(
   filter: Filter,
   wanted: paging.Wanted,
 ) -> Page<TransferView> {
-  database.read(request, state => {
-    match (access.is_operator(caller), filter.pending) {
-      (true, false) => page_of(state.transfers.all(), wanted)
-      (true, true) => page_of(state.transfers.all_by(it => it.deadline.index), wanted)
-      (false, false) => page_of(state.transfers.all_with_key(it => it.party, caller.id), wanted)
-      (false, true) =>
-        page_of(state.transfers.all_with_key(it => it.pending_party, caller.id), wanted)
-    }
-  })
+  database.read(request, state => listed(state, caller.id, caller.role, filter, wanted))
 }
 
-fn page_of<Order: store.Order<Text, Transfer, store.OnDisk>>(
-  take rows: store.Iter<Text, Transfer, store.OnDisk, Order>,
+fn listed(
+  state: State,
+  user_id: Str,
+  role: Int,
+  filter: Filter,
   wanted: paging.Wanted,
 ) -> Page<TransferView> {
-  Page.of(rows.page(wanted.from, wanted.limit, (id, transfer) => some(view(id, transfer))))
+  claim if succeeds and role != operator_role {
+    every item in result.items { item.losing == user_id or item.gaining == user_id }
+  }
+
+  match (role == operator_role, filter.pending) {
+    (true, false) => page_of(state.transfers.all(), user_id, role, wanted)
+    (true, true) => page_of(state.transfers.all_by(it => it.deadline.index), user_id, role, wanted)
+    (false, false) =>
+      page_of(state.transfers.all_with_key(it => it.party, user_id), user_id, role, wanted)
+    (false, true) =>
+      page_of(state.transfers.all_with_key(it => it.pending_party, user_id), user_id, role, wanted)
+  }
+}
+
+// A proof doesn't know which rows an index on disk has, so each one is checked.
+fn page_of<Order: store.Order<Text, Transfer, store.OnDisk>>(
+  take rows: store.Iter<Text, Transfer, store.OnDisk, Order>,
+  user_id: Str,
+  role: Int,
+  wanted: paging.Wanted,
+) -> Page<TransferView> {
+  Page.of(rows.page(wanted.from, wanted.limit, (id, transfer) => {
+    if access.may_see(user_id, role, transfer) { some(view(id, transfer)) } else { none }
+  }))
 }
