@@ -1,140 +1,278 @@
 // Compares the whole service with a plain model.
-import server/scenarios { move_clock, power_loss, start, wait }
-import ./desk { actions, ask, holder, lock_path, set_period, with_desk }
+import json
+import random
+import server/scenarios { Reply, TestClient, move_clock, power_loss, start, wait }
+import ./desk { add_domain, operator, refusal, set_period, with_desk, with_key }
 
 with scenarios
 
+const registrars: List<Text> = ["ann", "bo", "cy"]
+
+// One name begins with the first and another ends with it, so a loose match would mix them up.
+// They're in the order that lists use.
+table Name | path: Str       | first_owner: Int {
+  plain    | "a.example"     | 0
+  longer   | "a.example.net" | 0
+  child    | "www.a.example" | 1
+}
+
 // Callers are named by where they stand, so that random steps often come from the right one.
 type Who = owner | next | other
-type Verb = approve | reject | cancel
+
+table Verb | status: Str {
+  approve  | "approved"
+  reject   | "rejected"
+  cancel   | "canceled"
+}
 
 type Step =
-  | request(Who)
-  | answer(Who, Verb, is_latest: Bool)
-  | lock(Who)
-  | unlock(Who)
+  | request(Name, Who)
+  | answer(Name, Who, Verb, is_latest: Bool, has_key: Bool)
+  | lock(Name, Who)
+  | unlock(Name, Who)
   | pass_time(job_runs: Bool)
   | set_period(is_long: Bool)
   | crash
 
-type Steps = List<Step> where it.size <= 40
+data ModelTransfer {
+  id: Text,
+  name: Name,
+  losing: Int,
+  gaining: Int,
+  deadline: Int,
+  status: Text = "pending",
+}
 
-data ModelTransfer { losing: Int, gaining: Int, deadline: Int, is_open: Bool = true }
+// Each event is a line with the fields in `event_fields`.
+data ModelDomain { owner: Int, is_locked: Bool = false, history: List<Text> = [] }
 
-// One domain among three registrars, written from the spec's words. Here the deadline is never
-// processed late. Times are in seconds, and each method returns the HTTP status to expect.
+const event_fields = "number action by registrar transfer"
+
+// Three domains among three registrars, written from the spec's words. Here the deadline is never
+// processed late. Times are in seconds, and each call returns the `outcome` to expect.
 data Model {
   now: Int = 0,
   period: Int = 1500,
-  owner: Int = 0,
-  is_locked: Bool = false,
+  domains: List<ModelDomain> = [],
   transfers: List<ModelTransfer> = [],
-  history: List<Text> = ["registered"],
 }
 
-fn Model.caller(self, who: Who) -> Int { (@owner + Int(who)) % 3 }
-fn Model.is_pending(self) -> Bool { @transfers.any(transfer => transfer.is_open) }
+fn Model.caller(self, name: Name, who: Who) -> Int { (@domains[Int(name)].owner + Int(who)) % 3 }
 
-fn Model.request(edit self, by: Int) -> Int {
-  if by == @owner or @is_locked or @is_pending() { return 409 }
-  @transfers.push(ModelTransfer { losing: @owner, gaining: by, deadline: @now + @period })
-  @history.push("requested")
-  201
+fn Model.status(self, name: Name) -> Text {
+  if @transfers.any(it => it.name == name and it.status == "pending") { return "pending" }
+  if @domains[Int(name)].is_locked { "locked" } else { "unlocked" }
 }
 
-fn Model.answer(edit self, by: Int, verb: Verb, at: Int) -> Int {
-  edit transfer = @transfers[at]
-  if by != transfer.losing and by != transfer.gaining { return 404 }
-  if (verb == :cancel) != (by == transfer.gaining) { return 403 }
-  if not transfer.is_open { return 409 }
-  transfer.is_open = false
-  if verb == :approve { @owner = transfer.gaining }
-  @history.push(match verb {
-    :approve => "approved"
-    :reject => "rejected"
-    :cancel => "canceled"
-  })
-
-  200
+fn Model.note(edit self, name: Name, action: Str, by: Str, transfer: Str = "null") {
+  edit domain = @domains[Int(name)]
+  domain.history.push(
+    "{domain.history.size + 1} {action} {by} {registrars[domain.owner]} {transfer}"
+  )
 }
 
-fn Model.set_lock(edit self, by: Int, wanted: Bool) -> Int {
-  if by != @owner { return 403 }
-  if wanted and @is_pending() { return 409 }
-  if wanted != @is_locked {
-    @history.push(if wanted { "locked" } else { "unlocked" })
+fn Model.register(edit self, name: Name) {
+  @domains.push(ModelDomain { owner: name.first_owner })
+  @note(name, "registered", "registry:operator")
+}
+
+fn Model.request(edit self, name: Name, by: Int, id: Str) -> Text {
+  losing = @domains[Int(name)].owner
+  if by == losing { return "409 already_yours" }
+  if @status(name) == "locked" { return "409 locked" }
+  if @status(name) == "pending" { return "409 transfer_pending" }
+  @transfers.push(ModelTransfer { id, name, losing, gaining: by, deadline: @now + @period })
+  @note(name, "requested", registrars[by], id)
+  "201 pending"
+}
+
+fn Model.close(edit self, at: Int, status: Str, by: Str) {
+  @transfers[at].status = status
+  ModelTransfer { id, name, gaining, .. } = @transfers[at]
+  if status is "approved" | "auto_approved" { @domains[Int(name)].owner = gaining }
+  @note(name, status, by, id)
+}
+
+fn Model.answer(edit self, at: Int, by: Int, verb: Verb, has_key: Bool) -> Text {
+  ModelTransfer { losing, gaining, status, .. } = @transfers[at]
+  if by != losing and by != gaining { return "404 not_found" }
+  if (verb == :cancel) != (by == gaining) { return "403 not_allowed" }
+  if has_key and status == verb.status { return "200 {status}" }
+  if status == "auto_approved" { return "409 too_late" }
+  if status != "pending" { return "409 already_{status}" }
+  @close(at, verb.status, registrars[by])
+  "200 {verb.status}"
+}
+
+fn Model.set_lock(edit self, name: Name, by: Int, wanted: Bool) -> Text {
+  if by != @domains[Int(name)].owner { return "403 not_allowed" }
+  if wanted and @status(name) == "pending" { return "409 transfer_pending" }
+  if wanted != @domains[Int(name)].is_locked {
+    @domains[Int(name)].is_locked = wanted
+    @note(name, @status(name), registrars[by])
   }
 
-  @is_locked = wanted
-  200
+  "200 {@status(name)}"
 }
 
 fn Model.pass(edit self, seconds: Int) {
   @now += seconds
-  for edit transfer in @transfers {
-    if transfer.is_open and transfer.deadline <= @now {
-      transfer.is_open = false
-      @owner = transfer.gaining
-      @history.push("auto_approved")
+  for at in 0..@transfers.size {
+    if @transfers[at].status == "pending" and @transfers[at].deadline <= @now {
+      @close(at, "auto_approved", "null")
     }
   }
 }
 
+// As in "200 locked" or "409 too_late".
+fn outcome(reply: Reply) -> Text {
+  if reply.status() >= 400 { refusal(reply) } else { "{reply.status()} {reply.text_at("status")}" }
+}
+
+// Reads every page of a list, and returns a line with these fields for each item.
+fn lines(viewer: TestClient, path: Str, fields: Str) -> List<Text> {
+  var found = List<Text>(), cursor = ""
+  loop {
+    page = json.parse(viewer.get("{path}limit=10&from={cursor}").body)
+    for item in page.at("items").items() {
+      found.push(fields.words().map(field => item.at(field).json().replace("\"", "")).join(" "))
+    }
+
+    cursor = page.at("next").opt_text() else return found
+  }
+}
+
+fn Model.expect_domains(self, viewer: TestClient, names: [Name]) {
+  expect lines(viewer, "/domains?", "name registrar status")
+    == names.map(name => "{name.path} {registrars[@domains[Int(name)].owner]} {@status(name)}")
+}
+
+fn expect_transfers(viewer: TestClient, path: Str, transfers: [ModelTransfer]) {
+  expect lines(viewer, path, "id domain losing gaining status") == transfers.map(it => {
+    "{it.id} {it.name.path} {registrars[it.losing]} {registrars[it.gaining]} {it.status}"
+  })
+}
+
+// Compares every list that any caller can read.
+fn Model.expect_same_lists(self, clients: [TestClient]) {
+  for name in Name.all {
+    expect lines(operator(), "/domains/{name.path}/history?", event_fields)
+      == @domains[Int(name)].history
+  }
+
+  @expect_domains(operator(), Name.all)
+  expect_transfers(operator(), "/transfers?", @transfers)
+  pending = @transfers.filter(it => it.status == "pending")
+  expect_transfers(operator(), "/transfers?pending=true&", pending.sorted_by(it => it.deadline))
+
+  for who, client in clients {
+    @expect_domains(client, Name.all.filter(name => @domains[Int(name)].owner == who))
+    own = @transfers.filter(it => it.losing == who or it.gaining == who)
+    expect_transfers(client, "/transfers?", own)
+    expect_transfers(client, "/transfers?pending=true&", own.filter(it => it.status == "pending"))
+  }
+}
+
+// Takes a step in both the service and the model, and compares the replies.
+//
 // Time passes 50 minutes at a step, and no period is a multiple of that. So the moments that the
 // requests themselves take never decide a deadline.
-test "the service agrees with a plain model" (steps: Steps) {
-  set_time_limit(120s)
-  with_desk((ann, bo, cy) => {
-    clients = [ann, bo, cy]
-    var model = Model {}, paths = List<Text>()
-    set_period(Duration.from_seconds(model.period))
-    for step in steps {
-      match step {
-        :request(who) => {
-          by = model.caller(who)
-          reply = ask(clients[by])
-          expect reply.status() == model.request(by)
-          if reply.status() == 201 { paths.push("/transfers/{reply.text_at("id")}") }
-        }
-        :answer(who, verb, is_latest) => if not paths.is_empty() {
-          (by, at) = (model.caller(who), if is_latest { paths.size - 1 } else { 0 })
-          reply = clients[by].post("{paths[at]}/{verb.name}", "")
-          expect reply.status() == model.answer(by, verb, at)
-        }
-        :lock(who) => {
-          by = model.caller(who)
-          expect clients[by].put(lock_path, "").status() == model.set_lock(by, true)
-        }
-        :unlock(who) => {
-          by = model.caller(who)
-          expect clients[by].delete(lock_path).status() == model.set_lock(by, false)
-        }
-        :pass_time(job_runs) => {
-          model.pass(3000)
-          move_clock(3000s)
-          if job_runs { wait(3s) }
-        }
-        :set_period(is_long) => {
-          model.period = if is_long { 4500 } else { 1500 }
-          set_period(Duration.from_seconds(model.period))
-        }
-        :crash => {
-          power_loss()
-          start([])
-        }
+fn Model.take_step(edit self, clients: [TestClient], step: Step) {
+  match step {
+    :request(name, who) => {
+      by = @caller(name, who)
+      reply = clients[by].post("/transfers", json.object().put("domain", name.path).finish())
+      id = if reply.status() == 201 { reply.text_at("id") } else { "" }
+      expect outcome(reply) == @request(name, by, id)
+    }
+    :answer(name, who, verb, is_latest, has_key) => {
+      found = if is_latest {
+        @transfers.find_last_where(it => it.name == name)
+      } else {
+        @transfers.find_where(it => it.name == name)
+      }
+
+      at = found else return
+      by = @caller(name, who)
+      client = if has_key { with_key(clients[by], "k") } else { clients[by] }
+      reply = client.post("/transfers/{@transfers[at].id}/{verb.name}", "")
+      expect outcome(reply) == @answer(at, by, verb, has_key)
+    }
+    :lock(name, who) => {
+      by = @caller(name, who)
+      expect outcome(clients[by].put("/domains/{name.path}/lock", "")) == @set_lock(name, by, true)
+    }
+    :unlock(name, who) => {
+      by = @caller(name, who)
+      expect outcome(clients[by].delete("/domains/{name.path}/lock")) == @set_lock(name, by, false)
+    }
+    :pass_time(job_runs) => {
+      @pass(3000)
+      move_clock(3000s)
+      if job_runs {
+        wait(3s)
+        @expect_same_lists(clients)
       }
     }
+    :set_period(is_long) => {
+      @period = if is_long { 4500 } else { 1500 }
+      set_period(Duration.from_seconds(@period))
+    }
+    :crash => {
+      power_loss()
+      start([])
+    }
+  }
+}
 
-    wait(3s)
-    status = if model.is_locked {
-      "locked"
-    } else if model.is_pending() {
-      "pending"
-    } else {
-      "unlocked"
+// A read may lag behind a deadline, so the lists are compared whenever the job has had its turn.
+fn play(steps: [Step]) -> Model {
+  var model = Model {}
+  with_desk((ann, bo, cy) => {
+    clients = [ann, bo, cy]
+    for name in Name.all {
+      if name != :plain { add_domain(name.path, registrars[name.first_owner]) }
+      model.register(name)
     }
 
-    expect holder() == "{["ann", "bo", "cy"][model.owner]} {status}"
-    expect actions() == model.history
+    set_period(Duration.from_seconds(model.period))
+    for step in steps { model.take_step(clients, step) }
+    wait(3s)
+    model.expect_same_lists(clients)
   })
+
+  model
+}
+
+type Steps = List<Step> where it.size <= 40
+
+test "the service agrees with a plain model" (steps: Steps) {
+  set_time_limit(120s)
+  _ = play(steps)
+}
+
+// Generated lists are short, and most of their steps are refused. These steps mostly get through.
+fn likely_step(edit rng: random.Rng) -> Step {
+  (name, verb) = (Name.all[rng.below(3)], Verb.all[rng.below(3)])
+  (anyone, rival) = (Who.all[rng.below(3)], Who.all[1 + rng.below(2)])
+  coin = rng.below(2) == 0
+  match rng.below(30) {
+    0..=8 => :request(name, rival)
+    9..=16 => :answer(name, if verb == :cancel { rival } else { :owner }, verb, true, coin)
+    17..=18 => :answer(name, anyone, verb, false, coin)
+    19..=20 => :lock(name, :owner)
+    21..=24 => :unlock(name, :owner)
+    25..=26 => :pass_time(coin)
+    27..=28 => :set_period(coin)
+    else => :crash
+  }
+}
+
+test "the service agrees with the model over a long history" {
+  set_time_limit(120s)
+  var rng = random.new(each(1, 2, 3))
+  model = play(List.filled_by(200, _ => likely_step(edit rng)))
+  for status in ["approved", "rejected", "canceled", "auto_approved"] {
+    expect model.transfers.any(it => it.status == status)
+  }
 }
