@@ -2,6 +2,7 @@
 // registrar may cancel it.
 import error
 import server/http { Request, Response, SignedIn }
+import server/rate
 import server/rules
 import server/saved_state { Tx }
 import server/verbs { Verbs }
@@ -37,9 +38,13 @@ fn cancel(caller: SignedIn<Text>, request: Request, id: Str) -> Response {
 // that would turn a rejection into silence. So it isn't given the key. A closed transfer never
 // changes, so a retry can be answered from the transfer itself.
 fn respond(caller: SignedIn<Text>, request: Request, id: Str, answer: Answer) -> Response {
+  // A rejection mustn't be silenced by a quota or a full store either.
+  claim never uses rate.Rates
+  claim before give(_, _, _, _, _) { Tx.allow_when_full called }
+
   may_be_retry = request.header("idempotency-key") is not none
   database.write(request, rules.caller(caller).ignore_idempotency_key(), (state, tx) => {
-    tx.allow_when_full()  // A full store mustn't silence a rejection either.
+    tx.allow_when_full()
     http.json_of(200, transfers.view(id, give(edit state, tx, id, answer, may_be_retry)))
   }) catch e {
     // This comes after the write, so that it can't delay an answer that's in time. It comes before
