@@ -87,6 +87,9 @@ pub fn no_call_reveals_a_transfer(
   spec were_alike = tx.role != operator_role and look_alike(one, other, tx.user_id)
   in_one = outcome_of(edit one, tx, call)
   in_other = outcome_of(edit other, tx, call)
+
+  // For each kind of call, the replies match, and so does all that the caller may know of each
+  // table.
   prove if were_alike { identical(in_one, in_other) } by { cases call }
   prove if were_alike { domains_look_alike(one, other) } by { cases call }
   prove if were_alike { transfers_look_alike(one, other, tx.user_id) } by { cases call }
