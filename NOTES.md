@@ -4,6 +4,7 @@
 - **When is a rejection "received"?** When the desk takes it up, in the one order that all changes share. Waiting for the disk to save it doesn't count against the sender, but time on the network, or queued at an overloaded server, does. A rejection is only sure to be kept once it has been answered with 200.
 - **Should an outage extend a deadline?** It doesn't. A deadline that passes while the service is down, or can't save, is an approval, though the registrar couldn't have answered.
 - **Should a request need the customer's authorization code?** SPEC.md has none, so any registrar may ask for any unlocked name. Only a lock or a rejection stops it.
+- **May a transfer's id hint at other requests?** Ids sort in the order that they were made, which keeps lists oldest first. So an id counts the requests just before it in the same millisecond. After the clock is set back, it counts those since, and shows when the last one before that was. It never shows their domains or registrars. Random ids would hide that, but lists would need a new index.
 - **Where do names and registrars come from?** SPEC.md doesn't say, so the operator enters both. Neither can be deleted.
 
 ## Rules that must always hold
@@ -14,6 +15,8 @@
 5. Nobody can request a domain that I've locked. If a lock races a request, the one that's recorded first wins and the other is refused.
 6. Nobody acts in my name, or outside their role.
 7. Every change to a domain is in its history, once, with what was done and in which transfer. Nothing else is, and history is never rewritten.
+8. I can lift the lock on my domain, within my quota, and nobody else can.
+9. I learn nothing of a transfer in which I have no part, beyond the domain's public status and the hint in an id (above).
 
 ## Other rules
 - A domain name is ASCII, with at least two labels and at most 253 bytes. Capitals and a final dot are ignored. An international name goes in its `xn--` form.

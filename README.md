@@ -68,21 +68,42 @@ An approval, a rejection or a cancellation is never refused because of its key, 
 
 ## What's proved
 
-These hold for every change that any route or job can save, starting from an empty store. They trust the store, the sign-in and the machine's clock.
+### For every change that's saved
+
+These hold for every change that any route or job can save, starting from an empty store, and are also checked as it's saved. They trust the store, the sign-in and the machine's clock. Rows that were saved before a rule was added aren't checked again.
 
 - A transfer that's been rejected, canceled or approved never changes again, so no automatic approval follows a rejection.
 - Only the losing registrar approves or rejects, and only the gaining one cancels, each before the deadline. Automatic approval never comes before the deadline, and a deadline never moves.
 - A domain always has one registrar, which exists. That changes when a transfer to the new one is approved, and at no other time.
-- A domain has at most one pending transfer, and is never both locked and pending. A transfer only opens on an unlocked domain, and only a domain's registrar locks or unlocks it.
+- A transfer only opens on an unlocked domain, and only a domain's registrar locks or unlocks it.
 - Only the operator adds registrars and names, replaces tokens or sets the period.
-- Each change to a domain adds an event to its history, with the right time, caller and registrar. No event is edited or removed.
+- Each change to a domain adds exactly one event to its history, with the right time, caller, registrar, action and transfer. An automatic approval is in nobody's name. No other event is added, and none is edited or removed.
 
-The functions behind the routes are also proved not to refuse a timely answer from the right side, a fair request or a fair lock, and to approve a due transfer when they're given one.
+It's also proved, with no check at run time, that a domain has at most one pending transfer, is never both locked and pending, and has an event for each time that a transfer of it opens or closes.
+
+### That a fair call is taken
+
+The functions behind the routes never refuse these, and change no other domain:
+
+- an answer from the right side, before the deadline
+- a request for another registrar's unlocked domain
+- a lock by the domain's registrar, unless a transfer is pending
+- an unlock by the domain's registrar, which lifts a lock and does nothing else
+- the automatic approval of a transfer that's due
+
+Those proofs start once the change has its turn, and don't cover a panic or a disk that fails. Before that, a call can be refused because it's malformed or too large, its token was replaced, or the server is overloaded. A request, a lock or an unlock can also be refused for its idempotency key, and a request or an unlock for the quota or a store that's nearly full. An answer is proved to spend no quota, and to be allowed the store's reserve. That its key can't get it refused is only tested.
+
+### That transfers are private
+
+Take two stores that agree on the response period, each domain's registrar and public status, and one registrar's own account and transfers. Whatever that registrar looks up, locks, unlocks, requests or answers, it gets the same reply or refusal from both, and they still agree afterward. Also, its lists of transfers have only its own, history is a route for staff, and every route but `/healthz` needs a token.
+
+The proof in src/privacy.stet covers the functions that are listed there. It leaves out the handlers around them, `GET /domains` and how lists are paged, which are only tested. It says nothing of how long a reply takes, and it takes a new transfer's id as given. An id does give a little away (see NOTES.md).
 
 ## What's only tested
 
-- That the job finds every due transfer, and that each route calls the right function.
+- That the job finds every due transfer, and that each route calls the right function for the real caller.
 - That acknowledged changes survive crashes, power losses and disk faults, and that racing callers get the right replies.
-- Sign-in, who may read what, the replies' contents, the action and transfer that an event names, unlocking, the spelling of names and the quota.
+- That lists are complete, in order and up to date, and that a reply shows what was saved.
+- Sign-in, that only the operator is staff, idempotency keys, the spelling of names and the quota.
 
-The tests compare the service with a plain model, simulate faults and races, and run the built program with 30,000 pending transfers in 64 MB of memory.
+The tests compare every list with a plain model of three domains, simulate faults and races, and compare what an outsider is sent with and without a hidden transfer. Scripts run the built program with 30,000 pending transfers in 64 MB of memory, and with a registrar that has used all 100,000 of its keys.
