@@ -273,3 +273,20 @@ test "a change has just one event" {
 test "the instant of the deadline belongs to the automatic approval" {
   expect not to_bo.is_due(deadline - 1ms) and to_bo.is_due(deadline)
 }
+
+fn is_on_disk<K: store.SavedKey, V: Copy + Owned, In: store.Place<V>, By: store.Indexes<K, V>>(
+  _table: store.Table<K, V, In, By>,
+) -> Bool {
+  In.is_on_disk
+}
+
+// A table in memory would fill it in the end, and a rejection that can't be saved counts as
+// silence.
+test "only the registrars are kept in memory" {
+  // This has no `..`, so that a new field has to be listed here.
+  State { registrars, domains, transfers, history, response_seconds: _ } = State {}
+  expect not is_on_disk(registrars)  // Sign-in can't read the disk.
+  expect is_on_disk(domains)
+  expect is_on_disk(transfers)
+  expect is_on_disk(history)
+}
