@@ -106,4 +106,4 @@ The proof in src/privacy.stet covers the functions that are listed there. It lea
 - That lists are complete, in order and up to date, and that a reply shows what was saved.
 - Sign-in, that only the operator is staff, idempotency keys, the spelling of names and the quota.
 
-The tests compare every list with a plain model of three domains, simulate faults and races, and compare what an outsider is sent with and without a hidden transfer. Scripts run the built program with 30,000 pending transfers in 64 MB of memory, and with a registrar that has used all 100,000 of its keys.
+The tests compare every list with a plain model of three domains, simulate faults and races, and compare what an outsider is sent with and without a hidden transfer. Scripts run the built program with 30,000 pending transfers in 64 MB of memory, with more names than fit in memory, and with a registrar that has used all 100,000 of its keys.

@@ -27,7 +27,8 @@ pub fn catch_up_transfer(id: Str) {
 }
 
 pub fn catch_up_domain(name: DomainName) {
-  if database.state().domains.get(name)?.status is some(:pending(id)) { catch_up_transfer(id) }
+  saved = store.read_state(database.state(), state => state.domains.get(name))
+  if saved?.status is some(:pending(id)) { catch_up_transfer(id) }
 }
 
 // Approves the transfer if it's due. The row is read again here, because an answer that came in

@@ -84,11 +84,11 @@ pub data Event { at: Moment, action: Action, by: Text, registrar: Text, transfer
 
 pub type ResponseSeconds = Int where 1 <= it <= 365 * 86_400
 
-// Transfers and history only grow. In memory they would fill the store in the end, and a rejection
-// that can't be saved counts as silence.
+// Domains, transfers and history only grow. In memory they would fill the store in the end, and a
+// rejection that can't be saved counts as silence.
 pub type State {
   pub registrars: store.Table<Text, Registrar, store.InMemory, RegistrarIndexes> = store.Table(),
-  pub domains: store.Table<DomainName, Domain, store.InMemory, DomainIndexes> = store.Table(),
+  pub domains: store.Table<DomainName, Domain, store.OnDisk, DomainIndexes> = store.Table(),
   pub transfers: store.Table<Text, Transfer, store.OnDisk, TransferIndexes> = store.Table(),
   // Each name's events are numbered from 1.
   pub history: store.Table<(DomainName, Int), Event, store.OnDisk> = store.Table(),
