@@ -1,7 +1,7 @@
 // Helpers for the scenes, which run the real server on a simulated network, disk and clock.
 import json
 import server/saved_state
-import server/scenarios { Reply, TestClient, as_user }
+import server/scenarios { Reply, TestClient, as_user, main_host, wait }
 import ./main
 
 const operator_token = "the-operator's-token-for-tests"
@@ -91,4 +91,10 @@ pub fn open_transfer(registrar: TestClient) -> Text {
   opened = ask(registrar)
   expect opened.status() == 201
   "/transfers/{opened.text_at("id")}"
+}
+
+// Leaves the store only its reserve. `set_disk_fault(:full)` would refuse that too.
+pub fn fill_disk() {
+  wait(5s)  // The store sets its reserve aside in the background.
+  main_host().edit_disk(disk => { disk.free_bytes = 0 })
 }
