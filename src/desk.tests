@@ -97,4 +97,5 @@ pub fn open_transfer(registrar: TestClient) -> Text {
 pub fn fill_disk() {
   wait(5s)  // The store sets its reserve aside in the background.
   main_host().edit_disk(disk => { disk.free_bytes = 0 })
+  wait(1m)  // It takes a while to notice, too.
 }

@@ -1,6 +1,8 @@
 // When the disk fills, the store has a reserve. It's for registrars to defend their domains with.
-import server/scenarios { day, wait }
-import ./desk { add_domain, fill_disk, holder, open_transfer, with_desk, with_key }
+import server/scenarios { day, main_host, wait }
+import ./desk {
+  actions, add_domain, fill_disk, holder, lock_path, open_transfer, set_period, with_desk, with_key,
+}
 
 with scenarios
 
@@ -19,5 +21,40 @@ test "a registrar can't silence a rejection by repeating a lock on a full disk" 
     expect ann.post("{transfer}/reject", "").status() == 200
     wait(day * 6)
     expect holder() == "ann unlocked"
+  })
+}
+
+fn files() -> Map<Text, List<u8>> { main_host().edit_disk(disk => copy disk.files) }
+
+// So the reserve pays for at most one answer and one lock for each domain.
+test "on a full disk, a registrar's call is saved only if it locks a domain or ends a transfer" {
+  with_desk((ann, bo, cy) => {
+    transfer = open_transfer(bo)
+    status = each("pending", "unlocked", "locked")
+    if status != "pending" { expect ann.post("{transfer}/reject", "").status() == 200 }
+    if status == "locked" { expect ann.put(lock_path, "").status() == 200 }
+    fill_disk()
+
+    calls: List<(Text, Text, Text)> = [
+      ("PUT", lock_path, ""),
+      ("DELETE", lock_path, ""),
+      ("POST", "/transfers", `{"domain":"a.example"}`),
+      ("POST", "{transfer}/approve", ""),
+      ("POST", "{transfer}/reject", ""),
+      ("POST", "{transfer}/cancel", ""),
+    ]
+
+    first = each(0..6)
+    for turn in 0..12 {
+      (method, path, body) = calls[(first + turn) % 6]
+      for caller in [ann, bo, cy] {
+        (files_before, events_before) = (files(), actions().size)
+        _ = with_key(caller, "{turn}").call(method, path, body)
+        added = copy actions()[events_before..]
+        expect added.all(action => action is "locked" | "approved" | "rejected" | "canceled")
+        was_saved = files() != files_before
+        expect was_saved == not added.is_empty()
+      }
+    }
   })
 }
