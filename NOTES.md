@@ -31,4 +31,5 @@
 - Nobody is notified of a request, so a registrar has to poll `GET /transfers?pending=true`.
 - A refused request or unlock also spends the quota. The quota refills steadily, and in full at a restart. Over it, the reply is 429. Answers and locks never spend it.
 - A registrar that has used up its idempotency keys can still lock, unlock and request without one.
+- On a full disk, answers, automatic approvals and locks are saved in the store's reserve. Requests and unlocks get 507, and so does a lock of a locked domain under a new key.
 - Setting the clock back gives more time to a transfer whose approval hasn't been recorded, but reopens none that has.

@@ -18,7 +18,8 @@ pub fn add_routes(edit router: http.Router<Text>) {
 fn put_lock(caller: SignedIn<Text>, request: Request, name: DomainName) -> Response {
   deadlines.catch_up_domain(name)
   database.write(request, caller, (state, tx) => {
-    tx.allow_when_full()
+    // A repeated lock would only save its idempotency key, in space that a rejection may need.
+    if state.domains.get(name)?.status == :unlocked { tx.allow_when_full() }
     http.json_of(200, domains.view(name, lock(edit state, tx, name)))
   })
 }
