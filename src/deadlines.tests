@@ -125,6 +125,40 @@ test "a domain is its new registrar's from the deadline on, though the job hasn'
   })
 }
 
+test "a rejection that was called late stays late, though the clock had been set back a little" {
+  with_desk((ann, bo, _) => {
+    set_period(1m)
+    transfer = open_transfer(bo)
+    wait(40100ms)
+
+    // A change sees the fast clock, and the store's time then stands still past the deadline.
+    move_clock(30s)
+    set_period(2m)
+    move_clock(-30s)
+    expect refusal(ann.post("{transfer}/reject", "")) == "409 too_late"
+
+    move_clock(-1h)
+    expect ann.post("{transfer}/reject", "").status() == 409
+    expect holder() == "bo unlocked"
+  })
+}
+
+test "a domain is its new registrar's from the deadline on, though the request isn't saved yet" {
+  with_desk((_, bo, _) => {
+    set_period(1s)
+    set_disk_fault(:slow(5s))
+    (_, locked) = tasks.all(
+      () => ask(bo),
+      () => {
+        wait(2s)
+        bo.put(lock_path, "")
+      },
+    )
+
+    expect locked.status() == 200 and holder() == "bo locked"
+  })
+}
+
 test "when a rejection races the deadline, its reply says what happened" {
   with_desk((ann, bo, _) => {
     set_period(1s)
