@@ -1,7 +1,10 @@
 import tasks
-import server/scenarios { day, kill, move_clock, power_loss, set_disk_fault, start, wait }
+import server/scenarios {
+  Reply, TestClient, day, kill, move_clock, power_loss, set_disk_fault, start, wait,
+}
 import ./desk {
   actions, ask, holder, lock_path, open_transfer, operator, refusal, set_period, with_desk,
+  with_key,
 }
 
 with scenarios
@@ -206,5 +209,99 @@ test "whatever fails, silence approves a transfer exactly once" {
     simulate(() => wait(3s))
     wait(2m)
     expect holder() == "bo unlocked" and actions() == ["registered", "requested", "auto_approved"]
+  })
+}
+
+// Why a transfer's approval may be due and not yet recorded.
+type Lag = job_is_late | request_is_unsaved | clock_was_fast
+
+// Has Bo request the domain, and makes the call after the deadline.
+fn call_when_overdue(bo: TestClient, lag: Lag, call: fn() -> Reply) -> Reply {
+  match lag {
+    :job_is_late => {
+      _ = open_transfer(bo)
+      pass_deadline_unnoticed()
+      call()
+    }
+    :request_is_unsaved => {
+      set_period(1s)
+      set_disk_fault(:slow(5s))
+      (_, reply) = tasks.all(
+        () => ask(bo),
+        () => {
+          wait(2s)
+          call()
+        },
+      )
+
+      reply
+    }
+    :clock_was_fast => {
+      set_period(1m)
+      _ = open_transfer(bo)
+      wait(40100ms)
+      move_clock(30s)
+      set_period(2m)
+      move_clock(-30s)
+      call()
+    }
+  }
+}
+
+test "however its approval lags, an overdue domain is its new registrar's to every write" {
+  set_time_limit(120s)
+  with_desk((ann, bo, cy) => {
+    (caller, method, path, status, afterward) = each(
+      (ann, "PUT", lock_path, 403, "bo unlocked"),
+      (ann, "DELETE", lock_path, 403, "bo unlocked"),
+      (ann, "POST", "/transfers", 201, "bo pending"),
+      (bo, "PUT", lock_path, 200, "bo locked"),
+      (bo, "DELETE", lock_path, 200, "bo unlocked"),
+      (bo, "POST", "/transfers", 409, "bo unlocked"),
+      (cy, "POST", "/transfers", 201, "bo pending"),
+    )
+
+    body = if method == "POST" { `{"domain":"a.example"}` } else { "" }
+    client = if each(false, true) { with_key(caller, "k") } else { caller }
+    reply = call_when_overdue(bo, each(Lag.all), () => client.call(method, path, body))
+    expect reply.status() == status and holder() == afterward
+  })
+}
+
+test "whenever a fast clock is put right, the reply to an answer says what has been saved" {
+  set_time_limit(120s)
+  with_desk((ann, bo, _) => {
+    (caller, verb, status) =
+      each((ann, "approve", "approved"), (ann, "reject", "rejected"), (bo, "cancel", "canceled"))
+    set_period(20s)
+    transfer = open_transfer(bo)
+    wait(100ms)
+    set_disk_fault(:slow(200ms))
+
+    // The store's time stands still through a small step back, and follows a large one.
+    fast_by = each(30s, 1h)
+    corrected_after = each(20ms, 100ms, 300ms, 500ms)
+    move_clock(fast_by)
+    (_, reply, _) = tasks.all(
+      () => set_period(1m),
+      () => {
+        wait(50ms)
+        caller.post("{transfer}/{verb}", "")
+      },
+      () => {
+        wait(corrected_after)
+        move_clock(-fast_by)
+      },
+    )
+
+    power_loss()
+    move_clock(-day)
+    start([])
+    saved = bo.get(transfer).text_at("status")
+    if reply.status() == 200 {
+      expect saved == status
+    } else {
+      expect refusal(reply) == "409 too_late" and saved == "auto_approved"
+    }
   })
 }
