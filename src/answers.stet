@@ -7,7 +7,7 @@ import server/rules
 import server/saved_state { Tx }
 import server/verbs { Verbs }
 import ./deadlines
-import ./state { database, State, Transfer, TransferStatus }
+import ./state { State, Transfer, TransferStatus }
 import ./transfers
 
 pub table Answer | status: TransferStatus {
@@ -43,15 +43,11 @@ fn respond(caller: SignedIn<Text>, request: Request, id: Str, answer: Answer) ->
   claim before give(_, _, _, _, _) { Tx.allow_when_full called }
 
   may_be_retry = request.header("idempotency-key") is not none
-  database.write(request, rules.caller(caller).ignore_idempotency_key(), (state, tx) => {
+  by = rules.caller(caller).ignore_idempotency_key()
+  deadlines.write(request, by, :transfer(id), (state, tx) => {
     tx.allow_when_full()
     http.json_of(200, transfers.view(id, give(edit state, tx, id, answer, may_be_retry)))
-  }) catch e {
-    // This comes after the write, so that it can't delay an answer that's in time. It comes before
-    // the reply, so that once an answer is called late, setting the clock back can't let it in.
-    if e.status == 409 { deadlines.catch_up_transfer(id) }
-    fail e
-  }
+  })
 }
 
 // The answer counts as received at `tx.now`.

@@ -2,11 +2,12 @@
 //
 // The deadline is stored with the transfer, and every answer is judged against it. So the outcome
 // never depends on when this module gets to a transfer. It only records what's already decided.
-import server/http
+import error
+import server/http { Request, Response }
 import server/jobs
 import server/rules
 import server/saved_state { Tx }
-import server/store
+import ./access
 import ./names { DomainName }
 import ./state { database, State }
 import ./transfers
@@ -17,18 +18,51 @@ pub fn add_job(edit router: http.Router<Text>) {
   )
 }
 
-// The job can run late, as after a restart, so a route that writes does its work for the one
-// transfer that it's about. That's a change of its own, so it's kept even if the write is refused.
-pub fn catch_up_transfer(id: Str) {
-  saved = store.read_state(database.state(), state => state.transfers.get(id))
-  if saved is some(transfer) and transfer.is_due(Clock.now()) {
-    database.change(rules.no_caller(), (state, tx) => settle(edit state, edit tx, id))
+// What a route's write is about.
+pub type Subject = domain(DomainName) | transfer(Text)
+
+fn Subject.transfer_id(self, state: State) -> Text? {
+  match self {
+    :domain(name) => if state.domains.get(name)?.status is some(:pending(id)) { id } else { none }
+    :transfer(id) => id
   }
 }
 
-pub fn catch_up_domain(name: DomainName) {
-  saved = store.read_state(database.state(), state => state.domains.get(name))
-  if saved?.status is some(:pending(id)) { catch_up_transfer(id) }
+fn Subject.is_overdue(self, state: State, tx: Tx) -> Bool {
+  id = @transfer_id(state) else return false
+  transfer = state.transfers.get(id) else return false
+
+  // To an outsider who names it, a transfer doesn't exist.
+  transfer.is_due(tx.now) and (self is :domain(_) or access.may_see(tx.user_id, tx.role, transfer))
+}
+
+// Makes a route's write, and never while its subject has an approval that's due but not recorded.
+//
+// The job can run late, so this does its work for that one transfer, and then tries the write
+// again. The approval is a change of its own, so it's kept even if the write is refused. Only the
+// write can tell that it's due, since the saved rows and the clock may both be behind what it sees.
+pub fn write(
+  request: Request,
+  by: rules.Actor<Text>,
+  subject: Subject,
+  edits: saved_state.Edit<State, Response>,
+) -> Response {
+  loop {
+    return database.write(request, by, (state, tx) => {
+      if subject.is_overdue(state, tx) {
+        tx.rollback()  // This lets the request write again.
+        fail error.conflict(code: "overdue")
+      }
+
+      edits(edit state, edit tx)
+    }) catch error.Error { code: "overdue", .. } {
+      database.change(rules.no_caller(), (state, tx) => {
+        if subject.transfer_id(state) is some(id) { settle(edit state, edit tx, id) }
+      })
+
+      continue
+    }
+  }
 }
 
 // Approves the transfer if it's due. The row is read again here, because an answer that came in

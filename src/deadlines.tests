@@ -305,3 +305,40 @@ test "whenever a fast clock is put right, the reply to an answer says what has b
     }
   })
 }
+
+test "callers who find the same overdue transfer at once record one approval" {
+  with_desk((ann, bo, cy) => {
+    transfer = open_transfer(bo)
+    pass_deadline_unnoticed()
+    (rejected, locked, asked) = simulate(
+      only: [],
+      () => tasks.all(
+        () => ann.post("{transfer}/reject", ""),
+        () => with_key(bo, "k").put(lock_path, ""),
+        () => with_key(cy, "k").post("/transfers", `{"domain":"a.example"}`),
+      ),
+    )
+
+    expect refusal(rejected) == "409 too_late"
+    if locked.status() == 200 {
+      expect refusal(asked) == "409 locked"
+      expect actions() == ["registered", "requested", "auto_approved", "locked"]
+    } else {
+      expect refusal(locked) == "409 transfer_pending" and asked.text_at("losing") == "bo"
+      expect actions() == ["registered", "requested", "auto_approved", "requested"]
+    }
+  })
+}
+
+test "while its approval can't be saved, an overdue transfer is neither rejected nor revealed" {
+  with_desk((ann, bo, cy) => {
+    transfer = open_transfer(bo)
+    set_disk_fault(:full)
+    pass_deadline_unnoticed()
+    expect ann.post("{transfer}/reject", "").status() == 507
+    expect cy.post("{transfer}/reject", "").status() == 404
+    set_disk_fault(:ok)
+    wait(2m)
+    expect holder() == "bo unlocked"
+  })
+}

@@ -1,13 +1,14 @@
 // A domain's registrar locks it to block requests for it.
 import error
 import server/http { Request, Response, SignedIn }
+import server/rules
 import server/saved_state { Tx }
 import server/verbs { Verbs }
 import ./deadlines
 import ./domains
 import ./names { DomainName }
 import ./quota
-import ./state { database, Domain, State }
+import ./state { Domain, State }
 import ./transfers
 
 pub fn add_routes(edit router: http.Router<Text>) {
@@ -16,8 +17,7 @@ pub fn add_routes(edit router: http.Router<Text>) {
 }
 
 fn put_lock(caller: SignedIn<Text>, request: Request, name: DomainName) -> Response {
-  deadlines.catch_up_domain(name)
-  database.write(request, caller, (state, tx) => {
+  deadlines.write(request, rules.caller(caller), :domain(name), (state, tx) => {
     // A repeated lock would only save its idempotency key, in space that a rejection may need.
     if state.domains.get(name)?.status == :unlocked { tx.allow_when_full() }
     http.json_of(200, domains.view(name, lock(edit state, tx, name)))
@@ -26,8 +26,7 @@ fn put_lock(caller: SignedIn<Text>, request: Request, name: DomainName) -> Respo
 
 fn delete_lock(caller: SignedIn<Text>, request: Request, name: DomainName) -> Response {
   quota.spend(caller)
-  deadlines.catch_up_domain(name)
-  database.write(request, caller, (state, tx) => {
+  deadlines.write(request, rules.caller(caller), :domain(name), (state, tx) => {
     http.json_of(200, domains.view(name, unlock(edit state, tx, name)))
   })
 }

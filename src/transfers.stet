@@ -2,6 +2,7 @@
 import error
 import json { Json }
 import server/http { Request, Response, SignedIn }
+import server/rules
 import server/saved_state { Tx }
 import server/store
 import server/verbs { Verbs }
@@ -40,8 +41,7 @@ data NewTransfer is Json { domain: DomainName }
 
 fn create(caller: SignedIn<Text>, request: Request, new: NewTransfer) -> Response {
   quota.spend(caller)
-  deadlines.catch_up_domain(new.domain)
-  database.write(request, caller, (state, tx) => {
+  deadlines.write(request, rules.caller(caller), :domain(new.domain), (state, tx) => {
     id = tx.new_id()
     http.json_of(201, view(id, open(edit state, tx, id, new.domain)))
   })
