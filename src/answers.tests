@@ -1,5 +1,5 @@
 import tasks
-import server/scenarios { day, move_clock, power_loss, set_disk_fault, start, wait }
+import server/scenarios { day, move_clock, power_loss, set_disk_fault, start, wait, write_bytes }
 import ./desk {
   actions, ask, holder, lock_path, open_transfer, operator, refusal, set_up_desk, with_desk,
   with_key, with_two_keys,
@@ -95,6 +95,27 @@ test "no idempotency key stands in the way of an answer" {
     expect with_key(caller, key).post("{transfer}/{verb}", "").status() == 200
     wait(day * 6)
     expect bo.get(transfer).text_at("status") == status
+  })
+}
+
+test "nor does a key that isn't UTF-8, or that's sent twice" {
+  with_desk((_, bo, _) => {
+    token = operator().post("/registrars/ann/token", "").text_at("token")
+    transfer = open_transfer(bo)
+    latin1_key: List<u8> = concat(["idempotency-key: caf", [u8(0xe9)], "\r\n"])
+    two_keys: List<u8> = concat(["idempotency-key: k\r\n", "idempotency-key: k\r\n"])
+    rejection = concat([
+      "POST {transfer}/reject HTTP/1.1\r\nhost: localhost\r\nauthorization: Bearer {token}\r\n",
+      each(latin1_key, two_keys),
+      "content-length: 0\r\n\r\n",
+    ])
+
+    // The second is a retry.
+    for _ in 0..2 {
+      expect write_bytes("ann", rejection, 2s).bytes().starts_with("HTTP/1.1 200")
+    }
+
+    expect bo.get(transfer).text_at("status") == "rejected"
   })
 }
 
