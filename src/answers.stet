@@ -38,6 +38,8 @@ fn cancel(caller: SignedIn<Text>, request: Request, id: Str) -> Response {
 // that would turn a rejection into silence. So it isn't given the key. A closed transfer never
 // changes, so a retry can be answered from the transfer itself.
 fn respond(caller: SignedIn<Text>, request: Request, id: Str, answer: Answer) -> Response {
+  claim deadlines.write called  // Nothing here refuses an answer before it gets to the store.
+
   // A rejection mustn't be silenced by a quota or a full store either.
   claim never uses rate.Rates
   claim before give(_, _, _, _, _) { Tx.allow_when_full called }
