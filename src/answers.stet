@@ -44,7 +44,8 @@ fn respond(caller: SignedIn<Text>, request: Request, id: Str, answer: Answer) ->
   claim never uses rate.Rates
   claim before give(_, _, _, _, _) { Tx.allow_when_full called }
 
-  may_be_retry = request.header("idempotency-key") is not none
+  // A key that can't be read, as when it's sent twice, is still a key.
+  may_be_retry = (request.header("idempotency-key") is not none) catch _ { true }
   by = rules.caller(caller).ignore_idempotency_key()
   deadlines.write(request, by, :transfer(id), (state, tx) => {
     tx.allow_when_full()
