@@ -58,3 +58,15 @@ test "on a full disk, a registrar's call is saved only if it locks a domain or e
     }
   })
 }
+
+test "on a full disk, silence still approves a transfer, and its new registrar can lock it" {
+  with_desk((_, bo, _) => {
+    set_period(5m)
+    _ = open_transfer(bo)
+    fill_disk()
+    wait(5m)
+    expect holder() == "bo unlocked"
+    expect bo.put(lock_path, "").status() == 200
+    expect bo.delete(lock_path).status() == 507 and holder() == "bo locked"
+  })
+}
