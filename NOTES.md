@@ -1,8 +1,12 @@
 # Notes
 
 ## Open questions
-- **When is a rejection "received"?** When the desk takes it up, in the one order that all changes share. Waiting for the disk to save it doesn't count against the sender, but time on the network, or queued at an overloaded server, does. A rejection is only sure to be kept once it has been answered with 200.
+- **Should a lock be allowed while a transfer is pending?** It isn't, so a registrar has to reject and then lock. A rival that asks again at once can win that race every time, and the registrar then loses the domain at the first deadline that it misses. The alternatives are a lock that blocks only later requests, or a wait before a rejected registrar may ask again.
+- **When is a rejection "received"?** When the desk takes it up, in the one order that all changes share. Waiting for the disk to save it doesn't count against the sender, but time on the network, or queued at an overloaded server, does. A rejection is only sure to be kept once it has been answered with 200. After a 5xx, even from a disk that fails for a moment, the registrar has to send it again before the deadline.
 - **Should an outage extend a deadline?** It doesn't. A deadline that passes while the service is down, or can't save, is an approval, though the registrar couldn't have answered.
+- **Should the desk stop registering names when its disk is full?** The store lets the operator use its reserve, so an import that goes on then can use it up, and rejections get 507. So can a registrar that locks or cancels a great many domains. Stopping the import sooner would take a setting for how much space to keep free. Until then, the operator has to watch the disk.
+- **Should setting the clock back extend a deadline?** It does, if the approval hasn't been recorded yet, though nobody has then been told that the transfer is approved. It reopens none that has been recorded. The alternative is a time that never goes back, but one wrong jump forward would then stay for good.
+- **Should a retry spend the quota?** It does, so a retry under the same key can get 429 though the first try worked. The registrar then has to look at its transfers or the domain.
 - **Should a request need the customer's authorization code?** SPEC.md has none, so any registrar may ask for any unlocked name. Only a lock or a rejection stops it.
 - **May a transfer's id hint at other requests?** Ids sort in the order that they were made, which keeps lists oldest first. So an id counts the requests just before it in the same millisecond. After the clock is set back, it counts those since, and shows when the last one before that was. It never shows their domains or registrars. Random ids would hide that, but lists would need a new index.
 - **Where do names and registrars come from?** SPEC.md doesn't say, so the operator enters both. Neither can be deleted.
@@ -15,7 +19,7 @@
 5. Nobody can request a domain that I've locked. If a lock races a request, the one that's recorded first wins and the other is refused.
 6. Nobody acts in my name, or outside their role.
 7. Every change to a domain is in its history, once, with what was done and in which transfer. Nothing else is, and history is never rewritten.
-8. I can lift the lock on my domain, within my quota, and nobody else can.
+8. I can lift the lock on my domain, within my quota and while the disk has room, and nobody else can.
 9. I learn nothing of a transfer in which I have no part, beyond the domain's public status and the hint in an id (above).
 
 ## Other rules
@@ -32,4 +36,3 @@
 - A refused request or unlock also spends the quota. The quota refills steadily, and in full at a restart. Over it, the reply is 429. Answers and locks never spend it.
 - A registrar that has used up its idempotency keys can still lock, unlock and request without one.
 - On a full disk, answers, automatic approvals and locks are saved in the store's reserve. Requests and unlocks get 507, and so does a lock of a locked domain under a new key.
-- Setting the clock back gives more time to a transfer whose approval hasn't been recorded, but reopens none that has.

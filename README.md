@@ -91,7 +91,9 @@ The functions behind the routes never refuse these, and change no other domain:
 - an unlock by the domain's registrar, which lifts a lock and does nothing else
 - the automatic approval of a transfer that's due
 
-Those proofs start once the change has its turn, and don't cover a panic or a disk that fails. Before that, a call can be refused because it's malformed or too large, its token was replaced, or the server is overloaded. A request, a lock or an unlock can also be refused for its idempotency key, and a request or an unlock for the quota or a store that's nearly full. An answer is proved to spend no quota, and to be allowed the store's reserve. That its key can't get it refused is only tested.
+Those proofs start once the change has its turn, and don't cover a panic or a disk that fails. Before that, a call can be refused because it's malformed or too large, its token was replaced, or the server is overloaded. A request, a lock or an unlock can also be refused for its idempotency key, and a request or an unlock for the quota or a store that's nearly full.
+
+An answer is proved to spend no quota, to be refused by nothing in its handler before it's sent to the store, and to be allowed the store's reserve. It isn't proved that any of the reserve is left (see NOTES.md). That the store ignores an answer's key is only tested.
 
 ### That transfers are private
 
@@ -101,9 +103,10 @@ The proof in src/privacy.stet covers the functions that are listed there. It lea
 
 ## What's only tested
 
+- That a write records an overdue approval first, and then goes ahead. So it's only tested that `too_late` means the approval has been saved.
 - That the job finds every due transfer, and that each route calls the right function for the real caller.
 - That acknowledged changes survive crashes, power losses and disk faults, and that racing callers get the right replies.
 - That lists are complete, in order and up to date, and that a reply shows what was saved.
 - Sign-in, that only the operator is staff, idempotency keys, the spelling of names and the quota.
 
-The tests compare every list with a plain model of three domains, simulate faults and races, and compare what an outsider is sent with and without a hidden transfer. Scripts run the built program with 30,000 pending transfers in 64 MB of memory, with more names than fit in memory, and with a registrar that has used all 100,000 of its keys.
+The tests compare every list with a plain model of three domains, simulate faults, races, a full disk and a clock that jumps, and compare what an outsider is sent with and without a hidden transfer. Scripts run the built program with 30,000 pending transfers in 64 MB of memory, with more names than would fit in its memory, and with a registrar that has used all 100,000 of its keys.
