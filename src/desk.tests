@@ -52,6 +52,7 @@ pub fn refusal(reply: Reply) -> Text { "{reply.status()} {reply.text_at("error")
 // Most scenes are about this one domain.
 pub const domain_path = "/domains/a.example"
 pub const lock_path = "/domains/a.example/lock"
+pub const reject_and_lock_path = "/domains/a.example/reject-and-lock"
 
 // Adds the registrars Ann, Bo and Cy, of whom Ann has the domain.
 pub fn set_up_desk() -> (TestClient, TestClient, TestClient) {

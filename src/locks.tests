@@ -1,7 +1,8 @@
-import server/scenarios
+import tasks
+import server/scenarios { TestClient, wait }
 import ./desk {
-  actions, add_domain, holder, lock_path, operator, refusal, set_up_desk, with_desk, with_key,
-  with_two_keys,
+  actions, add_domain, ask, column, holder, lock_path, operator, refusal, reject_and_lock_path,
+  set_up_desk, with_desk, with_key, with_two_keys,
 }
 
 with scenarios
@@ -49,5 +50,38 @@ test "a registrar that has used up its keys can lock, unlock and request without
     expect ann.delete(lock_path).text_at("status") == "unlocked"
     expect ann.put(lock_path, "").text_at("status") == "locked"
     expect ann.post("/transfers", `{"domain":"b.example"}`).status() == 201
+  })
+}
+
+// Asks for the domain, and perhaps cancels, over and over until the task is canceled.
+fn pester(rival: TestClient, pause: Duration, cancels: Bool) {
+  while tasks.sleep(pause) is :woke {
+    asked = ask(rival)
+    if cancels and asked.end is :status(201) {
+      _ = rival.post("/transfers/{asked.text_at("id")}/cancel", "")
+    }
+  }
+}
+
+test "a registrar can lock out rivals that keep asking and canceling" {
+  set_time_limit(120s)
+  with_desk((ann, bo, cy) => {
+    var rejections = 0
+    tasks.cancel_when(
+      () => for turn in 0..100 {
+        expect ann.delete(lock_path).status() == 200
+        wait(1ms * (turn % 10))
+        reply = ann.post(reject_and_lock_path, "")
+        expect reply.status() == 200 and holder() == "ann locked"
+        if reply.json_at("rejected") != "null" { rejections += 1 }
+      },
+      () => {
+        _ = tasks.all(() => pester(bo, 1ms, cancels: true), () => pester(cy, 5ms, cancels: false))
+      },
+    )
+
+    // The rivals did get their requests in.
+    expect rejections >= 25
+    expect column(operator().get("/transfers"), "status").has("canceled")
   })
 }
