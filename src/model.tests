@@ -1,7 +1,7 @@
 // Compares the whole service with a plain model.
 import json
 import random
-import server/scenarios { Reply, TestClient, move_clock, power_loss, start, wait }
+import server/scenarios { Reply, TestClient, day, move_clock, power_loss, start, wait }
 import ./desk { add_domain, operator, refusal, set_period, with_desk, with_key }
 
 with scenarios
@@ -30,6 +30,7 @@ type Step =
   | answer(Name, Who, Verb, is_latest: Bool, has_key: Bool)
   | lock(Name, Who)
   | unlock(Name, Who)
+  | reject_and_lock(Name, Who, has_key: Bool)
   | pass_time(job_runs: Bool)
   | set_period(is_long: Bool)
   | crash
@@ -113,6 +114,14 @@ fn Model.set_lock(edit self, name: Name, by: Int, wanted: Bool) -> Text {
   }
 
   "200 {@status(name)}"
+}
+
+// Returns the `outcome`, and the id of the transfer that was rejected.
+fn Model.reject_and_lock(edit self, name: Name, by: Int) -> (Text, Text?) {
+  if by != @domains[Int(name)].owner { return ("403 not_allowed", none) }
+  pending = @transfers.find_where(it => it.name == name and it.status == "pending")
+  if pending is some(at) { @close(at, "rejected", registrars[by]) }
+  (@set_lock(name, by, true), pending.map(at => copy @transfers[at].id))
 }
 
 fn Model.pass(edit self, seconds: Int) {
@@ -206,6 +215,13 @@ fn Model.take_step(edit self, clients: [TestClient], step: Step) {
       by = @caller(name, who)
       expect outcome(clients[by].delete("/domains/{name.path}/lock")) == @set_lock(name, by, false)
     }
+    :reject_and_lock(name, who, has_key) => {
+      by = @caller(name, who)
+      client = if has_key { with_key(clients[by], "k") } else { clients[by] }
+      reply = client.post("/domains/{name.path}/reject-and-lock", "")
+      expect (outcome(reply), json.parse(reply.body).at("rejected").opt_text())
+        == @reject_and_lock(name, by)
+    }
     :pass_time(job_runs) => {
       @pass(3000)
       move_clock(3000s)
@@ -225,6 +241,25 @@ fn Model.take_step(edit self, clients: [TestClient], step: Step) {
   }
 }
 
+// Whatever came before, one call by a domain's registrar keeps every rival out, past any deadline.
+// This doesn't ask the model, which could allow the same harm as the service.
+fn expect_rivals_can_be_locked_out(clients: [TestClient]) {
+  before = lines(operator(), "/domains?", "name registrar")
+  for name in Name.all {
+    owner = operator().get("/domains/{name.path}").text_at("registrar")
+    client = clients[registrars.find(owner) else panic("a domain's registrar exists")]
+    expect client.post("/domains/{name.path}/reject-and-lock", "").status() == 200
+    for rival in clients {
+      expect rival.post("/transfers", json.object().put("domain", name.path).finish()).status()
+        == 409
+    }
+  }
+
+  move_clock(day)
+  wait(3s)
+  expect lines(operator(), "/domains?", "name registrar status") == before.map(it => "{it} locked")
+}
+
 // A read may lag behind a deadline, so the lists are compared whenever the job has had its turn.
 fn play(steps: [Step]) -> Model {
   var model = Model {}
@@ -239,6 +274,7 @@ fn play(steps: [Step]) -> Model {
     for step in steps { model.take_step(clients, step) }
     wait(3s)
     model.expect_same_lists(clients)
+    expect_rivals_can_be_locked_out(clients)
   })
 
   model
@@ -256,7 +292,7 @@ fn likely_step(edit rng: random.Rng) -> Step {
   (name, verb) = (Name.all[rng.below(3)], Verb.all[rng.below(3)])
   (anyone, rival) = (Who.all[rng.below(3)], Who.all[1 + rng.below(2)])
   coin = rng.below(2) == 0
-  match rng.below(30) {
+  match rng.below(32) {
     0..=8 => :request(name, rival)
     9..=16 => :answer(name, if verb == :cancel { rival } else { :owner }, verb, true, coin)
     17..=18 => :answer(name, anyone, verb, false, coin)
@@ -264,6 +300,7 @@ fn likely_step(edit rng: random.Rng) -> Step {
     21..=24 => :unlock(name, :owner)
     25..=26 => :pass_time(coin)
     27..=28 => :set_period(coin)
+    29..=30 => :reject_and_lock(name, :owner, coin)
     else => :crash
   }
 }
