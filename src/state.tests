@@ -260,7 +260,7 @@ test "there is no event for a change that never happened" {
   expect broken_rule(before, "ann", noon, (s, _) => s.history.insert(next, event)) == untrue_event
 }
 
-test "a change has just one event" {
+test "a change of one step has just one event" {
   extra = each((name, 0), (name, 3), (DomainName("b.example"), 1))
   broken = broken_rule(with_domain(), "ann", noon, (s, tx) => {
     set_domain(edit s, tx, "ann", :locked)
@@ -268,6 +268,69 @@ test "a change has just one event" {
   })
 
   expect broken == untrue_event
+}
+
+fn close_and_lock(edit state: State, tx: Tx, status: TransferStatus, registrar: Str) {
+  close(edit state, tx, status, registrar)
+  set_domain(edit state, tx, registrar, :locked)
+}
+
+test "a change may lock a domain as it closes a transfer, but only by a rejection in time" {
+  (status, by, now, registrar, rule): (TransferStatus, Text, Moment, Text, Text?) = each(
+    (:rejected, "ann", deadline - 1ms, "ann", none),
+    (
+      :rejected,
+      "ann",
+      deadline,
+      "ann",
+      "a transfer is closed by the right side, at the right time",
+    ),
+    (:rejected, "bo", noon, "ann", "only a domain's registrar locks or unlocks it"),
+    (:rejected, "ann", noon, "bo", "a domain follows its transfer"),
+    (:approved, "ann", noon, "bo", "a domain follows its transfer"),
+    (:auto_approved, "ann", deadline, "bo", "a domain follows its transfer"),
+    (:canceled, "bo", noon, "ann", "only a domain's registrar locks or unlocks it"),
+  )
+  expect broken_rule(
+    with_transfer(),
+    by,
+    now,
+    (s, tx) => close_and_lock(edit s, tx, status, registrar),
+  ) == rule
+}
+
+test "a rejection with a lock has those two events, and no others" {
+  rejection = Event { at: noon, action: :rejected, by: "ann", registrar: "ann", transfer: "t" }
+  lock = Event { ..rejection, action: :locked, transfer: none }
+  events: List<Event> = each(
+    [rejection, lock],
+    [rejection],
+    [lock],
+    [lock, rejection],
+    [rejection, lock, lock],
+    [Event { ..rejection, action: :canceled }, lock],
+    [Event { ..rejection, transfer: "u" }, lock],
+    [rejection, Event { ..lock, action: :unlocked }],
+    [rejection, Event { ..lock, transfer: "t" }],
+    [rejection, Event { ..lock, at: noon + 1ms }],
+    [rejection, Event { ..lock, by: "bo" }],
+    [rejection, Event { ..lock, registrar: "bo" }],
+  )
+  is_closed = each(true, false)
+  broken = broken_rule(with_transfer(), "ann", noon, (s, _) => {
+    if is_closed {
+      s.transfers.put("t", Transfer { ..to_bo, status: :rejected, closed_at: noon })
+    }
+
+    s.domains.put(name, Domain { registrar: "ann", status: :locked })
+    for i, event in events { s.history.insert((name, 3 + i), event) }
+  })
+
+  expect if is_closed and events == [rejection, lock] {
+    broken is none
+  } else {
+    broken == untrue_event
+  }
 }
 
 test "the instant of the deadline belongs to the automatic approval" {

@@ -73,7 +73,7 @@ pub State is saved_state.Stored {
     kept_settled = tx.keeps_rule(
       "a domain follows its transfer",
       transfers.all_changes(before.transfers, (id, _, now) => {
-        now is some(transfer) and domains.get(transfer.domain) == domain_after(id, transfer)
+        now is some(transfer) and follows_transfer(domains.get(transfer.domain), id, transfer)
       }),
     )
     proved require kept_settled
@@ -117,8 +117,15 @@ pub State is saved_state.Stored {
 
     events_are_true = history.all_changes(before.history, ((name, number), _, now) => {
       event = now else return false
-      number == before.history.count_under(name) + 1
-        and tells_change(event, before.domains.get(name), domains.get(name), after)
+      next = before.history.count_under(name) + 1
+      (was, domain) = (before.domains.get(name), domains.get(name))
+
+      // A rejection and a lock are the only two steps that one change may take.
+      if was?.status is some(:pending(id)) and domain?.status is some(:locked) {
+        (number == next or number == next + 1) and tells_rejection_and_lock(after, name, next, id)
+      } else {
+        number == next and tells_change(event, was, domain, after)
+      }
     })
 
     tx.guard_rule("an event says what happened to its domain", events_are_true)
@@ -185,6 +192,17 @@ fn tells_change(event: Event, was: Domain?, now: Domain?, after: State) -> Bool 
   }
 }
 
+// Whether the event with this number rejects the transfer, and the one after it is a lock with the
+// same time, caller and registrar.
+fn tells_rejection_and_lock(after: State, name: DomainName, number: Int, id: Str) -> Bool {
+  rejection = after.history.get((name, number)) else return false
+  rejection.action == :rejected
+    and rejection.transfer == id
+    and after.transfers.get(id)?.status == :rejected
+    and after.history.get((name, number + 1))
+      == Event { ..rejection, action: :locked, transfer: none }
+}
+
 fn tells_closing(event: Event, closed: Transfer) -> Bool {
   match closed.status {
     :pending => false
@@ -206,11 +224,14 @@ spec fn no_transfer_goes_untold(before: State, after: State) -> Bool {
   }
 }
 
-fn domain_after(id: Str, transfer: Transfer) -> Domain {
+fn follows_transfer(domain: Domain?, id: Str, transfer: Transfer) -> Bool {
   match transfer.status {
-    :pending => Domain { registrar: transfer.losing, status: :pending(id) }
-    :approved | :auto_approved => Domain { registrar: transfer.gaining, status: :unlocked }
-    :rejected | :canceled => Domain { registrar: transfer.losing, status: :unlocked }
+    :pending => domain == Domain { registrar: transfer.losing, status: :pending(id) }
+    :approved | :auto_approved => domain
+      == Domain { registrar: transfer.gaining, status: :unlocked }
+    :canceled => domain == Domain { registrar: transfer.losing, status: :unlocked }
+    :rejected =>
+      domain?.registrar == transfer.losing and domain?.status is some(:unlocked | :locked)
   }
 }
 
