@@ -1,7 +1,6 @@
 # Notes
 
 ## Open questions
-- **Should a lock be allowed while a transfer is pending?** It isn't, so a registrar has to reject and then lock. A rival that asks again at once can win that race every time, and the registrar then loses the domain at the first deadline that it misses. The alternatives are a lock that blocks only later requests, or a wait before a rejected registrar may ask again.
 - **When is a rejection "received"?** When the desk takes it up, in the one order that all changes share. Waiting for the disk to save it doesn't count against the sender, but time on the network, or queued at an overloaded server, does. A rejection is only sure to be kept once it has been answered with 200. After a 5xx, even from a disk that fails for a moment, the registrar has to send it again before the deadline.
 - **Should an outage extend a deadline?** It doesn't. A deadline that passes while the service is down, or can't save, is an approval, though the registrar couldn't have answered.
 - **Should the desk stop registering names when its disk is full?** The store lets the operator use its reserve, so an import that goes on then can use it up, and rejections get 507. So can a registrar that locks or cancels a great many domains. Stopping the import sooner would take a setting for how much space to keep free. Until then, the operator has to watch the disk.
@@ -21,6 +20,8 @@
 7. Every change to a domain is in its history, once, with what was done and in which transfer. Nothing else is, and history is never rewritten.
 8. I can lift the lock on my domain, within my quota and while the disk has room, and nobody else can.
 9. I learn nothing of a transfer in which I have no part, beyond the domain's public status and the hint in an id (above).
+10. Before the deadline, one reject-and-lock always leaves my domain mine and locked, whatever a rival sends, and no later request opens until I unlock it.
+11. That call never undoes an approval that was due.
 
 ## Other rules
 - A domain name is ASCII, with at least two labels and at most 253 bytes. Capitals and a final dot are ignored. An international name goes in its `xn--` form.
@@ -33,6 +34,6 @@
 - In history, `by` is "registry:operator" for the operator, and null for an automatic approval. That approval's `at` and `closed_at` are when it was recorded, which may be after the deadline.
 - Transfers are listed oldest first, except that the operator's pending ones go by deadline.
 - Nobody is notified of a request, so a registrar has to poll `GET /transfers?pending=true`.
-- A refused request or unlock also spends the quota. The quota refills steadily, and in full at a restart. Over it, the reply is 429. Answers and locks never spend it.
+- A refused request or unlock also spends the quota. The quota refills steadily, and in full at a restart. Over it, the reply is 429. Answers, locks and reject-and-lock never spend it.
 - A registrar that has used up its idempotency keys can still lock, unlock and request without one.
-- On a full disk, answers, automatic approvals and locks are saved in the store's reserve. Requests and unlocks get 507, and so does a lock of a locked domain under a new key.
+- On a full disk, answers, automatic approvals, locks and reject-and-lock are saved in the store's reserve. Requests and unlocks get 507, and so does a lock of a locked domain under a new key.

@@ -46,6 +46,7 @@ Every route but `GET /healthz` needs `authorization: Bearer TOKEN`.
 | `GET /domains` | any | A registrar's own domains, or all of them for the operator |
 | `GET /domains/:name/history` | operator | Its events, oldest first |
 | `PUT`, `DELETE /domains/:name/lock` | its registrar | Locks or unlocks it |
+| `POST /domains/:name/reject-and-lock` | its registrar | Rejects any pending transfer and locks it, in one step. The reply has the domain's fields, and `rejected`: that transfer's id, or null |
 | `POST /transfers` `{"domain"}` | another registrar | Requests a transfer to the caller |
 | `POST /transfers/:id/approve`, `/reject` | losing registrar | Answers it |
 | `POST /transfers/:id/cancel` | gaining registrar | Withdraws it |
@@ -56,7 +57,7 @@ A list is `{"items", "next"}`. Pass `next` as `?from=` for the following page, a
 
 A refusal is `{"error", "message"}`. A 409's `error` is `locked`, `transfer_pending`, `already_yours`, `too_late`, `already_approved`, `already_rejected`, `already_canceled` or `already_exists`. A write can carry an `idempotency-key` header, so that retrying it within a day doesn't do it twice. Keys have their own 409s, and a limit of 100,000 a day for each caller, past which a new key gets 429 `too_many`.
 
-An approval, a rejection or a cancellation is never refused because of its key, and doesn't count toward that limit. If its sender has already given that answer, it gets the first reply again under any key, and 409 without one.
+An approval, a rejection or a cancellation is never refused because of its key, and doesn't count toward that limit. If its sender has already given that answer, it gets the first reply again under any key, and 409 without one. Reject-and-lock takes no notice of a key, so a repeat acts on the domain as it then is.
 
 ## Deadlines, cancellations and races
 
@@ -64,7 +65,8 @@ An approval, a rejection or a cancellation is never refused because of its key, 
 - **The exact instant is too late.** An answer counts only before the deadline, to the millisecond.
 - **A cancellation** is an answer like the others: it has to come before the deadline, and before any other answer.
 - **A background job records automatic approvals,** and catches up after a restart. If it's behind, a request, a lock, an unlock or a late answer records the approval before it replies. Reads show only what's been saved, so they may say `pending` until then.
-- **A lock and a request exclude each other.** Whichever is recorded second gets 409. To stop a pending transfer, reject it and then lock the domain.
+- **A lock and a request exclude each other.** Whichever is recorded second gets 409. After a plain rejection the domain is unlocked, and a rival can ask again before you lock it.
+- **To keep a domain, call reject-and-lock.** Nothing comes between its rejection and its lock, which are two events in history with the same time. From the deadline on, the approval stands and the old registrar gets 403.
 
 ## What's proved
 

@@ -1,11 +1,14 @@
 // A domain's registrar locks it to block requests for it.
 import error
+import json { Json }
 import server/http { Request, Response, SignedIn }
+import server/rate
 import server/rules
 import server/saved_state { Tx }
 import server/verbs { Verbs }
+import ./answers
 import ./deadlines
-import ./domains
+import ./domains { DomainView }
 import ./names { DomainName }
 import ./quota
 import ./state { Domain, State }
@@ -14,6 +17,7 @@ import ./transfers
 pub fn add_routes(edit router: http.Router<Text>) {
   router.write("PUT /domains/:name/lock", put_lock)
   router.write("DELETE /domains/:name/lock", delete_lock)
+  router.write("POST /domains/:name/reject-and-lock", post_reject_and_lock)
 }
 
 fn put_lock(caller: SignedIn<Text>, request: Request, name: DomainName) -> Response {
@@ -29,6 +33,37 @@ fn delete_lock(caller: SignedIn<Text>, request: Request, name: DomainName) -> Re
   deadlines.write(request, rules.caller(caller), :domain(name), (state, tx) => {
     http.json_of(200, domains.view(name, unlock(edit state, tx, name)))
   })
+}
+
+// `rejected` is the id of the transfer that this call rejected.
+pub data LockedView { name: DomainName, registrar: Text, status: Text, rejected: Text? }
+pub LockedView is Json { writes_null = true }
+
+// Like a rejection, this mustn't be silenced by a quota, a full store or an idempotency key. With
+// no key to save, a repeat takes nothing from the store's reserve.
+fn post_reject_and_lock(caller: SignedIn<Text>, request: Request, name: DomainName) -> Response {
+  claim deadlines.write called
+  claim never uses rate.Rates
+  claim before reject_and_lock(_, _, _) { Tx.allow_when_full called }
+
+  by = rules.caller(caller).ignore_idempotency_key()
+  deadlines.write(request, by, :domain(name), (state, tx) => {
+    tx.allow_when_full()
+    http.json_of(200, reject_and_lock(edit state, tx, name))
+  })
+}
+
+// Rejects the domain's pending transfer, if it has one, and locks it. That's one change, so a rival
+// can't ask again in between.
+pub fn reject_and_lock(edit state: State, tx: Tx, name: DomainName) -> LockedView {
+  var rejected: Text? = none
+  if own_domain(state, tx, name).status is :pending(id) {
+    _ = answers.give(edit state, tx, id, :reject, may_be_retry: false)
+    rejected = id
+  }
+
+  DomainView { registrar, status, .. } = domains.view(name, lock(edit state, tx, name))
+  LockedView { name, registrar, status, rejected }
 }
 
 pub fn lock(edit state: State, tx: Tx, name: DomainName) -> Domain {

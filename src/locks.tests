@@ -1,8 +1,8 @@
 import tasks
-import server/scenarios { TestClient, wait }
+import server/scenarios { TestClient, day, power_loss, start, wait }
 import ./desk {
-  actions, add_domain, ask, column, holder, lock_path, operator, refusal, reject_and_lock_path,
-  set_up_desk, with_desk, with_key, with_two_keys,
+  actions, add_domain, ask, column, holder, lock_path, open_transfer, operator, set_period, refusal,
+  reject_and_lock_path, set_up_desk, with_desk, with_key, with_two_keys,
 }
 
 with scenarios
@@ -53,31 +53,110 @@ test "a registrar that has used up its keys can lock, unlock and request without
   })
 }
 
-// Asks for the domain, and perhaps cancels, over and over until the task is canceled.
+test "one call rejects a transfer and locks its domain, for good" {
+  with_desk((ann, bo, cy) => {
+    transfer = open_transfer(bo)
+    id = bo.get(transfer).text_at("id")
+    reply = ann.post(reject_and_lock_path, "")
+    expect reply.status() == 200
+    expect reply.body
+      == `{"name":"a.example","registrar":"ann","status":"locked","rejected":"` + id + `"}`
+
+    for _ in 0..2 {
+      expect holder() == "ann locked" and bo.get(transfer).text_at("status") == "rejected"
+      for rival in [bo, cy] { expect refusal(ask(rival)) == "409 locked" }
+      history = operator().get("/domains/a.example/history")
+      expect column(history, "action") == ["registered", "requested", "rejected", "locked"]
+      expect column(history, "by")[2..] == ["ann", "ann"]
+      expect history.text_at("items.2.at") == history.text_at("items.3.at")
+      expect history.text_at("items.2.transfer") == id
+        and history.json_at("items.3.transfer") == "null"
+
+      wait(day * 6)
+      power_loss()
+      start([])
+    }
+  })
+}
+
+test "with nothing pending, reject-and-lock just locks, and a repeat acts on the domain as it is" {
+  with_desk((ann, bo, _) => {
+    client = if each(false, true) { with_key(ann, "k") } else { ann }
+    for _ in 0..2 {
+      reply = client.post(reject_and_lock_path, "")
+      expect reply.status() == 200 and reply.text_at("status") == "locked"
+      expect reply.json_at("rejected") == "null"
+    }
+
+    expect actions() == ["registered", "locked"]
+    expect ann.delete(lock_path).status() == 200
+    transfer = open_transfer(bo)
+    expect "/transfers/{client.post(reject_and_lock_path, "").text_at("rejected")}" == transfer
+  })
+}
+
+test "reject-and-lock can't undo an approval, and is then the new registrar's call" {
+  with_desk((ann, bo, _) => {
+    set_period(1s)
+    transfer = open_transfer(bo)
+    wait(2s)
+    expect refusal(ann.post(reject_and_lock_path, "")) == "403 not_allowed"
+    expect bo.get(transfer).text_at("status") == "auto_approved" and holder() == "bo unlocked"
+    reply = bo.post(reject_and_lock_path, "")
+    expect reply.status() == 200 and reply.json_at("rejected") == "null"
+  })
+}
+
+test "only a domain's registrar may reject and lock" {
+  with_desk((ann, bo, cy) => {
+    transfer = open_transfer(bo)
+    for other in [bo, cy, operator()] {
+      expect refusal(other.post(reject_and_lock_path, "")) == "403 not_allowed"
+    }
+
+    expect ann.post("/domains/b.example/reject-and-lock", "").status() == 404
+    expect refusal(ann.put(lock_path, "")) == "409 transfer_pending"
+    expect bo.get(transfer).text_at("status") == "pending"
+    expect actions() == ["registered", "requested"]
+  })
+}
+
+shared port Rivals = Switch { stop, are_stopped }
+
+type Switch { is_off: Bool = false }
+
+fn Switch.stop(edit self) { @is_off = true }
+fn Switch.are_stopped(self) -> Bool { @is_off }
+
+// Asks for the domain over and over, and perhaps cancels each request.
 fn pester(rival: TestClient, pause: Duration, cancels: Bool) {
-  while tasks.sleep(pause) is :woke {
+  while not Rivals.are_stopped() {
+    wait(pause)
     asked = ask(rival)
-    if cancels and asked.end is :status(201) {
+    if cancels and asked.status() == 201 {
       _ = rival.post("/transfers/{asked.text_at("id")}/cancel", "")
     }
   }
 }
 
-test "a registrar can lock out rivals that keep asking and canceling" {
+test "a registrar can lock out rivals that keep asking and canceling" with Rivals = Switch {} {
   set_time_limit(120s)
   with_desk((ann, bo, cy) => {
     var rejections = 0
-    tasks.cancel_when(
-      () => for turn in 0..100 {
-        expect ann.delete(lock_path).status() == 200
-        wait(1ms * (turn % 10))
-        reply = ann.post(reject_and_lock_path, "")
-        expect reply.status() == 200 and holder() == "ann locked"
-        if reply.json_at("rejected") != "null" { rejections += 1 }
-      },
+    _ = tasks.all(
       () => {
-        _ = tasks.all(() => pester(bo, 1ms, cancels: true), () => pester(cy, 5ms, cancels: false))
+        for turn in 0..100 {
+          expect ann.delete(lock_path).status() == 200
+          wait(1ms * (turn % 10))
+          reply = ann.post(reject_and_lock_path, "")
+          expect reply.status() == 200 and holder() == "ann locked"
+          if reply.json_at("rejected") != "null" { rejections += 1 }
+        }
+
+        Rivals.stop()
       },
+      () => pester(bo, 1ms, cancels: true),
+      () => pester(cy, 5ms, cancels: false),
     )
 
     // The rivals did get their requests in.

@@ -30,6 +30,7 @@ fn set_up_customer(name: Str) -> Customer {
     domain = "{name}{verb}.example"
     add_domain(domain, "{name}-losing")
     expect losing.put("/domains/{domain}/lock", "").status() == 200
+    expect losing.post("/domains/{domain}/reject-and-lock", "").status() == 200
     expect losing.delete("/domains/{domain}/lock").status() == 200
     id = gaining.post("/transfers", "\{\"domain\":\"{domain}\"}").text_at("id")
     if verb != "" {
