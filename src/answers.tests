@@ -1,8 +1,8 @@
 import tasks
 import server/scenarios { day, move_clock, power_loss, set_disk_fault, start, wait, write_bytes }
 import ./desk {
-  actions, ask, holder, lock_path, open_transfer, operator, refusal, set_up_desk, with_desk,
-  with_key, with_two_keys,
+  actions, ask, holder, lock_path, open_transfer, operator, refusal, reject_and_lock_path,
+  set_up_desk, with_desk, with_key, with_two_keys,
 }
 
 with scenarios
@@ -104,8 +104,9 @@ test "nor does a key that isn't UTF-8, or that's sent twice" {
     transfer = open_transfer(bo)
     latin1_key: List<u8> = concat(["idempotency-key: caf", [u8(0xe9)], "\r\n"])
     two_keys: List<u8> = concat(["idempotency-key: k\r\n", "idempotency-key: k\r\n"])
+    path: Text = each("{transfer}/reject", reject_and_lock_path)
     rejection = concat([
-      "POST {transfer}/reject HTTP/1.1\r\nhost: localhost\r\nauthorization: Bearer {token}\r\n",
+      "POST {path} HTTP/1.1\r\nhost: localhost\r\nauthorization: Bearer {token}\r\n",
       each(latin1_key, two_keys),
       "content-length: 0\r\n\r\n",
     ])
@@ -148,12 +149,13 @@ test "an answer that's retried under a key gets its first reply, and no other an
 test "a retry isn't told that its rejection counts until that has been saved" {
   with_desk((ann, bo, _) => {
     transfer = open_transfer(bo)
+    path: Text = each("{transfer}/reject", reject_and_lock_path)
     set_disk_fault(:slow(5s))
     _ = tasks.all(
-      () => with_key(ann, "k").post("{transfer}/reject", ""),
+      () => with_key(ann, "k").post(path, ""),
       () => {
         wait(1s)
-        expect with_key(ann, "k").post("{transfer}/reject", "").status() == 200
+        expect with_key(ann, "k").post(path, "").status() == 200
         power_loss()
       },
     )

@@ -3,8 +3,8 @@ import server/scenarios {
   Reply, TestClient, day, kill, move_clock, power_loss, set_disk_fault, start, wait,
 }
 import ./desk {
-  actions, ask, holder, lock_path, open_transfer, operator, refusal, set_period, with_desk,
-  with_key,
+  actions, ask, holder, lock_path, open_transfer, operator, refusal, reject_and_lock_path,
+  set_period, with_desk, with_key,
 }
 
 with scenarios
@@ -201,6 +201,27 @@ test "whatever fails around the deadline, a rejection that was acknowledged is f
   })
 }
 
+test "whatever fails around the deadline, reject-and-lock does both or neither" {
+  set_time_limit(120s)
+  with_desk((ann, bo, _) => {
+    set_period(2s)
+    _ = open_transfer(bo)
+    reply = simulate(() => {
+      sent = ann.post(reject_and_lock_path, "")
+      wait(3s)
+      sent
+    })
+
+    wait(2m)
+    if reply.end is :status(200) or holder() != "bo unlocked" {
+      expect holder() == "ann locked"
+      expect actions() == ["registered", "requested", "rejected", "locked"]
+    } else {
+      expect actions() == ["registered", "requested", "auto_approved"]
+    }
+  })
+}
+
 test "whatever fails, silence approves a transfer exactly once" {
   set_time_limit(120s)
   with_desk((_, bo, _) => {
@@ -254,14 +275,16 @@ test "however its approval lags, an overdue domain is its new registrar's to eve
     (caller, method, path, status, afterward) = each(
       (ann, "PUT", lock_path, 403, "bo unlocked"),
       (ann, "DELETE", lock_path, 403, "bo unlocked"),
+      (ann, "POST", reject_and_lock_path, 403, "bo unlocked"),
       (ann, "POST", "/transfers", 201, "bo pending"),
       (bo, "PUT", lock_path, 200, "bo locked"),
       (bo, "DELETE", lock_path, 200, "bo unlocked"),
+      (bo, "POST", reject_and_lock_path, 200, "bo locked"),
       (bo, "POST", "/transfers", 409, "bo unlocked"),
       (cy, "POST", "/transfers", 201, "bo pending"),
     )
 
-    body = if method == "POST" { `{"domain":"a.example"}` } else { "" }
+    body = if path == "/transfers" { `{"domain":"a.example"}` } else { "" }
     client = if each(false, true) { with_key(caller, "k") } else { caller }
     reply = call_when_overdue(bo, each(Lag.all), () => client.call(method, path, body))
     expect reply.status() == status and holder() == afterward

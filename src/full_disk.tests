@@ -1,7 +1,8 @@
 // When the disk fills, the store has a reserve. It's for registrars to defend their domains with.
-import server/scenarios { day, main_host, wait }
+import server/scenarios { day, main_host, start, wait }
 import ./desk {
-  actions, add_domain, fill_disk, holder, lock_path, open_transfer, set_period, with_desk, with_key,
+  actions, add_domain, fill_disk, holder, lock_path, open_transfer, reject_and_lock_path,
+  set_period, with_desk, with_key,
 }
 
 with scenarios
@@ -38,15 +39,16 @@ test "on a full disk, a registrar's call is saved only if it locks a domain or e
     calls: List<(Text, Text, Text)> = [
       ("PUT", lock_path, ""),
       ("DELETE", lock_path, ""),
+      ("POST", reject_and_lock_path, ""),
       ("POST", "/transfers", `{"domain":"a.example"}`),
       ("POST", "{transfer}/approve", ""),
       ("POST", "{transfer}/reject", ""),
       ("POST", "{transfer}/cancel", ""),
     ]
 
-    first = each(0..6)
-    for turn in 0..12 {
-      (method, path, body) = calls[(first + turn) % 6]
+    first = each(0..calls.size)
+    for turn in 0..calls.size * 2 {
+      (method, path, body) = calls[(first + turn) % calls.size]
       for caller in [ann, bo, cy] {
         (files_before, events_before) = (files(), actions().size)
         _ = with_key(caller, "{turn}").call(method, path, body)
@@ -68,5 +70,23 @@ test "on a full disk, silence still approves a transfer, and its new registrar c
     expect holder() == "bo unlocked"
     expect bo.put(lock_path, "").status() == 200
     expect bo.delete(lock_path).status() == 507 and holder() == "bo locked"
+  })
+}
+
+test "reject-and-lock works with no quota, a used key and a full disk, and a repeat saves nothing" {
+  with_desk((ann, bo, _) => {
+    start(["DAILY_QUOTA=1"])
+    transfer = open_transfer(bo)
+    expect with_key(ann, "k").delete(lock_path).status() == 200
+    expect ann.delete(lock_path).status() == 429
+    fill_disk()
+
+    first = with_key(ann, "k").post(reject_and_lock_path, "")
+    expect first.status() == 200 and "/transfers/{first.text_at("rejected")}" == transfer
+    files_before = files()
+    again = with_key(ann, "k").post(reject_and_lock_path, "")
+    expect again.status() == 200 and again.json_at("rejected") == "null"
+    was_saved = files() != files_before
+    expect not was_saved and holder() == "ann locked"
   })
 }

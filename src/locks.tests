@@ -121,6 +121,30 @@ test "only a domain's registrar may reject and lock" {
   })
 }
 
+test "no request, cancellation or reader comes between the rejection and the lock" {
+  with_desk((ann, bo, cy) => {
+    transfer = open_transfer(bo)
+    (reply, canceled, asked, seen) = simulate(
+      only: [],
+      () => tasks.all(
+        () => ann.post(reject_and_lock_path, ""),
+        () => bo.post("{transfer}/cancel", ""),
+        () => ask(cy),
+        () => actions(),
+      ),
+    )
+
+    expect reply.status() == 200 and holder() == "ann locked"
+    expect seen.last() != "rejected"
+    expect actions()[2..].join(" ") == match (canceled.status(), asked.status()) {
+      (409, 409) => "rejected locked"
+      (200, 409) => "canceled locked"
+      (200, 201) => "canceled requested rejected locked"
+      else => panic("a request opened though nothing was canceled")
+    }
+  })
+}
+
 shared port Rivals = Switch { stop, are_stopped }
 
 type Switch { is_off: Bool = false }
