@@ -36,10 +36,11 @@ pub fn add_registrar(id: Str) -> TestClient {
   with_token(id, added.text_at("token"))
 }
 
-pub fn add_domain(name: Str, registrar: Str) {
-  new = json.object().put("name", name).put("registrar", registrar).finish()
-  expect operator().post("/domains", new).status() == 201
+pub fn register(name: Str, registrar: Str) -> Reply {
+  operator().post("/domains", json.object().put("name", name).put("registrar", registrar).finish())
 }
+
+pub fn add_domain(name: Str, registrar: Str) { expect register(name, registrar).status() == 201 }
 
 pub fn set_period(period: Duration) {
   policy = json.object().put("response_seconds", period.seconds()).finish()
@@ -94,9 +95,13 @@ pub fn open_transfer(registrar: TestClient) -> Text {
   "/transfers/{opened.text_at("id")}"
 }
 
+pub const ample_bytes = 10_000_000_000
+
+pub fn set_free_bytes(bytes: Int) { main_host().edit_disk(disk => { disk.free_bytes = bytes }) }
+
 // Leaves the store only its reserve. `set_disk_fault(:full)` would refuse that too.
 pub fn fill_disk() {
   wait(5s)  // The store sets its reserve aside in the background.
-  main_host().edit_disk(disk => { disk.free_bytes = 0 })
+  set_free_bytes(0)
   wait(1m)  // It takes a while to notice, too.
 }

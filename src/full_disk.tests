@@ -1,8 +1,8 @@
 // When the disk fills, the store has a reserve. It's for registrars to defend their domains with.
 import server/scenarios { day, main_host, start, wait }
 import ./desk {
-  actions, add_domain, fill_disk, holder, lock_path, open_transfer, reject_and_lock_path,
-  set_period, with_desk, with_key,
+  actions, add_domain, ample_bytes, register, set_free_bytes, fill_disk, holder, lock_path,
+  open_transfer, reject_and_lock_path, set_period, with_desk, with_key,
 }
 
 with scenarios
@@ -20,6 +20,25 @@ test "a registrar can't silence a rejection by repeating a lock on a full disk" 
     }
 
     expect ann.post("{transfer}/reject", "").status() == 200
+    wait(day * 6)
+    expect holder() == "ann unlocked"
+  })
+}
+
+test "an import can't silence a rejection on a full disk, and goes on once there's room" {
+  set_time_limit(120s)
+  with_desk((ann, bo, _) => {
+    transfer = open_transfer(bo)
+    fill_disk()
+    parent = "{"b".repeat(63)}.".repeat(3) + "example"
+    var registered = 0
+    while register("{registered}.{parent}", "bo").status() == 201 { registered += 1 }
+    for i in 0..200 { expect register("more-{i}.{parent}", "bo").status() == 507 }
+
+    expect ann.post("{transfer}/reject", "").status() == 200
+    expect registered == 0
+    set_free_bytes(ample_bytes)
+    add_domain("b.example", "bo")
     wait(day * 6)
     expect holder() == "ann unlocked"
   })
