@@ -2,7 +2,7 @@
 import server/scenarios { day, main_host, start, wait }
 import ./desk {
   actions, add_domain, ample_bytes, register, set_free_bytes, fill_disk, holder, lock_path,
-  open_transfer, reject_and_lock_path, set_period, with_desk, with_key,
+  open_transfer, operator, reject_and_lock_path, set_period, with_desk, with_key,
 }
 
 with scenarios
@@ -78,6 +78,49 @@ test "on a full disk, a registrar's call is saved only if it locks a domain or e
       }
     }
   })
+}
+
+fn count_entered() -> Int {
+  operator().get("/domains").int_at("items.size")
+    + operator().get("/registrars").int_at("items.size")
+}
+
+type FreeBytes = Int where 0 <= it <= 2_000_000_000
+
+fn expect_entries_need_room(free: FreeBytes, has_key: Bool) {
+  with_desk((_, _, _) => {
+    wait(5s)
+    for (method, path, body, adds) in [
+      ("POST", "/domains", `{"name":"b.example","registrar":"bo"}`, true),
+      ("POST", "/registrars", `{"id":"dee"}`, true),
+      ("POST", "/registrars/cy/token", "", false),
+      ("PUT", "/policy", `{"response_seconds":60}`, false),
+    ] {
+      set_free_bytes(free)
+      count_before = count_entered()
+      client = if has_key { with_key(operator(), path) } else { operator() }
+      status = client.call(method, path, body).status()
+      if not adds {
+        expect status == 200
+      } else if free >= 1_000_000_000 {
+        expect status == 201 and count_entered() == count_before + 1
+      } else {
+        expect status == 507 and count_entered() == count_before
+      }
+    }
+  })
+}
+
+// So an import stops long before the store turns to its reserve, and nothing else does.
+test "the operator adds names and registrars just when 1,000 MB is free" (
+  free: FreeBytes,
+  has_key: Bool,
+) {
+  expect_entries_need_room(free, has_key)
+}
+
+test "the 1,000 MB is counted to the byte" {
+  expect_entries_need_room(each(0, 999_999_999, 1_000_000_000), has_key: false)
 }
 
 test "on a full disk, silence still approves a transfer, and its new registrar can lock it" {
