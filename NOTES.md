@@ -3,7 +3,6 @@
 ## Open questions
 - **When is a rejection "received"?** When the desk takes it up, in the one order that all changes share. Waiting for the disk to save it doesn't count against the sender, but time on the network, or queued at an overloaded server, does. A rejection is only sure to be kept once it has been answered with 200. After a 5xx, even from a disk that fails for a moment, the registrar has to send it again before the deadline.
 - **Should an outage extend a deadline?** It doesn't. A deadline that passes while the service is down, or can't save, is an approval, though the registrar couldn't have answered.
-- **Should the desk stop registering names when its disk is full?** The store lets the operator use its reserve, so an import that goes on then can use it up, and rejections get 507. So can a registrar that locks or cancels a great many domains. Stopping the import sooner would take a setting for how much space to keep free. Until then, the operator has to watch the disk.
 - **Should setting the clock back extend a deadline?** It does, if the approval hasn't been recorded yet, though nobody has then been told that the transfer is approved. It reopens none that has been recorded. The alternative is a time that never goes back, but one wrong jump forward would then stay for good.
 - **Should a retry spend the quota?** It does, so a retry under the same key can get 429 though the first try worked. The registrar then has to look at its transfers or the domain.
 - **Should a request need the customer's authorization code?** SPEC.md has none, so any registrar may ask for any unlocked name. Only a lock or a rejection stops it.
@@ -22,6 +21,7 @@
 9. I learn nothing of a transfer in which I have no part, beyond the domain's public status and the hint in an id (above).
 10. Before the deadline, one reject-and-lock always leaves my domain mine and locked, whatever a rival sends, and no later request opens until I unlock it.
 11. That call never undoes an approval that was due.
+12. With the default `KEEP_FREE_MB`, adding names or registrars never uses the space kept for my rejection.
 
 ## Other rules
 - A domain name is ASCII, with at least two labels and at most 253 bytes. Capitals and a final dot are ignored. An international name goes in its `xn--` form.
@@ -37,3 +37,6 @@
 - A refused request or unlock also spends the quota. The quota refills steadily, and in full at a restart. Over it, the reply is 429. Answers, locks and reject-and-lock never spend it.
 - A registrar that has used up its idempotency keys can still lock, unlock and request without one.
 - On a full disk, answers, automatic approvals, locks and reject-and-lock are saved in the store's reserve. Requests and unlocks get 507, and so does a lock of a locked domain under a new key.
+- Below `KEEP_FREE_MB`, every well-formed `POST /domains` or `POST /registrars` from the operator gets 507 `full`, even a duplicate, or a retry under a key whose first try worked.
+- The free space is what's left to users other than root. If the data's store/ folder is linked to another disk, both disks need it.
+- If asking the disk for its space fails, other than because it never reports it, those two calls get a 5xx and save nothing, unless the setting is 0.

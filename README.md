@@ -15,6 +15,7 @@ An HTTP service where registrars move domain names between them. The gaining reg
 | `HOSTS` | | The host names that it answers to |
 | `DATA` | data | The folder for its data |
 | `DAILY_QUOTA` | 100000 | How many transfer requests and unlocks one registrar may send in a day |
+| `KEEP_FREE_MB` | 1000 | While the data's disk has fewer megabytes (of 1,000,000 bytes) free, new names and registrars get 507. With 0, or a disk that doesn't report its space, they're let through |
 
 A whole transfer, from the same shell:
 
@@ -67,6 +68,21 @@ An approval, a rejection or a cancellation is never refused because of its key, 
 - **A background job records automatic approvals,** and catches up after a restart. If it's behind, a request, a lock, an unlock or a late answer records the approval before it replies. Reads show only what's been saved, so they may say `pending` until then.
 - **A lock and a request exclude each other.** Whichever is recorded second gets 409. After a plain rejection the domain is unlocked, and a rival can ask again before you lock it.
 - **To keep a domain, call reject-and-lock.** Nothing comes between its rejection and its lock, which are two events in history with the same time. From the deadline on, the approval stands and the old registrar gets 403.
+
+## When the disk fills
+
+The store holds a reserve of up to 350 MB, so that a rejection can still be saved on a full disk. `KEEP_FREE_MB` keeps an import away from it: `POST /domains` and `POST /registrars` get 507 and save nothing until there's room again.
+
+**Don't set it below 400.** On a full disk the store gives its reserve up as free space, and a lower setting could take that for room. The rest is for the registrations that have already been let through.
+
+These can still use up the reserve, and then a rejection gets 507. So watch the disk, and act when registrations start to be refused.
+
+- Answers, automatic approvals, locks and reject-and-lock, if there are a great many. Each domain can take one closing and one lock, so a registrar with many domains or requests can use a lot.
+- The operator's other writes, which set the period or replace a token.
+- Anything else that writes to the same disk, such as a log or a backup. It can take the space as the store gives it up.
+- An import, if the setting is too low, the disk doesn't report its space, or what runs out is a user's disk quota, which the free space may not show.
+
+If another program fills the disk at a stroke, the registrations that were waiting to be saved at that moment still go into the reserve. No later one does.
 
 ## What's proved
 

@@ -6,8 +6,18 @@ import ./main
 
 const operator_token = "the-operator's-token-for-tests"
 
+// A scene's disk starts with less free than the desk keeps by default.
+fn with_ample_disk(scene: fn()) {
+  set_free_bytes(ample_bytes)
+  scene()
+}
+
 pub fn with_server(scene: fn()) {
-  scenarios.run(main.main, settings: ["OPERATOR_TOKEN={operator_token}"], scene)
+  scenarios.run(
+    main.main,
+    settings: ["OPERATOR_TOKEN={operator_token}"],
+    () => with_ample_disk(scene),
+  )
 }
 
 fn main_with_two_keys() -> u8 {
@@ -17,7 +27,11 @@ fn main_with_two_keys() -> u8 {
 
 // Each caller may use two idempotency keys a day, in place of 100,000.
 pub fn with_two_keys(scene: fn()) {
-  scenarios.run(main_with_two_keys, settings: ["OPERATOR_TOKEN={operator_token}"], scene)
+  scenarios.run(
+    main_with_two_keys,
+    settings: ["OPERATOR_TOKEN={operator_token}"],
+    () => with_ample_disk(scene),
+  )
 }
 
 pub fn with_key(client: TestClient, key: Str) -> TestClient {
@@ -97,7 +111,9 @@ pub fn open_transfer(registrar: TestClient) -> Text {
 
 pub const ample_bytes = 10_000_000_000
 
-pub fn set_free_bytes(bytes: Int) { main_host().edit_disk(disk => { disk.free_bytes = bytes }) }
+pub fn set_free_bytes(bytes: Int) {
+  main_host().edit_disk(disk => { disk.free_bytes = bytes })
+}
 
 // Leaves the store only its reserve. `set_disk_fault(:full)` would refuse that too.
 pub fn fill_disk() {

@@ -4,6 +4,7 @@ import json { Json }
 import server/http { Request, Response, SignedIn }
 import server/verbs { Verbs }
 import ./access { Operator }
+import ./free_space
 import ./names { DomainName, RegistrarId }
 import ./paging { Page }
 import ./state { database, Domain, State }
@@ -29,6 +30,7 @@ pub fn view(name: DomainName, domain: Domain) -> DomainView {
 data NewDomain is Json { name: DomainName, registrar: RegistrarId }
 
 fn register(caller: Operator, request: Request, new: NewDomain) -> Response {
+  free_space.require_room()
   database.write(request, caller, (state, tx) => {
     access.require_operator(tx)
     if state.domains.has(new.name) {

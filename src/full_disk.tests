@@ -1,5 +1,6 @@
 // When the disk fills, the store has a reserve. It's for registrars to defend their domains with.
-import server/scenarios { day, main_host, start, wait }
+import tasks
+import server/scenarios { day, main_host, set_disk_fault, start, wait }
 import ./desk {
   actions, add_domain, ample_bytes, register, set_free_bytes, fill_disk, holder, lock_path,
   open_transfer, operator, reject_and_lock_path, set_period, with_desk, with_key,
@@ -41,6 +42,30 @@ test "an import can't silence a rejection on a full disk, and goes on once there
     add_domain("b.example", "bo")
     wait(day * 6)
     expect holder() == "ann unlocked"
+  })
+}
+
+test "nor can an import of many names at once that's under way when the disk fills" {
+  set_time_limit(120s)
+  with_desk((ann, bo, _) => {
+    start(["KEEP_FREE_MB={each(400, 1000)}"])  // README.md says that 400 is safe.
+    transfer = open_transfer(bo)
+    wait(5s)
+    set_disk_fault(:slow(100ms))
+    _ = tasks.all(
+      () => tasks.map_index(32, importer => {
+        var number = 0
+        while register("{importer}-{number}.example", "bo").status() == 201 { number += 1 }
+      }),
+      () => {
+        wait(1s)
+        set_free_bytes(0)
+      },
+    )
+
+    wait(1m)
+    expect register("b.example", "bo").status() == 507
+    expect ann.post("{transfer}/reject", "").status() == 200
   })
 }
 

@@ -14,6 +14,7 @@ import ./access
 import ./answers
 import ./deadlines
 import ./domains
+import ./free_space
 import ./history
 import ./locks
 import ./policy
@@ -47,11 +48,13 @@ pub fn serve(store_options: saved_state.Options) {
   port = settings.port("PORT") else 8080
   operator_key = access.operator_key()
   daily_quota = quota.from_settings()
+  keep_free = free_space.from_settings()
   http_config = http.Config { max_body: 65_536, staff_role: operator_role }
 
   // Check the settings first, since opening the data may upgrade it, and that can't be undone.
   http_config.validate(host)
   with settings.Given = settings.give(daily_quota),
+      settings.Given = settings.give(keep_free),
       saved_state.Store = saved_state_disk.open(database, store_options) {
     cores.each(config.core_count(port), _ => {
       http.serve(

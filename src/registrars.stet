@@ -6,6 +6,7 @@ import server/auth
 import server/http { Request, Response }
 import server/verbs { Verbs }
 import ./access { Operator }
+import ./free_space
 import ./names { RegistrarId }
 import ./paging { Page }
 import ./state { database, Registrar }
@@ -20,6 +21,7 @@ data NewRegistrar is Json { id: RegistrarId }
 data RegistrarView is Json { id: Text }
 
 fn add(caller: Operator, request: Request, new: NewRegistrar) -> Response {
+  free_space.require_room()
   token = auth.new_token()
   database.write(request, caller, (state, tx) => {
     access.require_operator(tx)

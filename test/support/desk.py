@@ -20,7 +20,8 @@ def add_registrar(id):
 
 
 def environment(token):
-    return {**os.environ, "OPERATOR_TOKEN": token}
+    """The disk is still asked for its space, but the machine needn't have the default 1,000 MB."""
+    return {"KEEP_FREE_MB": "1", **os.environ, "OPERATOR_TOKEN": token}
 
 
 def start():

@@ -1,0 +1,37 @@
+// The store lets the operator's writes use its reserve, which is there for rejections. So names and
+// registrars are refused while the disk is short, well before the store turns to the reserve.
+import error
+import settings
+import system { Path }
+import unix { DiskSpace, FileInfo }
+
+const megabyte = 1_000_000
+
+pub data KeepFree { megabytes: Int, folders: List<Path> }
+
+pub fn from_settings() -> KeepFree {
+  data = settings.path("DATA") else "data"
+
+  // The journal is in the data folder and the tables are in store/, which may be linked to another
+  // disk. Each has a reserve.
+  KeepFree { megabytes: settings.int("KEEP_FREE_MB", 0) else 1000, folders: [data, "{data}/store"] }
+}
+
+pub fn require_room() {
+  keep = settings.Given<KeepFree>.get()
+  if keep.megabytes == 0 { return }
+  for folder in keep.folders {
+    match FileInfo.disk_space(folder) {
+      :ok(space) => if is_short(space, keep.megabytes) {
+        fail error.new(507, "the disk has less than KEEP_FREE_MB free", code: "full")
+      }
+      :failed(:unsupported) => {}
+      :failed(cause) => fail cause.at_disk("the disk's free space couldn't be read")
+    }
+  }
+}
+
+// A disk that doesn't report its space says that its size is 0.
+fn is_short(space: DiskSpace, megabytes: Int) -> Bool {
+  space.total > 0 and space.available / megabyte < megabytes
+}
