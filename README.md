@@ -95,7 +95,7 @@ These hold for every change that any route or job can save, starting from an emp
 - A domain always has one registrar, which exists. That changes when a transfer to the new one is approved, and at no other time.
 - A transfer only opens on an unlocked domain, and only a domain's registrar locks or unlocks it.
 - Only the operator adds registrars and names, replaces tokens or sets the period.
-- Each change to a domain adds exactly one event to its history, with the right time, caller, registrar, action and transfer. An automatic approval is in nobody's name. No other event is added, and none is edited or removed.
+- Each change to a domain adds exactly one event to its history, with the right time, caller, registrar, action and transfer. The exception is a rejection with a lock, which adds exactly those two. An automatic approval is in nobody's name. No other event is added, and none is edited or removed.
 
 It's also proved, with no check at run time, that a domain has at most one pending transfer, is never both locked and pending, and has an event for each time that a transfer of it opens or closes.
 
@@ -106,25 +106,29 @@ The functions behind the routes never refuse these, and change no other domain:
 - an answer from the right side, before the deadline
 - a request for another registrar's unlocked domain
 - a lock by the domain's registrar, unless a transfer is pending
+- reject-and-lock by the domain's registrar, unless a pending transfer is due. It leaves the domain theirs and locked, with no transfer of it pending, and says which one it rejected. It never touches a transfer that's closed or due
 - an unlock by the domain's registrar, which lifts a lock and does nothing else
 - the automatic approval of a transfer that's due
 
 Those proofs start once the change has its turn, and don't cover a panic or a disk that fails. Before that, a call can be refused because it's malformed or too large, its token was replaced, or the server is overloaded. A request, a lock or an unlock can also be refused for its idempotency key, and a request or an unlock for the quota or a store that's nearly full.
 
-An answer is proved to spend no quota, to be refused by nothing in its handler before it's sent to the store, and to be allowed the store's reserve. It isn't proved that any of the reserve is left (see NOTES.md). That the store ignores an answer's key is only tested.
+An answer and reject-and-lock are each proved to spend no quota, to be refused by nothing in the handler before they're sent to the store, and to be allowed the store's reserve. That the store ignores their keys is only tested.
+
+It isn't proved that any of the reserve is left (see "When the disk fills"). The routes that add a name or a registrar are proved to write only after the check of free space has passed. What that check decides is only tested.
 
 ### That transfers are private
 
-Take two stores that agree on the response period, each domain's registrar and public status, and one registrar's own account and transfers. Whatever that registrar looks up, locks, unlocks, requests or answers, it gets the same reply or refusal from both, and they still agree afterward. Also, its lists of transfers have only its own, history is a route for staff, and every route but `/healthz` needs a token.
+Take two stores that agree on the response period, each domain's registrar and public status, and one registrar's own account and transfers. Whatever that registrar looks up, locks, unlocks, requests or answers, it gets the same reply or refusal from both, and they still agree afterward. So does its reject-and-lock, if each store's pending domains and transfers name each other, as every change is proved to leave them. Also, its lists of transfers have only its own, history is a route for staff, and every route but `/healthz` needs a token.
 
 The proof in src/privacy.stet covers the functions that are listed there. It leaves out the handlers around them, `GET /domains` and how lists are paged, which are only tested. It says nothing of how long a reply takes, and it takes a new transfer's id as given. An id does give a little away (see NOTES.md).
 
 ## What's only tested
 
-- That a write records an overdue approval first, and then goes ahead. So it's only tested that `too_late` means the approval has been saved.
+- That a write records an overdue approval first, and then goes ahead. So it's only tested that `too_late` means the approval has been saved, and that a late reject-and-lock gets 403.
 - That the job finds every due transfer, and that each route calls the right function for the real caller.
 - That acknowledged changes survive crashes, power losses and disk faults, and that racing callers get the right replies.
 - That lists are complete, in order and up to date, and that a reply shows what was saved.
+- That `KEEP_FREE_MB` refuses just when it should, and that this leaves room for a rejection.
 - Sign-in, that only the operator is staff, idempotency keys, the spelling of names and the quota.
 
-The tests compare every list with a plain model of three domains, simulate faults, races, a full disk and a clock that jumps, and compare what an outsider is sent with and without a hidden transfer. Scripts run the built program with 30,000 pending transfers in 64 MB of memory, with more names than would fit in its memory, and with a registrar that has used all 100,000 of its keys.
+The tests compare every list with a plain model of three domains, simulate faults, races, a full disk and a clock that jumps, and compare what an outsider is sent with and without a hidden transfer. Scripts run the built program with 30,000 pending transfers in 64 MB of memory, with more names than would fit in its memory, with `KEEP_FREE_MB` above the real disk's size, and with a registrar that has used all 100,000 of its keys.

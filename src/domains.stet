@@ -2,6 +2,7 @@
 import error
 import json { Json }
 import server/http { Request, Response, SignedIn }
+import server/saved_state
 import server/verbs { Verbs }
 import ./access { Operator }
 import ./free_space
@@ -30,6 +31,8 @@ pub fn view(name: DomainName, domain: Domain) -> DomainView {
 data NewDomain is Json { name: DomainName, registrar: RegistrarId }
 
 fn register(caller: Operator, request: Request, new: NewDomain) -> Response {
+  claim before saved_state.Database.write(_, _, _, _) { free_space.require_room returned _ }
+
   free_space.require_room()
   database.write(request, caller, (state, tx) => {
     access.require_operator(tx)

@@ -56,6 +56,48 @@ fn post_reject_and_lock(caller: SignedIn<Text>, request: Request, name: DomainNa
 // Rejects the domain's pending transfer, if it has one, and locks it. That's one change, so a rival
 // can't ask again in between.
 pub fn reject_and_lock(edit state: State, tx: Tx, name: DomainName) -> LockedView {
+  spec was = (old state).domains.row(name)
+  spec pending_id = if was?.status is some(:pending(id)) { some(id) } else { none }
+  spec pending = if pending_id is some(id) { (old state).transfers.row(id) } else { none }
+
+  // It's always taken from the domain's registrar before the deadline, and never otherwise.
+  claim if (old state).is_consistent() {
+    succeeds
+      == (was?.registrar == tx.user_id and if pending is some(asked) { tx.now < asked.deadline })
+  }
+
+  claim if succeeds {
+    state.domains.row(name) == Domain { registrar: tx.user_id, status: :locked }
+      and result
+        == LockedView { name, registrar: tx.user_id, status: "locked", rejected: pending_id }
+  }
+
+  claim if succeeds and pending_id is some(id) {
+    state.transfers.row(id)?.status == :rejected
+      and state.transfers.differs_only_at((old state).transfers, id)
+  }
+
+  claim if pending_id is none { identical(state.transfers, (old state).transfers) }
+  claim if was?.status == :locked { identical(state, old state) }
+  claim if (old state).is_consistent() { state.domains.differs_only_at((old state).domains, name) }
+
+  // The harm to each side: no transfer of the domain is left open to be approved later, and none
+  // that was already approved, or due to be, is touched.
+  claim if succeeds and (old state).is_consistent() {
+    every id: Text {
+      if state.transfers.row(id) is some(transfer) and transfer.domain == name {
+        transfer.status != :pending
+      }
+    }
+  }
+
+  claim every id: Text {
+    if (old state).transfers.row(id) is some(transfer)
+        and (transfer.status != :pending or tx.now >= transfer.deadline) {
+      state.transfers.row(id) == transfer
+    }
+  }
+
   var rejected: Text? = none
   if own_domain(state, tx, name).status is :pending(id) {
     _ = answers.give(edit state, tx, id, :reject, may_be_retry: false)

@@ -4,7 +4,7 @@ import error
 import server/saved_state { Tx }
 import ./answers { Answer }
 import ./domains { DomainView }
-import ./locks
+import ./locks { LockedView }
 import ./names { DomainName }
 import ./state { operator_role, Domain, State, Transfer }
 import ./transfers { TransferView }
@@ -14,17 +14,23 @@ pub type Call =
   | show_domain(DomainName)
   | lock(DomainName)
   | unlock(DomainName)
+  | reject_and_lock(DomainName)
   | request(DomainName, new_id: Text)
   | show_transfer(id: Text)
   | answer(id: Text, Answer, may_be_retry: Bool)
 
-type Outcome = domain(DomainView) | transfer(TransferView) | refused(error.Error)
+type Outcome =
+  | domain(DomainView)
+  | locked(LockedView)
+  | transfer(TransferView)
+  | refused(error.Error)
 
 fn reply_to(edit state: State, tx: Tx, call: Call) -> Outcome {
   match call {
     :show_domain(name) => :domain(domains.look_up(state, name))
     :lock(name) => :domain(domains.view(name, locks.lock(edit state, tx, name)))
     :unlock(name) => :domain(domains.view(name, locks.unlock(edit state, tx, name)))
+    :reject_and_lock(name) => :locked(locks.reject_and_lock(edit state, tx, name))
     :request(name, id) => :transfer(transfers.view(id, transfers.open(edit state, tx, id, name)))
     :show_transfer(id) =>
       :transfer(transfers.view(id, transfers.find(state, tx.user_id, tx.role, id)))
@@ -84,7 +90,11 @@ pub fn no_call_reveals_a_transfer(
 ) -> ProofOnly<Bool> fails nothing {
   claim result
 
-  spec were_alike = tx.role != operator_role and look_alike(one, other, tx.user_id)
+  // Reject-and-lock goes from a domain to its transfer, so those have to name each other, as every
+  // change is proved to leave them.
+  spec are_linked =
+    call is not :reject_and_lock(_) or (one.is_consistent() and other.is_consistent())
+  spec were_alike = tx.role != operator_role and look_alike(one, other, tx.user_id) and are_linked
   in_one = outcome_of(edit one, tx, call)
   in_other = outcome_of(edit other, tx, call)
 

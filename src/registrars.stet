@@ -4,6 +4,7 @@ import error
 import json { Json }
 import server/auth
 import server/http { Request, Response }
+import server/saved_state
 import server/verbs { Verbs }
 import ./access { Operator }
 import ./free_space
@@ -21,6 +22,8 @@ data NewRegistrar is Json { id: RegistrarId }
 data RegistrarView is Json { id: Text }
 
 fn add(caller: Operator, request: Request, new: NewRegistrar) -> Response {
+  claim before saved_state.Database.write(_, _, _, _) { free_space.require_room returned _ }
+
   free_space.require_room()
   token = auth.new_token()
   database.write(request, caller, (state, tx) => {
