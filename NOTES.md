@@ -1,13 +1,7 @@
 # Notes
 
 ## Open questions
-- **When is a rejection "received"?** When the desk takes it up, in the one order that all changes share. Waiting for the disk to save it doesn't count against the sender, but time on the network, or queued at an overloaded server, does. A rejection is only sure to be kept once it has been answered with 200. After a 5xx, even from a disk that fails for a moment, the registrar has to send it again before the deadline.
-- **Should an outage extend a deadline?** It doesn't. A deadline that passes while the service is down, or can't save, is an approval, though the registrar couldn't have answered.
-- **Should setting the clock back extend a deadline?** It does, if the approval hasn't been recorded yet, though nobody has then been told that the transfer is approved. It reopens none that has been recorded. The alternative is a time that never goes back, but one wrong jump forward would then stay for good.
-- **Should a retry spend the quota?** It does, so a retry under the same key can get 429 though the first try worked. The registrar then has to look at its transfers or the domain.
-- **Should a request need the customer's authorization code?** SPEC.md has none, so any registrar may ask for any unlocked name. Only a lock or a rejection stops it.
-- **May a transfer's id hint at other requests?** Ids sort in the order that they were made, which keeps lists oldest first. So an id counts the requests just before it in the same millisecond. After the clock is set back, it counts those since, and shows when the last one before that was. It never shows their domains or registrars. Random ids would hide that, but lists would need a new index.
-- **Where do names and registrars come from?** SPEC.md doesn't say, so the operator enters both. Neither can be deleted.
+None.
 
 ## Rules that must always hold
 1. If I reject a transfer in time, I keep the domain, whatever I've spent of my quota or my idempotency keys. Nothing approves that transfer later, even after a restart.
@@ -18,12 +12,18 @@
 6. Nobody acts in my name, or outside their role.
 7. Every change to a domain is in its history, once, with what was done and in which transfer. Nothing else is, and history is never rewritten.
 8. I can lift the lock on my domain, within my quota and while the disk has room, and nobody else can.
-9. I learn nothing of a transfer in which I have no part, beyond the domain's public status and the hint in an id (above).
+9. I learn nothing of a transfer in which I have no part, beyond the domain's public status and the hint in an id (below).
 10. Before the deadline, one reject-and-lock always leaves my domain mine and locked, whatever a rival sends, and no later request opens until I unlock it.
 11. That call never undoes an approval that was due.
 12. With the default `KEEP_FREE_MB`, adding names or registrars never uses the space kept for my rejection.
 
 ## Other rules
+- A rejection is received when the desk takes it up, in the one order that all changes share. Waiting for the disk to save it doesn't count against the sender, but time on the network, or queued at an overloaded server, does.
+- An outage doesn't extend a deadline. One that passes while the service is down, or can't save, is an approval.
+- Deadlines follow the machine's clock, even when it's set back, which extends one whose approval hasn't been recorded. A recorded approval never reopens.
+- A request needs no authorization code, so any registrar may ask for any unlocked name.
+- A transfer's id may hint at other requests. Ids sort in the order that they were made, so an id counts the requests just before it in the same millisecond. After the clock is set back, it counts those since, and shows when the last one before that was. It never shows their domains or registrars.
+- The operator enters names and registrars. Neither can be deleted.
 - A domain name is ASCII, with at least two labels and at most 253 bytes. Capitals and a final dot are ignored. An international name goes in its `xn--` form.
 - Names are independent of each other: a.example.com doesn't move with example.com.
 - A registrar's id is 1 to 63 lower-case letters, digits and inner hyphens.
@@ -35,6 +35,7 @@
 - Transfers are listed oldest first, except that the operator's pending ones go by deadline.
 - Nobody is notified of a request, so a registrar has to poll `GET /transfers?pending=true`.
 - A refused request or unlock also spends the quota. The quota refills steadily, and in full at a restart. Over it, the reply is 429. Answers, locks and reject-and-lock never spend it.
+- A retry spends the quota too, so one under the same key can get 429 though the first try worked.
 - A registrar that has used up its idempotency keys can still lock, unlock and request without one.
 - On a full disk, answers, automatic approvals, locks and reject-and-lock are saved in the store's reserve. Requests and unlocks get 507, and so does a lock of a locked domain under a new key.
 - Below `KEEP_FREE_MB`, every well-formed `POST /domains` or `POST /registrars` from the operator gets 507 `full`, even a duplicate, or a retry under a key whose first try worked.

@@ -64,6 +64,7 @@ An approval, a rejection or a cancellation is never refused because of its key, 
 
 - **The deadline** is the time of the request plus the response period at that time. A later change to the period doesn't move it.
 - **The exact instant is too late.** An answer counts only before the deadline, to the millisecond.
+- **Send a rejection again after a 5xx or a lost reply,** and before the deadline. It's only sure to be kept once it has been answered with 200, and one that wasn't kept counts as silence. 409 `already_rejected` means that the first try worked. The same goes for reject-and-lock, whose repeat gets 200.
 - **A cancellation** is an answer like the others: it has to come before the deadline, and before any other answer.
 - **A background job records automatic approvals,** and catches up after a restart. If it's behind, a request, a lock, an unlock or a late answer records the approval before it replies. Reads show only what's been saved, so they may say `pending` until then.
 - **A lock and a request exclude each other.** Whichever is recorded second gets 409. After a plain rejection the domain is unlocked, and a rival can ask again before you lock it.
