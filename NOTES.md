@@ -1,7 +1,8 @@
 # Notes
 
 ## Open questions
-None.
+- **Should the number of registrars be limited?** It isn't. Registrars are kept in memory, which `KEEP_FREE_MB` doesn't watch, so enough of them can fill it, and rejections then get 507. That took about 135,000 in 48 MB. Stopping it would take a fixed limit, or a setting for how much memory to keep free.
+- **Is it enough that free space is checked just before a write?** The store can't ask the disk during one. So if another program takes all of the free space at a stroke, the registrations that are already waiting to be saved go into the reserve. That's the one gap in rule 12 on a disk that reports its space, and it's limited to the requests that are running at that moment.
 
 ## Rules that must always hold
 1. If I reject a transfer in time, I keep the domain, whatever I've spent of my quota or my idempotency keys. Nothing approves that transfer later, even after a restart.
@@ -15,7 +16,7 @@ None.
 9. I learn nothing of a transfer in which I have no part, beyond the domain's public status and the hint in an id (below).
 10. Before the deadline, one reject-and-lock always leaves my domain mine and locked, whatever a rival sends, and no later request opens until I unlock it.
 11. That call never undoes an approval that was due.
-12. With the default `KEEP_FREE_MB`, adding names or registrars never uses the space kept for my rejection.
+12. With the default `KEEP_FREE_MB`, adding names or registrars never uses the disk space kept for my rejection.
 
 ## Other rules
 - A rejection is received when the desk takes it up, in the one order that all changes share. Waiting for the disk to save it doesn't count against the sender, but time on the network, or queued at an overloaded server, does.

@@ -85,6 +85,8 @@ These can still use up the reserve, and then a rejection gets 507. So watch the 
 
 If another program fills the disk at a stroke, the registrations that were waiting to be saved at that moment still go into the reserve. No later one does.
 
+The setting doesn't watch memory, where registrars are kept. About 135,000 of them filled 48 MB, and rejections then got 507.
+
 ## What's proved
 
 ### For every change that's saved
