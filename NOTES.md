@@ -2,7 +2,7 @@
 
 ## Open questions
 - **Should the number of registrars be limited?** It isn't. Registrars are kept in memory, which `KEEP_FREE_MB` doesn't watch, so enough of them can fill it, and rejections then get 507. That took about 135,000 in 48 MB. Stopping it would take a fixed limit, or a setting for how much memory to keep free.
-- **Is it enough that free space is checked just before a write?** The store can't ask the disk during one. So if another program takes all of the free space at a stroke, the registrations that are already waiting to be saved go into the reserve. That's the one gap in rule 12 on a disk that reports its space, and it's limited to the requests that are running at that moment.
+- **Is it enough that free space is checked just before a write?** The store can't ask the disk during one. So if another program takes all of the free space at a stroke, the registrations that are already waiting to be saved go into the reserve. That gap in rule 12 is limited to the requests that are running at that moment.
 
 ## Rules that must always hold
 1. If I reject a transfer in time, I keep the domain, whatever I've spent of my quota or my idempotency keys. Nothing approves that transfer later, even after a restart.
