@@ -44,6 +44,9 @@ fn respond(caller: SignedIn<Text>, request: Request, id: Str, answer: Answer) ->
   claim never uses rate.Rates
   claim before give(_, _, _, _, _) { Tx.allow_when_full called }
 
+  // `give` leaves the domain unlocked, and nothing around it locks one.
+  claim before State.record(_, _, _, domain, _, _) { domain.status == :unlocked }
+
   // A key that can't be read, as when it's sent twice, is still a key.
   may_be_retry = (request.header("idempotency-key") is not none) catch _ { true }
   by = rules.caller(caller).ignore_idempotency_key()
@@ -81,6 +84,9 @@ pub fn give(edit state: State, tx: Tx, id: Str, answer: Answer, may_be_retry: Bo
     state.domains.row(result.domain)?.registrar
       == if answer == :approve { result.gaining } else { result.losing }
   }
+
+  // The store's rules let a rejection end in a lock, but that's only for reject-and-lock.
+  claim if succeeds and was_open { state.domains.row(result.domain)?.status == :unlocked }
 
   claim if succeeds {
     state.domains.differs_only_at((old state).domains, result.domain)
