@@ -6,7 +6,7 @@ import settings
 import server/auth
 import server/http
 import server/saved_state { Tx }
-import ./state { database, operator_role, registrar_role, Transfer }
+import ./state { database, operator_role, registrar_role, Domain, Transfer }
 
 pub type Operator = http.Staff<Text>
 
@@ -43,6 +43,11 @@ pub fn is_operator(caller: http.SignedIn<Text>) -> Bool { caller.role == operato
 
 pub fn may_see(user_id: Str, role: Int, transfer: Transfer) -> Bool {
   role == operator_role or user_id == transfer.losing or user_id == transfer.gaining
+}
+
+// The operator does, for a customer whose registrar doesn't answer.
+pub fn manages_code(user_id: Str, role: Int, domain: Domain) -> Bool {
+  role == operator_role or user_id == domain.registrar
 }
 
 // A route that takes an `Operator` has already tested this, but the rules' proofs only see what's

@@ -3,8 +3,8 @@ import server/scenarios {
   Reply, TestClient, day, kill, move_clock, power_loss, set_disk_fault, start, wait,
 }
 import ./desk {
-  actions, ask, holder, lock_path, open_transfer, operator, refusal, reject_and_lock_path,
-  set_period, with_desk, with_key,
+  actions, ask, code_path, holder, lock_path, open_transfer, operator, refusal,
+  reject_and_lock_path, set_period, with_desk, with_key,
 }
 
 with scenarios
@@ -276,15 +276,18 @@ test "however its approval lags, an overdue domain is its new registrar's to eve
       (ann, "PUT", lock_path, 403, "bo unlocked"),
       (ann, "DELETE", lock_path, 403, "bo unlocked"),
       (ann, "POST", reject_and_lock_path, 403, "bo unlocked"),
+      (ann, "POST", code_path, 403, "bo unlocked"),
       (ann, "POST", "/transfers", 201, "bo pending"),
       (bo, "PUT", lock_path, 200, "bo locked"),
       (bo, "DELETE", lock_path, 200, "bo unlocked"),
       (bo, "POST", reject_and_lock_path, 200, "bo locked"),
+      (bo, "POST", code_path, 201, "bo unlocked"),
       (bo, "POST", "/transfers", 409, "bo unlocked"),
       (cy, "POST", "/transfers", 201, "bo pending"),
+      (operator(), "POST", code_path, 201, "bo unlocked"),
     )
 
-    body = if path == "/transfers" { `{"domain":"a.example"}` } else { "" }
+    body = if path == "/transfers" { `{"domain":"a.example"}` } else { `{}` }
     client = if each(false, true) { with_key(caller, "k") } else { caller }
     reply = call_when_overdue(bo, each(Lag.all), () => client.call(method, path, body))
     expect reply.status() == status and holder() == afterward

@@ -66,6 +66,7 @@ pub fn refusal(reply: Reply) -> Text { "{reply.status()} {reply.text_at("error")
 
 // Most scenes are about this one domain.
 pub const domain_path = "/domains/a.example"
+pub const code_path = "/domains/a.example/code"
 pub const lock_path = "/domains/a.example/lock"
 pub const reject_and_lock_path = "/domains/a.example/reject-and-lock"
 

@@ -1,5 +1,6 @@
-// The store lets the operator's writes use its reserve, which is there for rejections. So names and
-// registrars are refused while the disk is short, well before the store turns to the reserve.
+// The store lets the operator's writes use its reserve, which is there for rejections. So its
+// names, registrars and codes are refused while the disk is short, well before the store turns to
+// the reserve.
 import error
 import settings
 import system { Path }

@@ -2,8 +2,8 @@
 import tasks
 import server/scenarios { day, main_host, set_disk_fault, start, wait }
 import ./desk {
-  actions, add_domain, ample_bytes, register, set_free_bytes, fill_disk, holder, lock_path,
-  open_transfer, operator, reject_and_lock_path, set_period, with_desk, with_key,
+  actions, add_domain, ample_bytes, code_path, register, set_free_bytes, fill_disk, holder,
+  lock_path, open_transfer, operator, reject_and_lock_path, set_period, with_desk, with_key,
 }
 
 with scenarios
@@ -84,6 +84,7 @@ test "on a full disk, a registrar's call is saved only if it locks a domain or e
       ("PUT", lock_path, ""),
       ("DELETE", lock_path, ""),
       ("POST", reject_and_lock_path, ""),
+      ("POST", code_path, `{}`),
       ("POST", "/transfers", `{"domain":"a.example"}`),
       ("POST", "{transfer}/approve", ""),
       ("POST", "{transfer}/reject", ""),
@@ -100,6 +101,7 @@ test "on a full disk, a registrar's call is saved only if it locks a domain or e
         expect added.all(action => action is "locked" | "approved" | "rejected" | "canceled")
         was_saved = files() != files_before
         expect was_saved == not added.is_empty()
+        if was_saved { wait(5s) }  // The store soon moves those rows to a new file, by itself.
       }
     }
   })
@@ -108,6 +110,7 @@ test "on a full disk, a registrar's call is saved only if it locks a domain or e
 fn count_entered() -> Int {
   operator().get("/domains").int_at("items.size")
     + operator().get("/registrars").int_at("items.size")
+    + actions().count(action => action == "code_issued")
 }
 
 type FreeBytes = Int where 0 <= it <= 2_000_000_000
@@ -118,6 +121,7 @@ fn expect_entries_need_room(free: FreeBytes, has_key: Bool) {
     for (method, path, body, adds) in [
       ("POST", "/domains", `{"name":"b.example","registrar":"bo"}`, true),
       ("POST", "/registrars", `{"id":"dee"}`, true),
+      ("POST", code_path, `{}`, true),
       ("POST", "/registrars/cy/token", "", false),
       ("PUT", "/policy", `{"response_seconds":60}`, false),
     ] {
@@ -137,7 +141,7 @@ fn expect_entries_need_room(free: FreeBytes, has_key: Bool) {
 }
 
 // So an import stops long before the store turns to its reserve, and nothing else does.
-test "the operator adds names and registrars just when 1,000 MB is free" (
+test "the operator adds names, registrars and codes just when 1,000 MB is free" (
   free: FreeBytes,
   has_key: Bool,
 ) {

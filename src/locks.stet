@@ -125,7 +125,7 @@ pub fn lock(edit state: State, tx: Tx, name: DomainName) -> Domain {
     :locked => {}
     :pending(_) => fail transfers.already_pending()
     :unlocked => {
-      domain.status = :locked
+      domain = Domain { ..domain, status: :locked, code: none }
       state.record(tx, name, domain, :locked)
     }
   }

@@ -12,6 +12,7 @@ import server/saved_state
 import server/saved_state_disk
 import ./access
 import ./answers
+import ./codes
 import ./deadlines
 import ./domains
 import ./free_space
@@ -33,6 +34,7 @@ fn add_routes(edit router: http.Router<Text>) {
   domains.add_routes(edit router)
   history.add_routes(edit router)
   locks.add_routes(edit router)
+  codes.add_routes(edit router)
   policy.add_routes(edit router)
   transfers.add_routes(edit router)
   answers.add_routes(edit router)

@@ -20,7 +20,13 @@ RegistrarIndexes is store.Indexes<Text, Registrar> {
 // A pending domain names its one transfer, and can't be locked as well.
 pub type DomainStatus = unlocked | locked | pending(Text)
 
-pub data Domain { registrar: Text, status: DomainStatus = :unlocked }
+// An authorization code. Only its hash is kept.
+pub data Code { hash: Text, expires_at: Moment }
+
+// A lock or a request ends the code. One that has expired may still be here.
+pub data Domain { registrar: Text, status: DomainStatus = :unlocked, code: Code? = none }
+  where code is none or status == :unlocked
+
 pub data DomainIndexes { registrar: store.Index<Text> }
 
 DomainIndexes is store.Indexes<DomainName, Domain> {
@@ -77,6 +83,7 @@ pub type Action =
   | rejected
   | canceled
   | auto_approved
+  | code_issued
 
 // One change to a domain. `by` is "" if the desk made it, and `registrar` is who had the domain
 // afterward.

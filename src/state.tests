@@ -106,6 +106,39 @@ test "only a domain's registrar locks or unlocks it" {
   }
 }
 
+const code = Code { hash: "c", expires_at: noon + 1h }
+
+fn issue(edit state: State, tx: Tx, new: Code) {
+  state.record(tx, name, Domain { registrar: "ann", code: new }, :code_issued)
+}
+
+fn with_code() -> State {
+  var state = with_domain()
+  issue(edit state, saved_state.fake_tx("ann", noon), code)
+  state
+}
+
+const unfair_code = "only a domain's registrar or the operator issues its code, for up to 30 days"
+
+test "only a domain's registrar or the operator issues its code, for up to 30 days" {
+  before = each(with_domain(), with_code())
+  (by, valid_for, rule): (Text, Duration, Text?) = each(
+    ("ann", 1ms, none),
+    (operator, 720h, none),
+    ("bo", 1s, unfair_code),
+    ("", 1s, unfair_code),
+    ("ann", 0s, unfair_code),
+    ("ann", 720h + 1ms, unfair_code),
+  )
+  new = Code { hash: "d", expires_at: noon + valid_for }
+  expect broken_rule(before, by, noon, (s, tx) => issue(edit s, tx, new)) == rule
+}
+
+test "a code doesn't come with a new name, an unlock or an answer" {
+  (before, by) = each((with_registrars(), operator), (with_lock(), "ann"), (with_transfer(), "ann"))
+  expect broken_rule(before, by, noon, (s, tx) => issue(edit s, tx, code)) == unfair_code
+}
+
 test "only the operator sets the response period" {
   expect broken_rule(State {}, operator, noon, (s, _) => s.response_seconds = 1) is none
   expect broken_rule(State {}, "ann", noon, (s, _) => s.response_seconds = 1)
@@ -220,6 +253,7 @@ fn make_change(edit state: State, tx: Tx, action: Action) {
     :rejected => close(edit state, tx, :rejected, "ann")
     :canceled => close(edit state, tx, :canceled, "ann")
     :auto_approved => close(edit state, tx, :auto_approved, "bo")
+    :code_issued => issue(edit state, tx, code)
   }
 }
 
@@ -233,6 +267,7 @@ test "an event has its change's action and transfer, and no others" {
     (:rejected, "t", with_transfer(), "ann", noon),
     (:canceled, "t", with_transfer(), "bo", noon),
     (:auto_approved, "t", with_transfer(), "", deadline),
+    (:code_issued, none, with_domain(), "ann", noon),
   )
   transfers: List<Text?> = [none, "t", "u"]
   for told_action in Action.all {
@@ -254,7 +289,7 @@ test "an automatic approval is in nobody's name" {
 }
 
 test "there is no event for a change that never happened" {
-  before = each(with_registrars(), with_domain(), with_lock(), with_transfer())
+  before = each(with_registrars(), with_domain(), with_code(), with_lock(), with_transfer())
   event = Event { at: noon, action: each(Action.all), by: "ann", registrar: "ann" }
   next = (name, before.history.count_under(name) + 1)
   expect broken_rule(before, "ann", noon, (s, _) => s.history.insert(next, event)) == untrue_event

@@ -47,6 +47,14 @@ pub State is saved_state.Stored {
 
     tx.guard_rule("only a domain's registrar locks or unlocks it", only_own_locks)
 
+    kept_codes = tx.keeps_rule(
+      "only a domain's registrar or the operator issues its code, for up to 30 days",
+      domains.all_changes(before.domains, (_, was, now) => {
+        now is some(domain) and is_fair_code_change(tx, was, domain)
+      }),
+    )
+    proved require kept_codes
+
     kept_requests = tx.keeps_rule(
       "a registrar requests a transfer for itself, of another's unlocked domain",
       transfers.all_changes(before.transfers, (_, was, now) => {
@@ -145,14 +153,24 @@ pub State is saved_state.Stored {
   }
 }
 
+fn is_fair_code_change(tx: Tx, was: Domain?, now: Domain) -> Bool {
+  // A lock or a request ends a code too, and each has its own rule.
+  if now.code == was?.code or now.status != :unlocked { return true }
+  was?.status == :unlocked
+    and (was?.registrar == tx.user_id or tx.role == operator_role)
+    and now.code is some(code)
+    and tx.now < code.expires_at <= tx.now + 24h * 30
+}
+
 // An `unlocked` domain has neither a lock nor a pending transfer, so whichever came first wins.
 fn is_fair_request(before: State, tx: Tx, transfer: Transfer) -> Bool {
   transfer.status == :pending
     and transfer.gaining == tx.user_id
     and transfer.gaining != transfer.losing
     and before.registrars.has(transfer.gaining)
-    and before.domains.get(transfer.domain)
-      == Domain { registrar: transfer.losing, status: :unlocked }
+    and before.domains.get(transfer.domain) is some(domain)
+    and domain.registrar == transfer.losing
+    and domain.status == :unlocked
     and transfer.requested_at == tx.now
     and transfer.deadline == tx.now + Duration.from_seconds(before.response_seconds)
 }
@@ -182,6 +200,8 @@ fn could_have_refused(before: State, tx: Tx, domain: Domain) -> Bool {
 fn tells_change(event: Event, was: Domain?, now: Domain?, after: State) -> Bool {
   match (was?.status, now?.status) {
     (none, some(:unlocked)) => event.action == :registered and event.transfer is none
+    (some(:unlocked), some(:unlocked)) =>
+      event.action == :code_issued and event.transfer is none and now?.code != was?.code
     (some(:unlocked), some(:locked)) => event.action == :locked and event.transfer is none
     (some(:locked), some(:unlocked)) => event.action == :unlocked and event.transfer is none
     (some(:unlocked), some(:pending(id))) => event.action == :requested and event.transfer == id

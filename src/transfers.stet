@@ -67,11 +67,7 @@ pub fn open(edit state: State, tx: Tx, id: Str, name: DomainName) -> Transfer {
     fail error.conflict("You already have that domain.", code: "already_yours")
   }
 
-  match domain.status {
-    :unlocked => {}
-    :locked => fail error.conflict("The domain is locked.", code: "locked")
-    :pending(_) => fail already_pending()
-  }
+  require_unlocked(domain)
 
   transfer = Transfer {
     domain: name,
@@ -82,7 +78,7 @@ pub fn open(edit state: State, tx: Tx, id: Str, name: DomainName) -> Transfer {
   }
 
   state.transfers.insert(id, transfer)
-  state.record(tx, name, Domain { ..domain, status: :pending(id) }, :requested, id)
+  state.record(tx, name, Domain { ..domain, status: :pending(id), code: none }, :requested, id)
   transfer
 }
 
@@ -101,6 +97,14 @@ pub fn close(
   registrar = if status.moves_domain { closed.gaining } else { closed.losing }
   state.record(tx, closed.domain, Domain { registrar, status: :unlocked }, status.action, id)
   closed
+}
+
+pub fn require_unlocked(domain: Domain) {
+  match domain.status {
+    :unlocked => {}
+    :locked => fail error.conflict("The domain is locked.", code: "locked")
+    :pending(_) => fail already_pending()
+  }
 }
 
 pub fn already_pending() -> error.Error {

@@ -1,0 +1,65 @@
+// A customer gets an authorization code from its registrar, and hands it to the next one.
+import codec
+import error
+import json { Json }
+import server/auth
+import server/http { Request, Response, SignedIn }
+import server/rules
+import server/saved_state { Tx }
+import server/verbs { Verbs }
+import ./access
+import ./deadlines
+import ./free_space
+import ./names { DomainName }
+import ./quota
+import ./state { Code, Domain, State }
+import ./transfers
+
+pub fn add_routes(edit router: http.Router<Text>) {
+  router.write("POST /domains/:name/code", post_code)
+}
+
+pub type ValidSeconds = Int where 1 <= it <= 30 * 86_400
+
+data NewCode is Json { valid_seconds: ValidSeconds = 14 * 86_400 }
+
+// The reply also has the `code`, which `with_token` keeps out of the store and the log.
+pub data IssuedView is Json { name: DomainName, expires_at: Moment }
+
+fn post_code(caller: SignedIn<Text>, request: Request, name: DomainName, new: NewCode) -> Response {
+  if access.is_operator(caller) { free_space.require_room() } else { quota.spend(caller) }
+  code = auth.new_token()
+  deadlines.write(request, rules.caller(caller), :domain(name), (state, tx) => {
+    issued = issue(edit state, tx, name, codec.hex(code.hash), new.valid_seconds)
+    http.json_of(201, issued).with_token("code", code)
+  })
+}
+
+// Gives the domain the code with this hash, in place of any earlier one.
+pub fn issue(
+  edit state: State,
+  tx: Tx,
+  name: DomainName,
+  hash: Str,
+  valid_seconds: ValidSeconds,
+) -> IssuedView {
+  domain = managed_domain(state, tx, name)
+  transfers.require_unlocked(domain)
+  if domain.code?.hash == hash { panic("a new code is drawn at random") }
+
+  code = Code { hash, expires_at: tx.now + Duration.from_seconds(valid_seconds) }
+  state.record(tx, name, Domain { ..domain, code }, :code_issued)
+  IssuedView { name, expires_at: code.expires_at }
+}
+
+fn managed_domain(state: State, tx: Tx, name: DomainName) -> Domain {
+  domain = error.found(state.domains.get(name))
+  if not access.manages_code(tx.user_id, tx.role, domain) {
+    fail error.forbidden(
+      "Only the domain's registrar or the operator may do that.",
+      code: "not_allowed",
+    )
+  }
+
+  domain
+}
