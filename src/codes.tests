@@ -1,7 +1,8 @@
 import time
-import server/scenarios { Reply, checkpoint, count_writes_containing, start }
+import server/scenarios { Reply, TestClient, checkpoint, count_writes_containing, start, wait }
 import ./desk {
-  actions, code_path, lock_path, open_transfer, operator, refusal, with_desk, with_key,
+  actions, code_path, domain_path, lock_path, open_transfer, operator, refusal, register,
+  reject_and_lock_path, with_desk, with_key,
 }
 
 with scenarios
@@ -81,5 +82,39 @@ test "a registrar's issuing spends its quota, and the operator's needs KEEP_FREE
 
     start(["DAILY_QUOTA=1", "KEEP_FREE_MB=1000"])
     for _ in 0..3 { expect operator().post(code_path, `{}`).status() == 201 }
+  })
+}
+
+fn expiry_shown(viewer: TestClient, path: Str = domain_path) -> Text {
+  viewer.get(path).json_at("code_expires_at")
+}
+
+test "only a domain's registrar and the operator see when its code expires, and only until then" {
+  with_desk((ann, bo, _) => {
+    expect register("b.example", "ann").json_at("code_expires_at") == "null"
+    expect expiry_shown(ann) == "null"
+    expires_at = ann.post(code_path, `{"valid_seconds":60}`).json_at("expires_at")
+    for (time, shown) in [(59s, expires_at), (1s, "null")] {
+      wait(time)
+      for viewer in [ann, operator()] {
+        expect expiry_shown(viewer) == shown
+        expect viewer.get("/domains").json_at("items.0.code_expires_at") == shown
+        expect viewer.get("/domains").json_at("items.1.code_expires_at") == "null"
+      }
+
+      expect ann.delete(lock_path).json_at("code_expires_at") == shown
+      expect expiry_shown(bo) == "null"
+    }
+  })
+}
+
+test "either kind of lock ends a code, and unlocking doesn't bring it back" {
+  with_desk((ann, _, _) => {
+    expect ann.post(code_path, `{}`).status() == 201
+    (method, path) = each(("PUT", lock_path), ("POST", reject_and_lock_path))
+    expect ann.call(method, path, "").json_at("code_expires_at") == "null"
+    expect ann.delete(lock_path).json_at("code_expires_at") == "null"
+    expect expiry_shown(ann) == "null"
+    expect actions() == ["registered", "code_issued", "locked", "unlocked"]
   })
 }

@@ -2,7 +2,7 @@
 import error
 import json { Json }
 import server/http { Request, Response, SignedIn }
-import server/saved_state
+import server/saved_state { Tx }
 import server/verbs { Verbs }
 import ./access { Operator }
 import ./free_space
@@ -16,16 +16,28 @@ pub fn add_routes(edit router: http.Router<Text>) {
   router.read("GET /domains/:name", show)
 }
 
-pub data DomainView is Json { name: DomainName, registrar: Text, status: Text }
+// Who is shown a domain, and when.
+pub data Viewer { user_id: Text, role: Int, now: Moment }
 
-pub fn view(name: DomainName, domain: Domain) -> DomainView {
+pub fn writer(tx: Tx) -> Viewer { Viewer { user_id: tx.user_id, role: tx.role, now: tx.now } }
+
+fn reader(caller: SignedIn<Text>) -> Viewer {
+  Viewer { user_id: caller.id, role: caller.role, now: Clock.now() }
+}
+
+pub data DomainView { name: DomainName, registrar: Text, status: Text, code_expires_at: Moment? }
+pub DomainView is Json { writes_null = true }
+
+pub fn view(name: DomainName, domain: Domain, viewer: Viewer) -> DomainView {
   status = match domain.status {
     :unlocked => "unlocked"
     :locked => "locked"
     :pending(_) => "pending"
   }
 
-  DomainView { name, registrar: domain.registrar, status }
+  sees_code = access.manages_code(viewer.user_id, viewer.role, domain)
+  code_expires_at = if sees_code { domain.live_code(viewer.now)?.expires_at } else { none }
+  DomainView { name, registrar: domain.registrar, status, code_expires_at }
 }
 
 data NewDomain is Json { name: DomainName, registrar: RegistrarId }
@@ -46,27 +58,29 @@ fn register(caller: Operator, request: Request, new: NewDomain) -> Response {
 
     domain = Domain { registrar: new.registrar }
     state.record(tx, new.name, domain, :registered)
-    http.json_of(201, view(new.name, domain))
+    http.json_of(201, view(new.name, domain, writer(tx)))
   })
 }
 
 // Any caller may look up any name, since a registrar has to before it asks for one.
-fn show(_: SignedIn<Text>, request: Request, name: DomainName) -> DomainView {
-  database.read(request, state => look_up(state, name))
+fn show(caller: SignedIn<Text>, request: Request, name: DomainName) -> DomainView {
+  viewer = reader(caller)
+  database.read(request, state => look_up(state, name, viewer))
 }
 
-pub fn look_up(state: State, name: DomainName) -> DomainView {
-  view(name, error.found(state.domains.get(name)))
+pub fn look_up(state: State, name: DomainName, viewer: Viewer) -> DomainView {
+  view(name, error.found(state.domains.get(name)), viewer)
 }
 
 fn list(caller: SignedIn<Text>, request: Request, wanted: paging.Wanted) -> Page<DomainView> {
+  viewer = reader(caller)
   database.read(request, state => {
     if access.is_operator(caller) {
       all = state.domains.all()
-      Page.of(all.page(wanted.from, wanted.limit, (name, domain) => some(view(name, domain))))
+      Page.of(all.page(wanted.from, wanted.limit, (name, row) => some(view(name, row, viewer))))
     } else {
       own = state.domains.all_with_key(it => it.registrar, caller.id)
-      Page.of(own.page(wanted.from, wanted.limit, (name, domain) => some(view(name, domain))))
+      Page.of(own.page(wanted.from, wanted.limit, (name, row) => some(view(name, row, viewer))))
     }
   })
 }

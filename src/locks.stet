@@ -24,19 +24,26 @@ fn put_lock(caller: SignedIn<Text>, request: Request, name: DomainName) -> Respo
   deadlines.write(request, rules.caller(caller), :domain(name), (state, tx) => {
     // A repeated lock would only save its idempotency key, in space that a rejection may need.
     if state.domains.get(name)?.status == :unlocked { tx.allow_when_full() }
-    http.json_of(200, domains.view(name, lock(edit state, tx, name)))
+    http.json_of(200, domains.view(name, lock(edit state, tx, name), domains.writer(tx)))
   })
 }
 
 fn delete_lock(caller: SignedIn<Text>, request: Request, name: DomainName) -> Response {
   quota.spend(caller)
   deadlines.write(request, rules.caller(caller), :domain(name), (state, tx) => {
-    http.json_of(200, domains.view(name, unlock(edit state, tx, name)))
+    http.json_of(200, domains.view(name, unlock(edit state, tx, name), domains.writer(tx)))
   })
 }
 
 // `rejected` is the id of the transfer that this call rejected.
-pub data LockedView { name: DomainName, registrar: Text, status: Text, rejected: Text? }
+pub data LockedView {
+  name: DomainName,
+  registrar: Text,
+  status: Text,
+  code_expires_at: Moment?,
+  rejected: Text?,
+}
+
 pub LockedView is Json { writes_null = true }
 
 // Like a rejection, this mustn't be silenced by a quota, a full store or an idempotency key. With
@@ -68,8 +75,13 @@ pub fn reject_and_lock(edit state: State, tx: Tx, name: DomainName) -> LockedVie
 
   claim if succeeds {
     state.domains.row(name) == Domain { registrar: tx.user_id, status: :locked }
-      and result
-        == LockedView { name, registrar: tx.user_id, status: "locked", rejected: pending_id }
+      and result == LockedView {
+        name,
+        registrar: tx.user_id,
+        status: "locked",
+        code_expires_at: none,
+        rejected: pending_id,
+      }
   }
 
   claim if succeeds and pending_id is some(id) {
@@ -104,8 +116,9 @@ pub fn reject_and_lock(edit state: State, tx: Tx, name: DomainName) -> LockedVie
     rejected = id
   }
 
-  DomainView { registrar, status, .. } = domains.view(name, lock(edit state, tx, name))
-  LockedView { name, registrar, status, rejected }
+  DomainView { registrar, status, code_expires_at, .. } =
+    domains.view(name, lock(edit state, tx, name), domains.writer(tx))
+  LockedView { name, registrar, status, code_expires_at, rejected }
 }
 
 pub fn lock(edit state: State, tx: Tx, name: DomainName) -> Domain {

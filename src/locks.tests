@@ -60,7 +60,10 @@ test "one call rejects a transfer and locks its domain, for good" {
     reply = ann.post(reject_and_lock_path, "")
     expect reply.status() == 200
     expect reply.body
-      == `{"name":"a.example","registrar":"ann","status":"locked","rejected":"` + id + `"}`
+      == `{"name":"a.example","registrar":"ann","status":"locked","code_expires_at":null,`
+        + `"rejected":"`
+        + id
+        + `"}`
 
     for _ in 0..2 {
       expect holder() == "ann locked" and bo.get(transfer).text_at("status") == "rejected"

@@ -26,10 +26,11 @@ type Outcome =
   | refused(error.Error)
 
 fn reply_to(edit state: State, tx: Tx, call: Call) -> Outcome {
+  viewer = domains.writer(tx)
   match call {
-    :show_domain(name) => :domain(domains.look_up(state, name))
-    :lock(name) => :domain(domains.view(name, locks.lock(edit state, tx, name)))
-    :unlock(name) => :domain(domains.view(name, locks.unlock(edit state, tx, name)))
+    :show_domain(name) => :domain(domains.look_up(state, name, viewer))
+    :lock(name) => :domain(domains.view(name, locks.lock(edit state, tx, name), viewer))
+    :unlock(name) => :domain(domains.view(name, locks.unlock(edit state, tx, name), viewer))
     :reject_and_lock(name) => :locked(locks.reject_and_lock(edit state, tx, name))
     :request(name, id) => :transfer(transfers.view(id, transfers.open(edit state, tx, id, name)))
     :show_transfer(id) =>

@@ -27,6 +27,11 @@ pub data Code { hash: Text, expires_at: Moment }
 pub data Domain { registrar: Text, status: DomainStatus = :unlocked, code: Code? = none }
   where code is none or status == :unlocked
 
+// The instant of `expires_at` is already too late.
+pub fn Domain.live_code(self, now: Moment) -> Code? {
+  if @code is some(code) and now < code.expires_at { code } else { none }
+}
+
 pub data DomainIndexes { registrar: store.Index<Text> }
 
 DomainIndexes is store.Indexes<DomainName, Domain> {

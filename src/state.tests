@@ -372,6 +372,12 @@ test "the instant of the deadline belongs to the automatic approval" {
   expect not to_bo.is_due(deadline - 1ms) and to_bo.is_due(deadline)
 }
 
+test "the instant of a code's expiry is too late" {
+  domain = Domain { registrar: "ann", code }
+  expect domain.live_code(code.expires_at - 1ms) == code
+  expect domain.live_code(code.expires_at) is none
+}
+
 fn is_on_disk<K: store.SavedKey, V: Copy + Owned, In: store.Place<V>, By: store.Indexes<K, V>>(
   _table: store.Table<K, V, In, By>,
 ) -> Bool {
