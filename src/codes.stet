@@ -17,6 +17,7 @@ import ./transfers
 
 pub fn add_routes(edit router: http.Router<Text>) {
   router.write("POST /domains/:name/code", post_code)
+  router.write("DELETE /domains/:name/code", delete_code)
 }
 
 pub type ValidSeconds = Int where 1 <= it <= 30 * 86_400
@@ -50,6 +51,31 @@ pub fn issue(
   code = Code { hash, expires_at: tx.now + Duration.from_seconds(valid_seconds) }
   state.record(tx, name, Domain { ..domain, code }, :code_issued)
   IssuedView { name, expires_at: code.expires_at }
+}
+
+// `revoked` is whether this call ended a live code.
+pub data RevokedView is Json { name: DomainName, revoked: Bool }
+
+// Like reject-and-lock, this mustn't be silenced by a quota, a full store or an idempotency key.
+fn delete_code(caller: SignedIn<Text>, request: Request, name: DomainName) -> Response {
+  by = rules.caller(caller).ignore_idempotency_key()
+  deadlines.write(request, by, :domain(name), (state, tx) => {
+    tx.allow_when_full()
+    http.json_of(200, revoke(edit state, tx, name))
+  })
+}
+
+pub fn revoke(edit state: State, tx: Tx, name: DomainName) -> RevokedView {
+  domain = managed_domain(state, tx, name)
+  is_live = domain.live_code(tx.now) is not none
+  if is_live {
+    state.record(tx, name, Domain { ..domain, code: none }, :code_revoked)
+  } else if domain.code is not none {
+    // It has expired, so there's no event. But it would be live again if the clock were set back.
+    state.domains.put(name, Domain { ..domain, code: none })
+  }
+
+  RevokedView { name, revoked: is_live }
 }
 
 fn managed_domain(state: State, tx: Tx, name: DomainName) -> Domain {

@@ -1,7 +1,11 @@
+import tasks
 import time
-import server/scenarios { Reply, TestClient, checkpoint, count_writes_containing, start, wait }
+import server/scenarios {
+  Reply, TestClient, checkpoint, count_writes_containing, move_clock, power_loss, set_disk_fault,
+  start, wait,
+}
 import ./desk {
-  actions, code_path, domain_path, lock_path, open_transfer, operator, refusal, register,
+  actions, code_path, domain_path, holder, lock_path, open_transfer, operator, refusal, register,
   reject_and_lock_path, with_desk, with_key,
 }
 
@@ -116,5 +120,68 @@ test "either kind of lock ends a code, and unlocking doesn't bring it back" {
     expect ann.delete(lock_path).json_at("code_expires_at") == "null"
     expect expiry_shown(ann) == "null"
     expect actions() == ["registered", "code_issued", "locked", "unlocked"]
+  })
+}
+
+const was_revoked = `{"name":"a.example","revoked":true}`
+const was_not_revoked = `{"name":"a.example","revoked":false}`
+
+test "a domain's registrar or the operator revokes its code, and a repeat finds none" {
+  with_desk((ann, bo, _) => {
+    (caller, by) = each((ann, "ann"), (operator(), "registry:operator"))
+    expect with_key(caller, "k").delete(code_path).body == was_not_revoked
+    expect ann.post(code_path, `{}`).status() == 201
+    expect refusal(bo.delete(code_path)) == "403 not_allowed"
+    expect caller.delete("/domains/c.example/code").status() == 404
+
+    for body in [was_revoked, was_not_revoked] {
+      reply = with_key(caller, "k").delete(code_path)
+      expect reply.status() == 200 and reply.body == body and expiry_shown(ann) == "null"
+    }
+
+    expect actions() == ["registered", "code_issued", "code_revoked"]
+    history = operator().get("/domains/a.example/history")
+    expect history.text_at("items.2.by") == by and history.json_at("items.2.transfer") == "null"
+  })
+}
+
+test "a revocation touches neither a pending transfer nor a lock" {
+  with_desk((ann, bo, _) => {
+    _ = open_transfer(bo)
+    expect ann.delete(code_path).body == was_not_revoked and holder() == "ann pending"
+    expect ann.post(reject_and_lock_path, "").status() == 200
+    expect ann.delete(code_path).body == was_not_revoked and holder() == "ann locked"
+    expect not actions().has("code_revoked")
+  })
+}
+
+test "a code that's revoked after it has expired stays dead, though the clock is set back" {
+  with_desk((ann, _, _) => {
+    expect ann.post(code_path, `{"valid_seconds":60}`).status() == 201
+    move_clock(1h)
+    expect ann.delete(code_path).body == was_not_revoked
+    power_loss()
+    move_clock(-1h)
+    start([])
+    expect expiry_shown(ann) == "null" and actions() == ["registered", "code_issued"]
+  })
+}
+
+test "a repeat isn't told that there's no code until the revocation has been saved" {
+  with_desk((ann, _, _) => {
+    expect ann.post(code_path, `{}`).status() == 201
+    set_disk_fault(:slow(5s))
+    _ = tasks.all(
+      () => ann.delete(code_path),
+      () => {
+        wait(1s)
+        expect ann.delete(code_path).body == was_not_revoked
+        power_loss()
+      },
+    )
+
+    set_disk_fault(:ok)
+    start([])
+    expect expiry_shown(ann) == "null"
   })
 }

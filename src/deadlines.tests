@@ -277,11 +277,13 @@ test "however its approval lags, an overdue domain is its new registrar's to eve
       (ann, "DELETE", lock_path, 403, "bo unlocked"),
       (ann, "POST", reject_and_lock_path, 403, "bo unlocked"),
       (ann, "POST", code_path, 403, "bo unlocked"),
+      (ann, "DELETE", code_path, 403, "bo unlocked"),
       (ann, "POST", "/transfers", 201, "bo pending"),
       (bo, "PUT", lock_path, 200, "bo locked"),
       (bo, "DELETE", lock_path, 200, "bo unlocked"),
       (bo, "POST", reject_and_lock_path, 200, "bo locked"),
       (bo, "POST", code_path, 201, "bo unlocked"),
+      (bo, "DELETE", code_path, 200, "bo unlocked"),
       (bo, "POST", "/transfers", 409, "bo unlocked"),
       (cy, "POST", "/transfers", 201, "bo pending"),
       (operator(), "POST", code_path, 201, "bo unlocked"),

@@ -71,13 +71,14 @@ test "nor can an import of many names at once that's under way when the disk fil
 
 fn files() -> Map<Text, List<u8>> { main_host().edit_disk(disk => copy disk.files) }
 
-// So the reserve pays for at most one answer and one lock for each domain.
-test "on a full disk, a registrar's call is saved only if it locks a domain or ends a transfer" {
+// So the reserve pays for at most one answer or revocation, and one lock, for each domain.
+test "on a full disk, a call is saved only if it locks a domain, or ends a transfer or a code" {
   with_desk((ann, bo, cy) => {
     transfer = open_transfer(bo)
-    status = each("pending", "unlocked", "locked")
+    status = each("pending", "unlocked", "locked", "has_code")
     if status != "pending" { expect ann.post("{transfer}/reject", "").status() == 200 }
     if status == "locked" { expect ann.put(lock_path, "").status() == 200 }
+    if status == "has_code" { expect ann.post(code_path, `{}`).status() == 201 }
     fill_disk()
 
     calls: List<(Text, Text, Text)> = [
@@ -85,6 +86,7 @@ test "on a full disk, a registrar's call is saved only if it locks a domain or e
       ("DELETE", lock_path, ""),
       ("POST", reject_and_lock_path, ""),
       ("POST", code_path, `{}`),
+      ("DELETE", code_path, ""),
       ("POST", "/transfers", `{"domain":"a.example"}`),
       ("POST", "{transfer}/approve", ""),
       ("POST", "{transfer}/reject", ""),
@@ -98,7 +100,9 @@ test "on a full disk, a registrar's call is saved only if it locks a domain or e
         (files_before, events_before) = (files(), actions().size)
         _ = with_key(caller, "{turn}").call(method, path, body)
         added = copy actions()[events_before..]
-        expect added.all(action => action is "locked" | "approved" | "rejected" | "canceled")
+        expect added.all(
+          action => action is "locked" | "approved" | "rejected" | "canceled" | "code_revoked"
+        )
         was_saved = files() != files_before
         expect was_saved == not added.is_empty()
         if was_saved { wait(5s) }  // The store soon moves those rows to a new file, by itself.
@@ -122,6 +126,7 @@ fn expect_entries_need_room(free: FreeBytes, has_key: Bool) {
       ("POST", "/domains", `{"name":"b.example","registrar":"bo"}`, true),
       ("POST", "/registrars", `{"id":"dee"}`, true),
       ("POST", code_path, `{}`, true),
+      ("DELETE", code_path, "", false),
       ("POST", "/registrars/cy/token", "", false),
       ("PUT", "/policy", `{"response_seconds":60}`, false),
     ] {

@@ -1,7 +1,8 @@
 // Nothing is ever deleted, so each registrar has a quota on what it can add to the store.
 //
-// Only requests, unlocks and new codes spend it. Every answer follows a request and every new lock
-// follows an unlock, so those are bounded too, and a registrar can always defend its domains.
+// Only requests, unlocks and new codes spend it. Every answer follows a request, every new lock an
+// unlock and every revocation a code. So those are bounded too, and a registrar can always defend
+// its domains.
 import settings
 import server/http { SignedIn }
 import server/rate

@@ -89,6 +89,7 @@ pub type Action =
   | canceled
   | auto_approved
   | code_issued
+  | code_revoked
 
 // One change to a domain. `by` is "" if the desk made it, and `registrar` is who had the domain
 // afterward.

@@ -118,7 +118,8 @@ fn with_code() -> State {
   state
 }
 
-const unfair_code = "only a domain's registrar or the operator issues its code, for up to 30 days"
+const unfair_code =
+  "only a domain's registrar or the operator revokes its code, or issues one for up to 30 days"
 
 test "only a domain's registrar or the operator issues its code, for up to 30 days" {
   before = each(with_domain(), with_code())
@@ -132,6 +133,35 @@ test "only a domain's registrar or the operator issues its code, for up to 30 da
   )
   new = Code { hash: "d", expires_at: noon + valid_for }
   expect broken_rule(before, by, noon, (s, tx) => issue(edit s, tx, new)) == rule
+}
+
+fn revoke(edit state: State, tx: Tx) {
+  state.record(tx, name, Domain { registrar: "ann" }, :code_revoked)
+}
+
+test "only a domain's registrar or the operator revokes its code" {
+  (by, rule): (Text, Text?) =
+    each(("ann", none), (operator, none), ("bo", unfair_code), ("", unfair_code))
+  expect broken_rule(with_code(), by, noon, (s, tx) => revoke(edit s, tx)) == rule
+}
+
+test "a code's removal has an event just when the code was live" {
+  (last_live, expired) = (code.expires_at - 1ms, code.expires_at)
+  unrecorded = "each change to a domain is the next event in its history"
+  bare = Domain { registrar: "ann" }
+  expect broken_rule(with_code(), "ann", last_live, (s, tx) => revoke(edit s, tx)) is none
+  expect broken_rule(with_code(), "ann", expired, (s, tx) => revoke(edit s, tx)) == untrue_event
+  expect broken_rule(with_code(), "ann", expired, (s, _) => s.domains.put(name, bare)) is none
+  expect broken_rule(with_code(), "ann", last_live, (s, _) => s.domains.put(name, bare))
+    == unrecorded
+
+  // Nothing else gets by without an event because the code has expired.
+  other = each(
+    Domain { ..bare, status: :locked },
+    Domain { ..bare, code: Code { ..code, expires_at: expired + 1h } },
+  )
+  expect broken_rule(with_code(), "ann", expired, (s, _) => s.domains.put(name, other))
+    == unrecorded
 }
 
 test "a code doesn't come with a new name, an unlock or an answer" {
@@ -254,6 +284,7 @@ fn make_change(edit state: State, tx: Tx, action: Action) {
     :canceled => close(edit state, tx, :canceled, "ann")
     :auto_approved => close(edit state, tx, :auto_approved, "bo")
     :code_issued => issue(edit state, tx, code)
+    :code_revoked => revoke(edit state, tx)
   }
 }
 
@@ -268,6 +299,7 @@ test "an event has its change's action and transfer, and no others" {
     (:canceled, "t", with_transfer(), "bo", noon),
     (:auto_approved, "t", with_transfer(), "", deadline),
     (:code_issued, none, with_domain(), "ann", noon),
+    (:code_revoked, none, with_code(), "ann", noon),
   )
   transfers: List<Text?> = [none, "t", "u"]
   for told_action in Action.all {

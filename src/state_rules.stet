@@ -48,7 +48,7 @@ pub State is saved_state.Stored {
     tx.guard_rule("only a domain's registrar locks or unlocks it", only_own_locks)
 
     kept_codes = tx.keeps_rule(
-      "only a domain's registrar or the operator issues its code, for up to 30 days",
+      "only a domain's registrar or the operator revokes its code, or issues one for up to 30 days",
       domains.all_changes(before.domains, (_, was, now) => {
         now is some(domain) and is_fair_code_change(tx, was, domain)
       }),
@@ -108,7 +108,8 @@ pub State is saved_state.Stored {
 
     kept_recorded = tx.keeps_rule(
       "each change to a domain is the next event in its history",
-      domains.all_changes(before.domains, (name, _, now) => {
+      domains.all_changes(before.domains, (name, was, now) => {
+        if only_forgets_expired_code(tx, was, now) { return true }
         next = (copy name, before.history.count_under(name) + 1)
         event = history.get(next) else return false
         not before.history.has(next)
@@ -132,7 +133,9 @@ pub State is saved_state.Stored {
       if was?.status is some(:pending(id)) and domain?.status is some(:locked) {
         (number == next or number == next + 1) and tells_rejection_and_lock(after, name, next, id)
       } else {
-        number == next and tells_change(event, was, domain, after)
+        number == next
+          and tells_change(event, was, domain, after)
+          and not only_forgets_expired_code(tx, was, domain)
       }
     })
 
@@ -158,8 +161,13 @@ fn is_fair_code_change(tx: Tx, was: Domain?, now: Domain) -> Bool {
   if now.code == was?.code or now.status != :unlocked { return true }
   was?.status == :unlocked
     and (was?.registrar == tx.user_id or tx.role == operator_role)
-    and now.code is some(code)
-    and tx.now < code.expires_at <= tx.now + 24h * 30
+    and if now.code is some(code) { tx.now < code.expires_at <= tx.now + 24h * 30 } else { true }
+}
+
+// That's the one edit of a domain's row that nobody can see, and so the one that has no event.
+fn only_forgets_expired_code(tx: Tx, was: Domain?, now: Domain?) -> Bool {
+  domain = was else return false
+  domain.code is some(code) and tx.now >= code.expires_at and now == Domain { ..domain, code: none }
 }
 
 // An `unlocked` domain has neither a lock nor a pending transfer, so whichever came first wins.
@@ -200,8 +208,9 @@ fn could_have_refused(before: State, tx: Tx, domain: Domain) -> Bool {
 fn tells_change(event: Event, was: Domain?, now: Domain?, after: State) -> Bool {
   match (was?.status, now?.status) {
     (none, some(:unlocked)) => event.action == :registered and event.transfer is none
-    (some(:unlocked), some(:unlocked)) =>
-      event.action == :code_issued and event.transfer is none and now?.code != was?.code
+    (some(:unlocked), some(:unlocked)) => now?.code != was?.code
+      and event.action == (if now?.code is none { Action.code_revoked } else { Action.code_issued })
+      and event.transfer is none
     (some(:unlocked), some(:locked)) => event.action == :locked and event.transfer is none
     (some(:locked), some(:unlocked)) => event.action == :unlocked and event.transfer is none
     (some(:unlocked), some(:pending(id))) => event.action == :requested and event.transfer == id
