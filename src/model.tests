@@ -31,6 +31,8 @@ type Step =
   | lock(Name, Who)
   | unlock(Name, Who)
   | reject_and_lock(Name, Who, has_key: Bool)
+  | issue(Name, Who?, is_long: Bool)  // None is the operator.
+  | revoke(Name, Who?, has_key: Bool)
   | pass_time(job_runs: Bool)
   | set_period(is_long: Bool)
   | crash
@@ -44,8 +46,16 @@ data ModelTransfer {
   status: Text = "pending",
 }
 
-// Each event is a line with the fields in `event_fields`.
-data ModelDomain { owner: Int, is_locked: Bool = false, history: List<Text> = [] }
+// `shown` is the expiry as the service wrote it.
+data ModelCode { text: Text, expires: Int, shown: Text }
+
+// Each event is a line with the fields in `event_fields`. `code` is the live one.
+data ModelDomain {
+  owner: Int,
+  is_locked: Bool = false,
+  code: ModelCode? = none,
+  history: List<Text> = [],
+}
 
 const event_fields = "number action by registrar transfer"
 
@@ -83,6 +93,7 @@ fn Model.request(edit self, name: Name, by: Int, id: Str) -> Text {
   if @status(name) == "locked" { return "409 locked" }
   if @status(name) == "pending" { return "409 transfer_pending" }
   @transfers.push(ModelTransfer { id, name, losing, gaining: by, deadline: @now + @period })
+  @domains[Int(name)].code = none
   @note(name, "requested", registrars[by], id)
   "201 pending"
 }
@@ -110,6 +121,7 @@ fn Model.set_lock(edit self, name: Name, by: Int, wanted: Bool) -> Text {
   if wanted and @status(name) == "pending" { return "409 transfer_pending" }
   if wanted != @domains[Int(name)].is_locked {
     @domains[Int(name)].is_locked = wanted
+    if wanted { @domains[Int(name)].code = none }
     @note(name, @status(name), registrars[by])
   }
 
@@ -124,8 +136,33 @@ fn Model.reject_and_lock(edit self, name: Name, by: Int) -> (Text, Text?) {
   (@set_lock(name, by, true), pending.map(at => copy @transfers[at].id))
 }
 
+// In the calls about a code, `by` is none for the operator.
+fn caller_id(by: Int?) -> Text {
+  if by is some(at) { registrars[at] } else { "registry:operator" }
+}
+
+fn Model.issue(edit self, name: Name, by: Int?, code: ModelCode?) -> Text {
+  if by is not none and by != @domains[Int(name)].owner { return "403 not_allowed" }
+  if @status(name) == "locked" { return "409 locked" }
+  if @status(name) == "pending" { return "409 transfer_pending" }
+  @domains[Int(name)].code = code
+  @note(name, "code_issued", caller_id(by))
+  "201 {name.path}"
+}
+
+fn Model.revoke(edit self, name: Name, by: Int?) -> Text {
+  if by is not none and by != @domains[Int(name)].owner { return "403 not_allowed" }
+  if @domains[Int(name)].code.take() is none { return "200 false" }
+  @note(name, "code_revoked", caller_id(by))
+  "200 true"
+}
+
 fn Model.pass(edit self, seconds: Int) {
   @now += seconds
+  for edit domain in @domains {
+    if domain.code is some(code) and code.expires <= @now { domain.code = none }
+  }
+
   for at in 0..@transfers.size {
     if @transfers[at].status == "pending" and @transfers[at].deadline <= @now {
       @close(at, "auto_approved", "null")
@@ -134,8 +171,9 @@ fn Model.pass(edit self, seconds: Int) {
 }
 
 // As in "200 locked" or "409 too_late".
-fn outcome(reply: Reply) -> Text {
-  if reply.status() >= 400 { refusal(reply) } else { "{reply.status()} {reply.text_at("status")}" }
+fn outcome(reply: Reply, field: Str = "status") -> Text {
+  if reply.status() >= 400 { return refusal(reply) }
+  "{reply.status()} {reply.json_at(field).replace("\"", "")}"
 }
 
 // Reads every page of a list, and returns a line with these fields for each item.
@@ -152,8 +190,10 @@ fn lines(viewer: TestClient, path: Str, fields: Str) -> List<Text> {
 }
 
 fn Model.expect_domains(self, viewer: TestClient, names: [Name]) {
-  expect lines(viewer, "/domains?", "name registrar status")
-    == names.map(name => "{name.path} {registrars[@domains[Int(name)].owner]} {@status(name)}")
+  expect lines(viewer, "/domains?", "name registrar status code_expires_at") == names.map(name => {
+    ModelDomain { owner, code, .. } = @domains[Int(name)]
+    "{name.path} {registrars[owner]} {@status(name)} {code?.shown else "null"}"
+  })
 }
 
 fn expect_transfers(viewer: TestClient, path: Str, transfers: [ModelTransfer]) {
@@ -176,16 +216,24 @@ fn Model.expect_same_lists(self, clients: [TestClient]) {
 
   for who, client in clients {
     @expect_domains(client, Name.all.filter(name => @domains[Int(name)].owner == who))
+    for name in Name.all.filter(name => @domains[Int(name)].owner != who) {
+      expect client.get("/domains/{name.path}").json_at("code_expires_at") == "null"
+    }
+
     own = @transfers.filter(it => it.losing == who or it.gaining == who)
     expect_transfers(client, "/transfers?", own)
     expect_transfers(client, "/transfers?pending=true&", own.filter(it => it.status == "pending"))
   }
 }
 
+fn client_of(clients: [TestClient], by: Int?) -> TestClient {
+  if by is some(at) { clients[at] } else { operator() }
+}
+
 // Takes a step in both the service and the model, and compares the replies.
 //
-// Time passes 50 minutes at a step, and no period is a multiple of that. So the moments that the
-// requests themselves take never decide a deadline.
+// Time passes 50 minutes at a step, and no period or validity is a multiple of that. So the moments
+// that the requests themselves take never decide a deadline or an expiry.
 fn Model.take_step(edit self, clients: [TestClient], step: Step) {
   match step {
     :request(name, who) => {
@@ -221,6 +269,25 @@ fn Model.take_step(edit self, clients: [TestClient], step: Step) {
       reply = client.post("/domains/{name.path}/reject-and-lock", "")
       expect (outcome(reply), json.parse(reply.body).at("rejected").opt_text())
         == @reject_and_lock(name, by)
+    }
+    :issue(name, who, is_long) => {
+      by = who.map(it => @caller(name, it))
+      seconds = if is_long { 4500 } else { 1500 }
+      body = json.object().put("valid_seconds", seconds).finish()
+      reply = client_of(clients, by).post("/domains/{name.path}/code", body)
+      code = if reply.status() == 201 {
+        (text, shown) = (reply.text_at("code"), reply.text_at("expires_at"))
+        some(ModelCode { text, expires: @now + seconds, shown })
+      } else {
+        none
+      }
+
+      expect outcome(reply, "name") == @issue(name, by, code)
+    }
+    :revoke(name, who, has_key) => {
+      by = who.map(it => @caller(name, it))
+      client = if has_key { with_key(client_of(clients, by), "k") } else { client_of(clients, by) }
+      expect outcome(client.delete("/domains/{name.path}/code"), "revoked") == @revoke(name, by)
     }
     :pass_time(job_runs) => {
       @pass(3000)
@@ -292,7 +359,8 @@ fn likely_step(edit rng: random.Rng) -> Step {
   (name, verb) = (Name.all[rng.below(3)], Verb.all[rng.below(3)])
   (anyone, rival) = (Who.all[rng.below(3)], Who.all[1 + rng.below(2)])
   coin = rng.below(2) == 0
-  match rng.below(32) {
+  manager: Who? = if rng.below(2) == 0 { :owner } else { none }
+  match rng.below(40) {
     0..=8 => :request(name, rival)
     9..=16 => :answer(name, if verb == :cancel { rival } else { :owner }, verb, true, coin)
     17..=18 => :answer(name, anyone, verb, false, coin)
@@ -301,6 +369,8 @@ fn likely_step(edit rng: random.Rng) -> Step {
     25..=26 => :pass_time(coin)
     27..=28 => :set_period(coin)
     29..=30 => :reject_and_lock(name, :owner, coin)
+    31..=36 => :issue(name, manager, coin)
+    37..=38 => :revoke(name, manager, coin)
     else => :crash
   }
 }
@@ -308,7 +378,7 @@ fn likely_step(edit rng: random.Rng) -> Step {
 test "the service agrees with the model over a long history" {
   set_time_limit(120s)
   var rng = random.new(each(1, 2, 3))
-  model = play(List.filled_by(200, _ => likely_step(edit rng)))
+  model = play(List.filled_by(250, _ => likely_step(edit rng)))
   for status in ["approved", "rejected", "canceled", "auto_approved"] {
     expect model.transfers.any(it => it.status == status)
   }
