@@ -1,8 +1,8 @@
 import tasks
 import server/scenarios { day, move_clock, power_loss, set_disk_fault, start, wait, write_bytes }
 import ./desk {
-  actions, ask, holder, lock_path, open_transfer, operator, refusal, reject_and_lock_path,
-  set_up_desk, with_desk, with_key, with_two_keys,
+  actions, ask_with_new_code, holder, lock_path, open_transfer, operator, refusal,
+  reject_and_lock_path, set_up_desk, with_desk, with_key, with_two_keys,
 }
 
 with scenarios
@@ -14,7 +14,7 @@ test "an approval moves the domain, and the right to lock it" {
     expect ann.get("/domains").int_at("items.size") == 0
     expect ann.put(lock_path, "").status() == 403
     expect bo.put(lock_path, "").status() == 200
-    expect actions() == ["registered", "requested", "approved", "locked"]
+    expect actions() == ["registered", "code_issued", "requested", "approved", "locked"]
   })
 }
 
@@ -23,8 +23,9 @@ test "after a rejection or a cancellation, the domain stays and can be requested
     (caller, verb, status) = each((ann, "reject", "rejected"), (bo, "cancel", "canceled"))
     expect caller.post("{open_transfer(bo)}/{verb}", "").text_at("status") == status
     expect holder() == "ann unlocked"
-    expect ask(bo).status() == 201
-    expect actions() == ["registered", "requested", status, "requested"]
+    expect ask_with_new_code(bo).status() == 201
+    expect actions()
+      == ["registered", "code_issued", "requested", status, "code_issued", "requested"]
   })
 }
 
@@ -73,7 +74,7 @@ test "of three answers at once, exactly one counts" {
     }
 
     expect holder() == if status == "approved" { "bo unlocked" } else { "ann unlocked" }
-    expect actions() == ["registered", "requested", status]
+    expect actions() == ["registered", "code_issued", "requested", status]
   })
 }
 
@@ -86,7 +87,7 @@ test "no idempotency key stands in the way of an answer" {
     }
 
     expect refusal(with_key(ann, "third").put(lock_path, "")) == "429 too_many"
-    expect refusal(ask(with_key(bo, "third"))) == "429 too_many"
+    expect refusal(ask_with_new_code(with_key(bo, "third"))) == "429 too_many"
 
     (caller, verb, status) =
       each((ann, "approve", "approved"), (ann, "reject", "rejected"), (bo, "cancel", "canceled"))
@@ -142,7 +143,8 @@ test "an answer that's retried under a key gets its first reply, and no other an
     }
 
     expect cy.get(next).text_at("status") == "pending"
-    expect actions() == ["registered", "requested", status, "requested"]
+    expect actions()
+      == ["registered", "code_issued", "requested", status, "code_issued", "requested"]
   })
 }
 

@@ -3,8 +3,8 @@ import server/scenarios {
   Reply, TestClient, day, kill, move_clock, power_loss, set_disk_fault, start, wait,
 }
 import ./desk {
-  actions, ask, code_path, holder, lock_path, open_transfer, operator, refusal,
-  reject_and_lock_path, set_period, with_desk, with_key,
+  actions, ask, ask_with_new_code, code_path, holder, issue_code, lock_path, open_transfer,
+  operator, refusal, reject_and_lock_path, set_period, with_desk, with_key,
 }
 
 with scenarios
@@ -17,13 +17,13 @@ test "silence approves a transfer at its deadline, and not before" {
     expect holder() == "ann pending"
     wait(2s)
     expect holder() == "bo unlocked" and bo.get(transfer).text_at("status") == "auto_approved"
-    expect operator().get("/domains/a.example/history").json_at("items.2.by") == "null"
+    expect operator().get("/domains/a.example/history").json_at("items.3.by") == "null"
 
     for (caller, verb) in [(ann, "approve"), (ann, "reject"), (bo, "cancel")] {
       expect refusal(caller.post("{transfer}/{verb}", "")) == "409 too_late"
     }
 
-    expect actions() == ["registered", "requested", "auto_approved"]
+    expect actions() == ["registered", "code_issued", "requested", "auto_approved"]
   })
 }
 
@@ -116,11 +116,12 @@ test "a domain is its new registrar's from the deadline on, though the job hasn'
   with_desk((ann, bo, cy) => {
     _ = open_transfer(bo)
     pass_deadline_unnoticed()
-    match each(0..4) {
+    match each(0..5) {
       0 => expect bo.put(lock_path, "").status() == 200
       1 => expect ann.delete(lock_path).status() == 403
-      2 => expect ask(cy).text_at("losing") == "bo"
-      else => expect refusal(ask(bo)) == "409 already_yours"
+      2 => expect ask_with_new_code(cy).text_at("losing") == "bo"
+      3 => expect refusal(ask(cy, "")) == "403 bad_code" and holder() == "bo unlocked"
+      else => expect refusal(ask(bo, "")) == "409 already_yours"
     }
 
     wait(5s)
@@ -149,9 +150,10 @@ test "a rejection that was called late stays late, though the clock had been set
 test "a domain is its new registrar's from the deadline on, though the request isn't saved yet" {
   with_desk((_, bo, _) => {
     set_period(1s)
+    code = issue_code(operator())
     set_disk_fault(:slow(5s))
     (_, locked) = tasks.all(
-      () => ask(bo),
+      () => ask(bo, code),
       () => {
         wait(2s)
         bo.put(lock_path, "")
@@ -174,10 +176,11 @@ test "when a rejection races the deadline, its reply says what happened" {
 
     wait(5s)
     if reply.status() == 200 {
-      expect holder() == "ann unlocked" and actions() == ["registered", "requested", "rejected"]
+      expect holder() == "ann unlocked"
+        and actions() == ["registered", "code_issued", "requested", "rejected"]
     } else {
       expect refusal(reply) == "409 too_late" and holder() == "bo unlocked"
-      expect actions() == ["registered", "requested", "auto_approved"]
+      expect actions() == ["registered", "code_issued", "requested", "auto_approved"]
     }
   })
 }
@@ -197,7 +200,7 @@ test "whatever fails around the deadline, a rejection that was acknowledged is f
     status = bo.get(transfer).text_at("status")
     if reply.end is :status(200) { expect status == "rejected" }
     expect holder() == if status == "rejected" { "ann unlocked" } else { "bo unlocked" }
-    expect actions() == ["registered", "requested", status] and status != "pending"
+    expect actions() == ["registered", "code_issued", "requested", status] and status != "pending"
   })
 }
 
@@ -215,9 +218,9 @@ test "whatever fails around the deadline, reject-and-lock does both or neither" 
     wait(2m)
     if reply.end is :status(200) or holder() != "bo unlocked" {
       expect holder() == "ann locked"
-      expect actions() == ["registered", "requested", "rejected", "locked"]
+      expect actions() == ["registered", "code_issued", "requested", "rejected", "locked"]
     } else {
-      expect actions() == ["registered", "requested", "auto_approved"]
+      expect actions() == ["registered", "code_issued", "requested", "auto_approved"]
     }
   })
 }
@@ -229,7 +232,8 @@ test "whatever fails, silence approves a transfer exactly once" {
     _ = open_transfer(bo)
     simulate(() => wait(3s))
     wait(2m)
-    expect holder() == "bo unlocked" and actions() == ["registered", "requested", "auto_approved"]
+    expect holder() == "bo unlocked"
+      and actions() == ["registered", "code_issued", "requested", "auto_approved"]
   })
 }
 
@@ -246,9 +250,10 @@ fn call_when_overdue(bo: TestClient, lag: Lag, call: fn() -> Reply) -> Reply {
     }
     :request_is_unsaved => {
       set_period(1s)
+      code = issue_code(operator())
       set_disk_fault(:slow(5s))
       (_, reply) = tasks.all(
-        () => ask(bo),
+        () => ask(bo, code),
         () => {
           wait(2s)
           call()
@@ -278,14 +283,14 @@ test "however its approval lags, an overdue domain is its new registrar's to eve
       (ann, "POST", reject_and_lock_path, 403, "bo unlocked"),
       (ann, "POST", code_path, 403, "bo unlocked"),
       (ann, "DELETE", code_path, 403, "bo unlocked"),
-      (ann, "POST", "/transfers", 201, "bo pending"),
+      (ann, "POST", "/transfers", 403, "bo unlocked"),
       (bo, "PUT", lock_path, 200, "bo locked"),
       (bo, "DELETE", lock_path, 200, "bo unlocked"),
       (bo, "POST", reject_and_lock_path, 200, "bo locked"),
       (bo, "POST", code_path, 201, "bo unlocked"),
       (bo, "DELETE", code_path, 200, "bo unlocked"),
       (bo, "POST", "/transfers", 409, "bo unlocked"),
-      (cy, "POST", "/transfers", 201, "bo pending"),
+      (cy, "POST", "/transfers", 403, "bo unlocked"),
       (operator(), "POST", code_path, 201, "bo unlocked"),
     )
 
@@ -343,17 +348,18 @@ test "callers who find the same overdue transfer at once record one approval" {
       () => tasks.all(
         () => ann.post("{transfer}/reject", ""),
         () => with_key(bo, "k").put(lock_path, ""),
-        () => with_key(cy, "k").post("/transfers", `{"domain":"a.example"}`),
+        () => ask_with_new_code(with_key(cy, "k")),
       ),
     )
 
     expect refusal(rejected) == "409 too_late"
+    steps = actions().filter(action => action != "code_issued")
     if locked.status() == 200 {
       expect refusal(asked) == "409 locked"
-      expect actions() == ["registered", "requested", "auto_approved", "locked"]
+      expect steps == ["registered", "requested", "auto_approved", "locked"]
     } else {
       expect refusal(locked) == "409 transfer_pending" and asked.text_at("losing") == "bo"
-      expect actions() == ["registered", "requested", "auto_approved", "requested"]
+      expect steps == ["registered", "requested", "auto_approved", "requested"]
     }
   })
 }

@@ -99,13 +99,25 @@ pub fn actions() -> List<Text> {
   column(operator().get("/domains/a.example/history"), "action")
 }
 
-pub fn ask(registrar: TestClient) -> Reply {
-  registrar.post("/transfers", `{"domain":"a.example"}`)
+pub fn issue_code(by: TestClient, name: Str = "a.example") -> Text {
+  issued = by.post("/domains/{name}/code", `{}`)
+  expect issued.status() == 201
+  issued.text_at("code")
+}
+
+pub fn ask(registrar: TestClient, code: Str, name: Str = "a.example") -> Reply {
+  registrar.post("/transfers", json.object().put("domain", name).put("code", code).finish())
+}
+
+// Gets a code from the operator, and asks with it. Returns the first refusal, if there is one.
+pub fn ask_with_new_code(registrar: TestClient) -> Reply {
+  issued = operator().post(code_path, `{}`)
+  if issued.status() == 201 { ask(registrar, issued.text_at("code")) } else { issued }
 }
 
 // Returns the new transfer's path.
 pub fn open_transfer(registrar: TestClient) -> Text {
-  opened = ask(registrar)
+  opened = ask_with_new_code(registrar)
   expect opened.status() == 201
   "/transfers/{opened.text_at("id")}"
 }

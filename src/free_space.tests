@@ -2,11 +2,11 @@
 import system { FakeDisk }
 import server/scenarios { anonymous, start }
 import ./desk {
-  add_domain, open_transfer, operator, refusal, register, set_free_bytes, set_period, with_desk,
+  add_domain, ask, issue_code, operator, refusal, register, set_free_bytes, set_period, with_desk,
   with_key,
 }
 
-test "a setting above the disk's size refuses names and registrars, and nothing else"
+test "a setting above the disk's size refuses names and registrars, but lets transfers go on"
     with scenarios {
   with_desk((ann, bo, _) => {
     start(["KEEP_FREE_MB={each(1_000_000, Int.max_value())}"])
@@ -19,7 +19,8 @@ test "a setting above the disk's size refuses names and registrars, and nothing 
 
     set_period(1h)
     expect operator().post("/registrars/cy/token", "").status() == 200
-    expect ann.post("{open_transfer(bo)}/reject", "").status() == 200
+    expect ann.post("/transfers/{ask(bo, issue_code(ann)).text_at("id")}/reject", "").status()
+      == 200
 
     start(["KEEP_FREE_MB=0"])
     set_free_bytes(0)

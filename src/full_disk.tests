@@ -1,9 +1,11 @@
 // When the disk fills, the store has a reserve. It's for registrars to defend their domains with.
+import json
 import tasks
 import server/scenarios { day, main_host, set_disk_fault, start, wait }
 import ./desk {
   actions, add_domain, ample_bytes, code_path, register, set_free_bytes, fill_disk, holder,
-  lock_path, open_transfer, operator, reject_and_lock_path, set_period, with_desk, with_key,
+  issue_code, lock_path, open_transfer, operator, reject_and_lock_path, set_period, with_desk,
+  with_key,
 }
 
 with scenarios
@@ -78,7 +80,7 @@ test "on a full disk, a call is saved only if it locks a domain, or ends a trans
     status = each("pending", "unlocked", "locked", "has_code")
     if status != "pending" { expect ann.post("{transfer}/reject", "").status() == 200 }
     if status == "locked" { expect ann.put(lock_path, "").status() == 200 }
-    if status == "has_code" { expect ann.post(code_path, `{}`).status() == 201 }
+    code = if status == "has_code" { issue_code(ann) } else { "" }
     fill_disk()
 
     calls: List<(Text, Text, Text)> = [
@@ -87,7 +89,7 @@ test "on a full disk, a call is saved only if it locks a domain, or ends a trans
       ("POST", reject_and_lock_path, ""),
       ("POST", code_path, `{}`),
       ("DELETE", code_path, ""),
-      ("POST", "/transfers", `{"domain":"a.example"}`),
+      ("POST", "/transfers", json.object().put("domain", "a.example").put("code", code).finish()),
       ("POST", "{transfer}/approve", ""),
       ("POST", "{transfer}/reject", ""),
       ("POST", "{transfer}/cancel", ""),

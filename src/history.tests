@@ -44,21 +44,25 @@ test "each event says who did what, when, and in which transfer" {
       `registered by "registry:operator", held by ann`,
       `locked by "ann", held by ann`,
       `unlocked by "ann", held by ann`,
+      `code_issued by "registry:operator", held by ann`,
       `requested by "bo", held by ann`,
       `rejected by "ann", held by ann`,
+      `code_issued by "registry:operator", held by ann`,
       `requested by "cy", held by ann`,
       `canceled by "cy", held by ann`,
+      `code_issued by "registry:operator", held by ann`,
       `requested by "bo", held by ann`,
       `approved by "ann", held by bo`,
+      `code_issued by "registry:operator", held by bo`,
       `requested by "cy", held by bo`,
       `auto_approved by null, held by cy`,
     ]
 
-    for i in 0..3 { expect history.json_at("items.{i}.transfer") == "null" }
+    for i in [0, 1, 2, 3, 6, 9, 12] { expect history.json_at("items.{i}.transfer") == "null" }
     for i, transfer in [rejected, canceled, approved, cy.get(ignored)] {
       for (event, time) in [
-        ("items.{3 + 2 * i}", "requested_at"),
-        ("items.{4 + 2 * i}", "closed_at"),
+        ("items.{4 + 3 * i}", "requested_at"),
+        ("items.{5 + 3 * i}", "closed_at"),
       ] {
         expect history.text_at("{event}.transfer") == transfer.text_at("id")
         expect history.text_at("{event}.at") == transfer.text_at(time)

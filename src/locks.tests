@@ -1,8 +1,9 @@
 import tasks
 import server/scenarios { TestClient, day, power_loss, start, wait }
 import ./desk {
-  actions, add_domain, ask, column, holder, lock_path, open_transfer, operator, set_period, refusal,
-  reject_and_lock_path, set_up_desk, with_desk, with_key, with_two_keys,
+  actions, add_domain, ask, ask_with_new_code, column, holder, issue_code, lock_path, open_transfer,
+  operator, set_period, refusal, reject_and_lock_path, set_up_desk, with_desk, with_key,
+  with_two_keys,
 }
 
 with scenarios
@@ -49,7 +50,7 @@ test "a registrar that has used up its keys can lock, unlock and request without
 
     expect ann.delete(lock_path).text_at("status") == "unlocked"
     expect ann.put(lock_path, "").text_at("status") == "locked"
-    expect ann.post("/transfers", `{"domain":"b.example"}`).status() == 201
+    expect ask(ann, issue_code(operator(), "b.example"), "b.example").status() == 201
   })
 }
 
@@ -67,13 +68,14 @@ test "one call rejects a transfer and locks its domain, for good" {
 
     for _ in 0..2 {
       expect holder() == "ann locked" and bo.get(transfer).text_at("status") == "rejected"
-      for rival in [bo, cy] { expect refusal(ask(rival)) == "409 locked" }
+      for rival in [bo, cy] { expect refusal(ask(rival, "")) == "409 locked" }
       history = operator().get("/domains/a.example/history")
-      expect column(history, "action") == ["registered", "requested", "rejected", "locked"]
-      expect column(history, "by")[2..] == ["ann", "ann"]
-      expect history.text_at("items.2.at") == history.text_at("items.3.at")
-      expect history.text_at("items.2.transfer") == id
-        and history.json_at("items.3.transfer") == "null"
+      expect column(history, "action")
+        == ["registered", "code_issued", "requested", "rejected", "locked"]
+      expect column(history, "by")[3..] == ["ann", "ann"]
+      expect history.text_at("items.3.at") == history.text_at("items.4.at")
+      expect history.text_at("items.3.transfer") == id
+        and history.json_at("items.4.transfer") == "null"
 
       wait(day * 6)
       power_loss()
@@ -120,7 +122,7 @@ test "only a domain's registrar may reject and lock" {
     expect ann.post("/domains/b.example/reject-and-lock", "").status() == 404
     expect refusal(ann.put(lock_path, "")) == "409 transfer_pending"
     expect bo.get(transfer).text_at("status") == "pending"
-    expect actions() == ["registered", "requested"]
+    expect actions() == ["registered", "code_issued", "requested"]
   })
 }
 
@@ -132,14 +134,15 @@ test "no request, cancellation or reader comes between the rejection and the loc
       () => tasks.all(
         () => ann.post(reject_and_lock_path, ""),
         () => bo.post("{transfer}/cancel", ""),
-        () => ask(cy),
+        () => ask_with_new_code(cy),
         () => actions(),
       ),
     )
 
     expect reply.status() == 200 and holder() == "ann locked"
     expect seen.last() != "rejected"
-    expect actions()[2..].join(" ") == match (canceled.status(), asked.status()) {
+    steps = actions().filter(action => action != "code_issued")
+    expect steps[2..].join(" ") == match (canceled.status(), asked.status()) {
       (409, 409) => "rejected locked"
       (200, 409) => "canceled locked"
       (200, 201) => "canceled requested rejected locked"
@@ -159,7 +162,7 @@ fn Switch.are_stopped(self) -> Bool { @is_off }
 fn pester(rival: TestClient, pause: Duration, cancels: Bool) {
   while not Rivals.are_stopped() {
     wait(pause)
-    asked = ask(rival)
+    asked = ask_with_new_code(rival)
     if cancels and asked.status() == 201 {
       _ = rival.post("/transfers/{asked.text_at("id")}/cancel", "")
     }
@@ -174,7 +177,7 @@ test "a registrar can lock out rivals that keep asking and canceling" with Rival
       () => {
         for turn in 0..100 {
           expect ann.delete(lock_path).status() == 200
-          wait(1ms * (turn % 10))
+          wait(1ms * (turn % 25))
           reply = ann.post(reject_and_lock_path, "")
           expect reply.status() == 200 and holder() == "ann locked"
           if reply.json_at("rejected") != "null" { rejections += 1 }

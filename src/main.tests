@@ -4,16 +4,18 @@ import server/access_test { Customer }
 import server/request_search
 import server/scenarios
 import ./desk {
-  actions, add_domain, add_registrar, ask, operator, set_period, with_desk, with_key, with_server,
+  actions, add_domain, add_registrar, ask, issue_code, operator, set_period, with_desk, with_key,
+  with_server,
 }
 
 with scenarios
 
 test "whatever fails, a request that's retried under its key opens one transfer" {
-  with_desk((_, bo, _) => {
-    _ = simulate(() => ask(with_key(bo, "k")))
-    expect ask(with_key(bo, "k")).status() == 201
-    expect actions() == ["registered", "requested"]
+  with_desk((ann, bo, _) => {
+    code = issue_code(ann)
+    _ = simulate(() => ask(with_key(bo, "k"), code))
+    expect ask(with_key(bo, "k"), code).status() == 201
+    expect actions() == ["registered", "code_issued", "requested"]
   })
 }
 
@@ -32,7 +34,9 @@ fn set_up_customer(name: Str) -> Customer {
     expect losing.put("/domains/{domain}/lock", "").status() == 200
     expect losing.post("/domains/{domain}/reject-and-lock", "").status() == 200
     expect losing.delete("/domains/{domain}/lock").status() == 200
-    id = gaining.post("/transfers", "\{\"domain\":\"{domain}\"}").text_at("id")
+    _ = issue_code(losing, domain)
+    expect losing.delete("/domains/{domain}/code").status() == 200
+    id = ask(gaining, issue_code(losing, domain), domain).text_at("id")
     if verb != "" {
       expect caller.post("/transfers/{id}/{verb}", "").status() == 200
     }
@@ -45,7 +49,7 @@ fn set_up_customer(name: Str) -> Customer {
   }
 }
 
-// Any registrar may look up and request any name, and read the response period.
+// Any registrar may look up any name, request one whose code it has, and read the response period.
 test "each route keeps registrars apart" {
   set_time_limit(5m)
   access_test.run(with_server, set_up_customer, [

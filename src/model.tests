@@ -2,7 +2,7 @@
 import json
 import random
 import server/scenarios { Reply, TestClient, day, move_clock, power_loss, start, wait }
-import ./desk { add_domain, operator, refusal, set_period, with_desk, with_key }
+import ./desk { add_domain, ask, operator, refusal, set_period, with_desk, with_key }
 
 with scenarios
 
@@ -25,8 +25,11 @@ table Verb | status: Str {
   cancel   | "canceled"
 }
 
+// Which code a request sends. For `fresh`, the domain's registrar is asked for one first.
+type Offer = fresh | latest | previous | another_domains | missing
+
 type Step =
-  | request(Name, Who)
+  | request(Name, Who, Offer)
   | answer(Name, Who, Verb, is_latest: Bool, has_key: Bool)
   | lock(Name, Who)
   | unlock(Name, Who)
@@ -49,11 +52,13 @@ data ModelTransfer {
 // `shown` is the expiry as the service wrote it.
 data ModelCode { text: Text, expires: Int, shown: Text }
 
-// Each event is a line with the fields in `event_fields`. `code` is the live one.
+// Each event is a line with the fields in `event_fields`. `code` is the live one, and `issued` has
+// them all.
 data ModelDomain {
   owner: Int,
   is_locked: Bool = false,
   code: ModelCode? = none,
+  issued: List<Text> = [],
   history: List<Text> = [],
 }
 
@@ -87,11 +92,22 @@ fn Model.register(edit self, name: Name) {
   @note(name, "registered", "registry:operator")
 }
 
-fn Model.request(edit self, name: Name, by: Int, id: Str) -> Text {
+fn Model.offered(self, name: Name, offer: Offer) -> Text? {
+  issued = @domains[Int(name)].issued
+  match offer {
+    :fresh | :latest => issued.last()
+    :previous => issued.get(issued.size - 2)
+    :another_domains => @domains[(Int(name) + 1) % 3].issued.last()
+    :missing => none
+  }
+}
+
+fn Model.request(edit self, name: Name, by: Int, code: Text?, id: Str) -> Text {
   losing = @domains[Int(name)].owner
   if by == losing { return "409 already_yours" }
   if @status(name) == "locked" { return "409 locked" }
   if @status(name) == "pending" { return "409 transfer_pending" }
+  if code is none or code != @domains[Int(name)].code?.text { return "403 bad_code" }
   @transfers.push(ModelTransfer { id, name, losing, gaining: by, deadline: @now + @period })
   @domains[Int(name)].code = none
   @note(name, "requested", registrars[by], id)
@@ -146,6 +162,7 @@ fn Model.issue(edit self, name: Name, by: Int?, code: ModelCode?) -> Text {
   if @status(name) == "locked" { return "409 locked" }
   if @status(name) == "pending" { return "409 transfer_pending" }
   @domains[Int(name)].code = code
+  if code is some(new) { @domains[Int(name)].issued.push(new.text) }
   @note(name, "code_issued", caller_id(by))
   "201 {name.path}"
 }
@@ -236,11 +253,16 @@ fn client_of(clients: [TestClient], by: Int?) -> TestClient {
 // that the requests themselves take never decide a deadline or an expiry.
 fn Model.take_step(edit self, clients: [TestClient], step: Step) {
   match step {
-    :request(name, who) => {
-      by = @caller(name, who)
-      reply = clients[by].post("/transfers", json.object().put("domain", name.path).finish())
+    :request(name, who, offer) => {
+      if offer == :fresh { @take_step(clients, :issue(name, :owner, is_long: true)) }
+      (by, code) = (@caller(name, who), @offered(name, offer))
+      reply = match code {
+        some(text) => ask(clients[by], text, name.path)
+        none => clients[by].post("/transfers", json.object().put("domain", name.path).finish())
+      }
+
       id = if reply.status() == 201 { reply.text_at("id") } else { "" }
-      expect outcome(reply) == @request(name, by, id)
+      expect outcome(reply) == @request(name, by, code, id)
     }
     :answer(name, who, verb, is_latest, has_key) => {
       found = if is_latest {
@@ -310,15 +332,14 @@ fn Model.take_step(edit self, clients: [TestClient], step: Step) {
 
 // Whatever came before, one call by a domain's registrar keeps every rival out, past any deadline.
 // This doesn't ask the model, which could allow the same harm as the service.
-fn expect_rivals_can_be_locked_out(clients: [TestClient]) {
+fn expect_rivals_can_be_locked_out(clients: [TestClient], codes: [Text]) {
   before = lines(operator(), "/domains?", "name registrar")
   for name in Name.all {
     owner = operator().get("/domains/{name.path}").text_at("registrar")
     client = clients[registrars.find(owner) else panic("a domain's registrar exists")]
     expect client.post("/domains/{name.path}/reject-and-lock", "").status() == 200
     for rival in clients {
-      expect rival.post("/transfers", json.object().put("domain", name.path).finish()).status()
-        == 409
+      expect ask(rival, codes[Int(name)], name.path).status() == 409
     }
   }
 
@@ -341,7 +362,7 @@ fn play(steps: [Step]) -> Model {
     for step in steps { model.take_step(clients, step) }
     wait(3s)
     model.expect_same_lists(clients)
-    expect_rivals_can_be_locked_out(clients)
+    expect_rivals_can_be_locked_out(clients, Name.all.map(it => model.offered(it, :latest) else ""))
   })
 
   model
@@ -360,8 +381,9 @@ fn likely_step(edit rng: random.Rng) -> Step {
   (anyone, rival) = (Who.all[rng.below(3)], Who.all[1 + rng.below(2)])
   coin = rng.below(2) == 0
   manager: Who? = if rng.below(2) == 0 { :owner } else { none }
-  match rng.below(40) {
-    0..=8 => :request(name, rival)
+  match rng.below(43) {
+    0..=5 => :request(name, rival, :fresh)
+    6..=8 => :request(name, rival, :latest)
     9..=16 => :answer(name, if verb == :cancel { rival } else { :owner }, verb, true, coin)
     17..=18 => :answer(name, anyone, verb, false, coin)
     19..=20 => :lock(name, :owner)
@@ -371,6 +393,7 @@ fn likely_step(edit rng: random.Rng) -> Step {
     29..=30 => :reject_and_lock(name, :owner, coin)
     31..=36 => :issue(name, manager, coin)
     37..=38 => :revoke(name, manager, coin)
+    39..=41 => :request(name, rival, Offer.all[rng.below(5)])
     else => :crash
   }
 }

@@ -15,7 +15,7 @@ pub type Call =
   | lock(DomainName)
   | unlock(DomainName)
   | reject_and_lock(DomainName)
-  | request(DomainName, new_id: Text)
+  | request(DomainName, new_id: Text, code_hash: Text?)
   | show_transfer(id: Text)
   | answer(id: Text, Answer, may_be_retry: Bool)
 
@@ -32,7 +32,8 @@ fn reply_to(edit state: State, tx: Tx, call: Call) -> Outcome {
     :lock(name) => :domain(domains.view(name, locks.lock(edit state, tx, name), viewer))
     :unlock(name) => :domain(domains.view(name, locks.unlock(edit state, tx, name), viewer))
     :reject_and_lock(name) => :locked(locks.reject_and_lock(edit state, tx, name))
-    :request(name, id) => :transfer(transfers.view(id, transfers.open(edit state, tx, id, name)))
+    :request(name, id, code_hash) =>
+      :transfer(transfers.view(id, transfers.open(edit state, tx, id, name, code_hash)))
     :show_transfer(id) =>
       :transfer(transfers.view(id, transfers.find(state, tx.user_id, tx.role, id)))
     :answer(id, answer, may_be_retry) =>

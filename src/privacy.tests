@@ -1,7 +1,9 @@
 // privacy.stet leaves out the handlers and the paging of lists. These scenes call every route.
 import server/scenarios { TestClient, anonymous }
 import server/two_worlds
-import ./desk { add_domain, add_registrar, ask, open_transfer, set_up_desk, with_server }
+import ./desk {
+  add_domain, add_registrar, ask, issue_code, open_transfer, operator, set_up_desk, with_server,
+}
 
 with scenarios
 
@@ -14,7 +16,7 @@ const lists: List<Text> = [
 fn add_own_transfers(cy: TestClient) {
   for name in ["b.example", "c.example"] {
     add_domain(name, "ann")
-    expect cy.post("/transfers", "\{\"domain\":\"{name}\"}").status() == 201
+    expect ask(cy, issue_code(operator(), name), name).status() == 201
   }
 }
 
@@ -40,14 +42,15 @@ test "a registrar can't tell who has requested a pending domain" {
   two_worlds.run(with_server, worlds => {
     (ann, bo, cy) = set_up_desk()
     di = add_registrar("di")
+    code = issue_code(ann)
     _ = worlds.secretly_either(
       owner: ann,
       outsiders: [cy, anonymous()],
-      () => ask(bo),
-      () => ask(di),
+      () => ask(bo, code),
+      () => ask(di, code),
     )
     add_own_transfers(cy)
-    expect ask(cy).status() == 409
+    expect ask(cy, code).status() == 409
     worlds.also_get(lists)
   })
 }

@@ -8,7 +8,7 @@ test "a registrar that has spent its quota can still reject and lock" {
     kill()
     start(["DAILY_QUOTA=2"])
     for _ in 0..2 { expect ann.delete(lock_path).status() == 200 }
-    expect ann.delete(lock_path).status() == 429 and ask(ann).status() == 429
+    expect ann.delete(lock_path).status() == 429 and ask(ann, "").status() == 429
 
     expect ann.post("{open_transfer(bo)}/reject", "").status() == 200
     expect ann.put(lock_path, "").status() == 200

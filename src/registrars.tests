@@ -1,6 +1,8 @@
 import tasks
 import server/scenarios { anonymous, count_writes_containing, kill, start, wait }
-import ./desk { add_registrar, ask, holder, operator, refusal, with_desk, with_server, with_token }
+import ./desk {
+  add_registrar, ask, holder, issue_code, operator, refusal, with_desk, with_server, with_token,
+}
 
 with scenarios
 
@@ -56,9 +58,10 @@ test "registrars are listed a page at a time" {
 }
 
 test "a request that's still arriving when its token is replaced saves nothing" {
-  with_desk((_, bo, _) => {
+  with_desk((ann, bo, _) => {
+    code = issue_code(ann)
     (asked, _) = tasks.all(
-      () => ask(bo.with_slow_body(2s)),
+      () => ask(bo.with_slow_body(2s), code),
       () => {
         wait(1s)
         operator().post("/registrars/bo/token", "")

@@ -185,26 +185,37 @@ fn open(edit state: State, tx: Tx, id: Str, transfer: Transfer) {
 
 // Bo has asked for Ann's domain, in the transfer "t".
 fn with_transfer() -> State {
-  var state = with_domain()
+  var state = with_code()
   open(edit state, saved_state.fake_tx("bo", noon), "t", to_bo)
   state
 }
 
 test "a registrar requests a transfer for itself, of another's unlocked domain" {
-  expect broken_rule(with_domain(), "bo", noon, (s, tx) => open(edit s, tx, "u", to_bo)) is none
+  expect broken_rule(with_code(), "bo", noon, (s, tx) => open(edit s, tx, "u", to_bo)) is none
 
   (before, by, transfer) = each(
-    (with_domain(), "cy", to_bo),
+    (with_code(), "cy", to_bo),
     (with_transfer(), "bo", to_bo),
-    (with_domain(), "ann", Transfer { ..to_bo, gaining: "ann" }),
-    (with_domain(), operator, Transfer { ..to_bo, gaining: operator }),
-    (with_domain(), "bo", Transfer { ..to_bo, losing: "cy" }),
-    (with_domain(), "bo", Transfer { ..to_bo, deadline: deadline - 1ms }),
+    (with_code(), "ann", Transfer { ..to_bo, gaining: "ann" }),
+    (with_code(), operator, Transfer { ..to_bo, gaining: operator }),
+    (with_code(), "bo", Transfer { ..to_bo, losing: "cy" }),
+    (with_code(), "bo", Transfer { ..to_bo, deadline: deadline - 1ms }),
   )
   expect broken_rule(before, by, noon, (s, tx) => open(edit s, tx, "u", transfer))
     == "a registrar requests a transfer for itself, of another's unlocked domain"
   expect broken_rule(with_lock(), "bo", noon, (s, _) => s.transfers.put("u", to_bo))
     == "a registrar requests a transfer for itself, of another's unlocked domain"
+}
+
+test "a transfer only opens while its domain has a live code" {
+  needs_code = "a transfer only opens while its domain has a live code"
+  (before, now, rule): (State, Moment, Text?) = each(
+    (with_code(), code.expires_at - 1ms, none),
+    (with_code(), code.expires_at, needs_code),
+    (with_domain(), noon, needs_code),
+  )
+  transfer = Transfer { ..to_bo, requested_at: now, deadline: now + 120h }
+  expect broken_rule(before, "bo", now, (s, tx) => open(edit s, tx, "t", transfer)) == rule
 }
 
 fn close(edit state: State, tx: Tx, status: TransferStatus, registrar: Str) {
@@ -293,7 +304,7 @@ test "an event has its change's action and transfer, and no others" {
     (:registered, none, with_registrars(), operator, noon),
     (:locked, none, with_domain(), "ann", noon),
     (:unlocked, none, with_lock(), "ann", noon),
-    (:requested, "t", with_domain(), "bo", noon),
+    (:requested, "t", with_code(), "bo", noon),
     (:approved, "t", with_transfer(), "ann", noon),
     (:rejected, "t", with_transfer(), "ann", noon),
     (:canceled, "t", with_transfer(), "bo", noon),
@@ -390,7 +401,7 @@ test "a rejection with a lock has those two events, and no others" {
     }
 
     s.domains.put(name, Domain { registrar: "ann", status: :locked })
-    for i, event in events { s.history.insert((name, 3 + i), event) }
+    for i, event in events { s.history.insert((name, 4 + i), event) }
   })
 
   expect if is_closed and events == [rejection, lock] {

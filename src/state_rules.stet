@@ -63,6 +63,18 @@ pub State is saved_state.Stored {
     )
     proved require kept_requests
 
+    // The rules can't see which code was sent, so `transfers.open` claims that. This one is used
+    // up, because a pending domain has none.
+    kept_consent = tx.keeps_rule(
+      "a transfer only opens while its domain has a live code",
+      transfers.all_changes(before.transfers, (_, was, now) => {
+        if was is not none { return true }
+        transfer = now else return false
+        before.domains.get(transfer.domain)?.code is some(code) and tx.now < code.expires_at
+      }),
+    )
+    proved require kept_consent
+
     kept_final = tx.keeps_rule(
       "a closed transfer never changes",
       transfers.all_old_rows(before.transfers, was => was.status == :pending),

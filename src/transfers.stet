@@ -1,6 +1,8 @@
 // Opening, closing and looking up transfers. answers.stet says who may close one.
+import codec
 import error
 import json { Json }
+import sha256
 import server/http { Request, Response, SignedIn }
 import server/rules
 import server/saved_state { Tx }
@@ -37,23 +39,30 @@ pub fn view(id: Str, transfer: Transfer) -> TransferView {
   TransferView { id, domain, losing, gaining, status, requested_at, deadline, closed_at }
 }
 
-data NewTransfer is Json { domain: DomainName }
+// `code` may be any JSON, since every wrong one gets the same refusal.
+data NewTransfer is Json { domain: DomainName, code: json.Tree? = none }
+
+fn NewTransfer.code_hash(self) -> Text? { codec.hex(sha256.sha256(try @code?.as_text())) }
 
 fn create(caller: SignedIn<Text>, request: Request, new: NewTransfer) -> Response {
   quota.spend(caller)
+  code_hash = new.code_hash()
   deadlines.write(request, rules.caller(caller), :domain(new.domain), (state, tx) => {
     id = tx.new_id()
-    http.json_of(201, view(id, open(edit state, tx, id, new.domain)))
+    http.json_of(201, view(id, open(edit state, tx, id, new.domain, code_hash)))
   })
 }
 
-// Opens a transfer of the domain to the caller, under an unused id.
-pub fn open(edit state: State, tx: Tx, id: Str, name: DomainName) -> Transfer {
+// Opens a transfer of the domain to the caller, under an unused id, and uses up its code.
+pub fn open(edit state: State, tx: Tx, id: Str, name: DomainName, code_hash: Str?) -> Transfer {
   claim succeeds
     == ((old state).registrars.row(tx.user_id) is not none
       and (old state).domains.row(name) is some(was)
       and was.registrar != tx.user_id
-      and was.status == :unlocked)
+      and was.status == :unlocked
+      and was.code is some(code)
+      and code_hash == code.hash
+      and tx.now < code.expires_at)
   claim if succeeds { state.transfers.row(id) == result and result.domain == name }
   claim state.domains.differs_only_at((old state).domains, name)
   claim state.transfers.differs_only_at((old state).transfers, id)
@@ -68,6 +77,9 @@ pub fn open(edit state: State, tx: Tx, id: Str, name: DomainName) -> Transfer {
   }
 
   require_unlocked(domain)
+  if not (domain.live_code(tx.now) is some(code) and code_hash == code.hash) {
+    fail error.forbidden("That isn't the domain's authorization code.", code: "bad_code")
+  }
 
   transfer = Transfer {
     domain: name,

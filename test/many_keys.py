@@ -2,7 +2,7 @@
 """A registrar that has used all of a day's idempotency keys can still reject under a new one."""
 from concurrent.futures import ThreadPoolExecutor
 
-from support.desk import OPERATOR, add_registrar, call, expect, start
+from support.desk import OPERATOR, add_registrar, call, expect, new_request, start
 
 KEYS_PER_DAY = 100_000
 
@@ -20,7 +20,7 @@ try:
         assert set(callers.map(lock, range(KEYS_PER_DAY))) == {200}
     assert lock(KEYS_PER_DAY) == 429
 
-    id = expect(201, bo, "POST", "/transfers", {"domain": "a.example"})["id"]
+    id = expect(201, bo, "POST", "/transfers", new_request(ann, "a.example"))["id"]
     rejection = (ann, "POST", f"/transfers/{id}/reject", None, "a-new-key")
     rejected = expect(200, *rejection)
     assert rejected["status"] == "rejected" and expect(200, *rejection) == rejected

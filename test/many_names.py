@@ -4,7 +4,7 @@ import os
 from collections import Counter
 from concurrent.futures import ThreadPoolExecutor
 
-from support.desk import OPERATOR, add_registrar, call, expect, longest_name, start
+from support.desk import OPERATOR, add_registrar, call, expect, longest_name, new_request, start
 
 NAMES, REQUESTED = 56_000, 3_000
 LOSING = "l" * 63
@@ -16,7 +16,7 @@ def register(index):
 
 def request(index):
     assert register(index) == 201
-    return expect(201, gaining, "POST", "/transfers", {"domain": longest_name(index)})["id"]
+    return expect(201, gaining, "POST", "/transfers", new_request(losing, longest_name(index)))["id"]
 
 
 def reject(id):

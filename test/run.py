@@ -8,19 +8,21 @@ import subprocess
 import time
 from concurrent.futures import ThreadPoolExecutor
 
-from support.desk import OPERATOR, add_registrar, call, environment, expect, list_all, longest_name, start
+from support.desk import OPERATOR, add_registrar, call, environment, expect, list_all, longest_name, new_request, start
 
 DOMAINS = int(os.environ.get("DOMAINS", "1200"))
 
 
 def race_lock_and_request(name, pool):
-    """Returns the transfer. If the lock wins, it is lifted and the request is made again."""
+    """Returns the transfer. If the lock wins, it is lifted and the request is made with a new code."""
+    request = new_request(tokens[LOSING], name)
     lock = pool.submit(call, tokens[LOSING], "PUT", f"/domains/{name}/lock")
-    status, transfer = call(tokens[GAINING], "POST", "/transfers", {"domain": name})
+    status, transfer = call(tokens[GAINING], "POST", "/transfers", request)
     assert (lock.result()[0], status) in [(200, 409), (409, 201)], (name, lock.result(), status)
     if status == 409:
         expect(200, tokens[LOSING], "DELETE", f"/domains/{name}/lock")
-        transfer = expect(201, tokens[GAINING], "POST", "/transfers", {"domain": name})
+        expect(403, tokens[GAINING], "POST", "/transfers", request)
+        transfer = expect(201, tokens[GAINING], "POST", "/transfers", new_request(tokens[LOSING], name))
     return transfer
 
 

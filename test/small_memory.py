@@ -3,13 +3,13 @@
 import os
 from concurrent.futures import ThreadPoolExecutor
 
-from support.desk import OPERATOR, add_registrar, expect, longest_name, start
+from support.desk import OPERATOR, add_registrar, expect, longest_name, new_request, start
 
 
 def request(index):
     name = longest_name(index)
     expect(201, OPERATOR, "POST", "/domains", {"name": name, "registrar": "ann"})
-    return expect(201, bo, "POST", "/transfers", {"domain": name})["id"]
+    return expect(201, bo, "POST", "/transfers", new_request(ann, name))["id"]
 
 
 os.environ["STET_MEMORY"] = "64M"

@@ -19,6 +19,11 @@ def add_registrar(id):
     return expect(201, OPERATOR, "POST", "/registrars", {"id": id})["token"]
 
 
+def new_request(token, name):
+    """Issues a code for the name, and returns the body of a request with it."""
+    return {"domain": name, "code": expect(201, token, "POST", f"/domains/{name}/code", {})["code"]}
+
+
 def environment(token):
     """The disk is still asked for its space, but the machine needn't have the default 1,000 MB."""
     return {"KEEP_FREE_MB": "1", **os.environ, "OPERATOR_TOKEN": token}
@@ -42,7 +47,7 @@ def call(token, method, path, body=None, key=None):
     headers = {"authorization": f"Bearer {token}", "content-type": "application/json"}
     if key:
         headers["idempotency-key"] = key
-    connections.open.request(method, path, body and json.dumps(body), headers)
+    connections.open.request(method, path, None if body is None else json.dumps(body), headers)
     response = connections.open.getresponse()
     return response.status, json.loads(response.read())
 
