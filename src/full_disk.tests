@@ -3,9 +3,9 @@ import json
 import tasks
 import server/scenarios { day, main_host, set_disk_fault, start, wait }
 import ./desk {
-  actions, add_domain, ample_bytes, code_path, register, set_free_bytes, fill_disk, holder,
-  issue_code, lock_path, open_transfer, operator, reject_and_lock_path, set_period, with_desk,
-  with_key,
+  actions, add_domain, ample_bytes, ask, code_path, register, set_free_bytes, fill_disk, holder,
+  issue_code, lock_path, open_transfer, operator, refusal, reject_and_lock_path, set_period,
+  with_desk, with_key,
 }
 
 with scenarios
@@ -186,5 +186,30 @@ test "reject-and-lock works with no quota, a used key and a full disk, and a rep
     expect again.status() == 200 and again.json_at("rejected") == "null"
     was_saved = files() != files_before
     expect not was_saved and holder() == "ann locked"
+  })
+}
+
+test "a revocation works with no quota, a used key and a full disk, and a repeat saves nothing" {
+  with_desk((ann, bo, _) => {
+    start(["DAILY_QUOTA=3"])
+    add_domain("b.example", "ann")
+    code = issue_code(with_key(ann, "k"))
+    fill_disk()
+    expect ann.post("/domains/b.example/code", `{}`).status() == 507
+    expect ann.post(code_path, `{}`).status() == 507
+    expect ann.delete(lock_path).status() == 429
+
+    first = with_key(ann, "k").delete(code_path)
+    expect first.status() == 200 and first.json_at("revoked") == "true"
+    files_before = files()
+    again = with_key(ann, "k").delete(code_path)
+    expect again.status() == 200 and again.json_at("revoked") == "false"
+    was_saved = files() != files_before
+    expect not was_saved
+
+    set_free_bytes(ample_bytes)
+    start([])
+    expect refusal(ask(bo, code)) == "403 bad_code"
+    expect actions() == ["registered", "code_issued", "code_revoked"]
   })
 }

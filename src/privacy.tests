@@ -2,7 +2,8 @@
 import server/scenarios { TestClient, anonymous }
 import server/two_worlds
 import ./desk {
-  add_domain, add_registrar, ask, issue_code, open_transfer, operator, set_up_desk, with_server,
+  add_domain, add_registrar, ask, code_path, issue_code, lock_path, open_transfer, operator,
+  set_up_desk, with_server,
 }
 
 with scenarios
@@ -43,7 +44,7 @@ test "a registrar can't tell who has requested a pending domain" {
     (ann, bo, cy) = set_up_desk()
     di = add_registrar("di")
     code = issue_code(ann)
-    _ = worlds.secretly_either(
+    opened = worlds.secretly_either(
       owner: ann,
       outsiders: [cy, anonymous()],
       () => ask(bo, code),
@@ -51,6 +52,30 @@ test "a registrar can't tell who has requested a pending domain" {
     )
     add_own_transfers(cy)
     expect ask(cy, code).status() == 409
+    for verb in ["approve", "reject", "cancel"] {
+      expect cy.post("/transfers/{opened.text_at("id")}/{verb}", "").status() == 404
+    }
+
+    worlds.also_get(lists)
+  })
+}
+
+// The requests that two_worlds makes up would send the real code, so the scene has Cy's guesses.
+test "a registrar can't tell that another's domain has a code, or had one" {
+  set_time_limit(120s)
+  is_revoked = each(false, true)
+  two_worlds.run(with_server, except: ["POST /transfers"], scene: worlds => {
+    (ann, _, cy) = set_up_desk()
+    _ = worlds.secretly(owner: operator(), outsiders: [cy, anonymous()], () => {
+      issued = ann.post(code_path, `{}`)
+      if is_revoked { ann.delete(code_path) } else { issued }
+    })
+
+    expect ask(cy, "wrong").status() == 403
+    expect cy.post("/transfers", `{"domain":"a.example"}`).status() == 403
+    expect cy.post(code_path, `{}`).status() == 403
+    for path in [code_path, lock_path] { expect cy.delete(path).status() == 403 }
+    add_own_transfers(cy)
     worlds.also_get(lists)
   })
 }

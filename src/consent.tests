@@ -1,0 +1,182 @@
+// A code's whole life, from issuing to the request. codes.tests has the routes for codes alone.
+import tasks
+import server/scenarios {
+  TestClient, checkpoint, count_writes_containing, kill, move_clock, power_loss, start, wait,
+}
+import ./desk {
+  actions, add_domain, ask, code_path, column, domain_path, holder, issue_code, lock_path, operator,
+  refusal, reject_and_lock_path, set_period, with_desk, with_key,
+}
+
+with scenarios
+
+test "a code outlasts a restart, moves the domain once, and is never saved or logged" {
+  with_desk((ann, bo, cy) => {
+    since = checkpoint()
+    code = issue_code(ann)
+    power_loss()
+    start([])
+    opened = ask(with_key(bo, "k"), code)
+    again = ask(with_key(bo, "k"), code)
+    expect opened.status() == 201 and again.status() == 201 and again.body == opened.body
+
+    expect ann.post("/transfers/{opened.text_at("id")}/approve", "").status() == 200
+    expect holder() == "bo unlocked" and bo.get(domain_path).json_at("code_expires_at") == "null"
+    expect refusal(ask(with_key(cy, "k"), code)) == "403 bad_code"
+    expect ask(cy, code, "not a name").status() == 400
+    expect actions() == ["registered", "code_issued", "requested", "approved"]
+    wait(1m)
+    expect count_writes_containing(code) == 0 and since.places_reached(code) == []
+  })
+}
+
+test "a code opens nothing after either kind of lock" {
+  with_desk((ann, bo, _) => {
+    code = issue_code(ann)
+    (method, path) = each(("PUT", lock_path), ("POST", reject_and_lock_path))
+    expect ann.call(method, path, "").status() == 200
+    expect refusal(ask(bo, code)) == "409 locked"
+    for caller in [ann, operator()] { expect refusal(caller.post(code_path, `{}`)) == "409 locked" }
+    expect ann.delete(lock_path).status() == 200
+    expect refusal(ask(bo, code)) == "403 bad_code"
+    expect actions() == ["registered", "code_issued", "locked", "unlocked"]
+  })
+}
+
+test "an expired code opens nothing, but a transfer that it has opened goes on" {
+  with_desk((ann, bo, _) => {
+    add_domain("b.example", "ann")
+    set_period(4s)
+    brief = `{"valid_seconds":2}`
+    for_a = ann.post(code_path, brief).text_at("code")
+    for_b = ann.post("/domains/b.example/code", brief).text_at("code")
+    expect ask(bo, for_a).status() == 201
+    wait(3s)
+
+    expect refusal(ask(bo, for_b, "b.example")) == "403 bad_code"
+    expect ann.get("/domains/b.example").json_at("code_expires_at") == "null"
+    expect ann.delete("/domains/b.example/code").json_at("revoked") == "false"
+    expect column(operator().get("/domains/b.example/history"), "action")
+      == ["registered", "code_issued"]
+
+    expect refusal(ann.post(code_path, `{}`)) == "409 transfer_pending"
+    expect ann.delete(code_path).json_at("revoked") == "false" and holder() == "ann pending"
+    wait(1s)
+    expect refusal(ann.post(code_path, `{}`)) == "403 not_allowed"
+    expect bo.post(code_path, `{}`).status() == 201
+  })
+}
+
+test "the operator's code opens a transfer that the registrar can still reject" {
+  with_desk((ann, bo, _) => {
+    issued = with_key(operator(), "k").post(code_path, `{"valid_seconds":2592000}`)
+    again = with_key(operator(), "k").post(code_path, `{"valid_seconds":2592000}`)
+    expect refusal(again) == "409 already_done"
+    expect ann.get(domain_path).text_at("code_expires_at") == issued.text_at("expires_at")
+    id = ask(bo, issued.text_at("code")).text_at("id")
+    expect ann.post("/transfers/{id}/reject", "").status() == 200 and holder() == "ann unlocked"
+    expect refusal(ask(bo, issued.text_at("code"))) == "403 bad_code"
+  })
+}
+
+test "a request that's refused for its quota or its key leaves the code live" {
+  with_desk((ann, bo, cy) => {
+    start(["DAILY_QUOTA=2"])
+    add_domain("b.example", "bo")
+    code = issue_code(ann)
+    expect with_key(bo, "k").delete("/domains/b.example/lock").status() == 200
+    expect refusal(ask(with_key(bo, "k"), code)) == "409 key_reused"
+    expect ask(bo, code).status() == 429
+    expect ask(cy, code).status() == 201
+  })
+}
+
+test "setting the clock back doesn't revive a code that was ended after it had expired" {
+  with_desk((ann, bo, _) => {
+    code = ann.post(code_path, `{"valid_seconds":60}`).text_at("code")
+    move_clock(1h)
+    (method, path) = each(("DELETE", code_path), ("PUT", lock_path), ("POST", reject_and_lock_path))
+    expect ann.call(method, path, "").status() == 200 and ann.delete(lock_path).status() == 200
+    kill()
+    move_clock(-1h)
+    start([])
+    expect refusal(ask(bo, code)) == "403 bad_code"
+  })
+}
+
+// Bo and Cy both hold a code and ask with it, while Ann revokes it. Returns whether she won.
+fn race_revocation(ann: TestClient, rivals: [TestClient], delay: Duration) -> Bool {
+  code = issue_code(ann)
+  (revoked, asked) = tasks.all(
+    () => {
+      wait(delay)
+      ann.delete(code_path)
+    },
+    () => tasks.map_index(rivals.size, i => {
+      wait(1ms)
+      ask(rivals[i], code)
+    }),
+  )
+
+  refusals = asked.filter(it => it.status() != 201).map(refusal)
+  if revoked.json_at("revoked") == "true" {
+    expect refusals == ["403 bad_code", "403 bad_code"] and holder() == "ann unlocked"
+    return true
+  }
+
+  expect refusals == ["409 transfer_pending"]
+  for opened in asked.filter(it => it.status() == 201) {
+    expect ann.post("/transfers/{opened.text_at("id")}/reject", "").status() == 200
+  }
+
+  false
+}
+
+test "when a revocation races two requests, just one of the three wins, 100 times over" {
+  set_time_limit(120s)
+  with_desk((ann, bo, cy) => {
+    wins = List.filled_by(100, turn => race_revocation(ann, [bo, cy], 1ms * (turn % 3)))
+    expect wins.has(true) and wins.has(false)
+  })
+}
+
+test "that holds in any order of the server's tasks" {
+  with_desk((ann, bo, cy) => {
+    _ = simulate(only: [], () => race_revocation(ann, [bo, cy], 1ms))
+  })
+}
+
+test "whatever fails, a code opens nothing after a revocation that was acknowledged" {
+  set_time_limit(120s)
+  with_desk((ann, bo, _) => {
+    code = issue_code(ann)
+    reply = simulate(() => ann.delete(code_path))
+    wait(2m)
+    asked = ask(bo, code)
+    if reply.end is :status(200) or asked.status() != 201 {
+      expect refusal(asked) == "403 bad_code"
+      expect actions() == ["registered", "code_issued", "code_revoked"]
+    } else {
+      expect actions() == ["registered", "code_issued", "requested"]
+    }
+  })
+}
+
+test "whatever fails, one code opens one transfer" {
+  set_time_limit(120s)
+  with_desk((ann, bo, cy) => {
+    code = issue_code(ann)
+    first = simulate(() => ask(bo, code))
+    wait(2m)
+    pending = column(ann.get("/transfers?pending=true"), "id")
+    if first.end is :status(201) { expect pending == [first.text_at("id")] }
+    for id in pending {
+      expect ann.post("/transfers/{id}/reject", "").status() == 200
+    }
+
+    power_loss()
+    start([])
+    expect ask(cy, code).status() == if pending.is_empty() { 201 } else { 403 }
+    expect actions().count(action => action == "requested") == 1
+  })
+}
