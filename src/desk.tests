@@ -12,10 +12,13 @@ fn with_ample_disk(scene: fn()) {
   scene()
 }
 
-pub fn with_server(scene: fn()) {
+pub fn with_server(scene: fn()) { with_files([], scene) }
+
+pub fn with_files(files: [(Str, [u8])], scene: fn()) {
   scenarios.run(
     main.main,
     settings: ["OPERATOR_TOKEN={operator_token}"],
+    files: files,
     () => with_ample_disk(scene),
   )
 }

@@ -1,0 +1,1 @@
+ÆÔ;¿Àiíµµ\=Ù*–9Ÿ[ãRÉ¾è¾ö×+Õý'ótà·
