@@ -4,6 +4,7 @@ import error
 import json { Json }
 import server/auth
 import server/http { Request, Response, SignedIn }
+import server/rate
 import server/rules
 import server/saved_state { Tx }
 import server/verbs { Verbs }
@@ -12,7 +13,7 @@ import ./deadlines
 import ./free_space
 import ./names { DomainName }
 import ./quota
-import ./state { Code, Domain, State }
+import ./state { operator_role, Code, Domain, State }
 import ./transfers
 
 pub fn add_routes(edit router: http.Router<Text>) {
@@ -28,6 +29,14 @@ data NewCode is Json { valid_seconds: ValidSeconds = 14 * 86_400 }
 pub data IssuedView is Json { name: DomainName, expires_at: Moment }
 
 fn post_code(caller: SignedIn<Text>, request: Request, name: DomainName, new: NewCode) -> Response {
+  claim before deadlines.write(_, _, _, _) {
+    if caller.role == operator_role {
+      free_space.require_room returned _
+    } else {
+      quota.spend returned _
+    }
+  }
+
   if access.is_operator(caller) { free_space.require_room() } else { quota.spend(caller) }
   code = auth.new_token()
   deadlines.write(request, rules.caller(caller), :domain(name), (state, tx) => {
@@ -44,6 +53,16 @@ pub fn issue(
   hash: Str,
   valid_seconds: ValidSeconds,
 ) -> IssuedView {
+  spec was = (old state).domains.row(name)
+  claim succeeds
+    == (was?.status == :unlocked and (was?.registrar == tx.user_id or tx.role == operator_role))
+  claim if succeeds {
+    state.domains.row(name)?.code == Code { hash, expires_at: result.expires_at }
+      and result.expires_at == tx.now + Duration.from_seconds(valid_seconds)
+  }
+
+  claim state.domains.differs_only_at((old state).domains, name)
+
   domain = managed_domain(state, tx, name)
   transfers.require_unlocked(domain)
   if domain.code?.hash == hash { panic("a new code is drawn at random") }
@@ -58,6 +77,10 @@ pub data RevokedView is Json { name: DomainName, revoked: Bool }
 
 // Like reject-and-lock, this mustn't be silenced by a quota, a full store or an idempotency key.
 fn delete_code(caller: SignedIn<Text>, request: Request, name: DomainName) -> Response {
+  claim deadlines.write called
+  claim never uses rate.Rates
+  claim before revoke(_, _, _) { Tx.allow_when_full called }
+
   by = rules.caller(caller).ignore_idempotency_key()
   deadlines.write(request, by, :domain(name), (state, tx) => {
     tx.allow_when_full()
@@ -66,6 +89,21 @@ fn delete_code(caller: SignedIn<Text>, request: Request, name: DomainName) -> Re
 }
 
 pub fn revoke(edit state: State, tx: Tx, name: DomainName) -> RevokedView {
+  spec was = (old state).domains.row(name)
+  claim succeeds == (was is not none and (was?.registrar == tx.user_id or tx.role == operator_role))
+  claim if succeeds {
+    result.revoked == (was?.code is some(code) and tx.now < code.expires_at)
+  }
+
+  // No code is left, live or not, so no later time or request can make use of one.
+  claim if succeeds and was is some(domain) {
+    state.domains.row(name) == Domain { ..domain, code: none }
+  }
+
+  claim if was?.code is none { identical(state, old state) }
+  claim identical(state.transfers, (old state).transfers)
+  claim state.domains.differs_only_at((old state).domains, name)
+
   domain = managed_domain(state, tx, name)
   is_live = domain.live_code(tx.now) is not none
   if is_live {

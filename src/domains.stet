@@ -8,7 +8,7 @@ import ./access { Operator }
 import ./free_space
 import ./names { DomainName, RegistrarId }
 import ./paging { Page }
-import ./state { database, Domain, State }
+import ./state { database, operator_role, Domain, State }
 
 pub fn add_routes(edit router: http.Router<Text>) {
   router.write("POST /domains", register)
@@ -29,6 +29,10 @@ pub data DomainView { name: DomainName, registrar: Text, status: Text, code_expi
 pub DomainView is Json { writes_null = true }
 
 pub fn view(name: DomainName, domain: Domain, viewer: Viewer) -> DomainView {
+  spec may_see = viewer.user_id == domain.registrar or viewer.role == operator_role
+  spec is_live = domain.code is some(code) and viewer.now < code.expires_at
+  claim result.code_expires_at == if may_see and is_live { domain.code?.expires_at } else { none }
+
   status = match domain.status {
     :unlocked => "unlocked"
     :locked => "locked"

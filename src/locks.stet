@@ -11,7 +11,7 @@ import ./deadlines
 import ./domains { DomainView }
 import ./names { DomainName }
 import ./quota
-import ./state { Domain, State }
+import ./state { Domain, State, Transfer }
 import ./transfers
 
 pub fn add_routes(edit router: http.Router<Text>) {
@@ -85,12 +85,14 @@ pub fn reject_and_lock(edit state: State, tx: Tx, name: DomainName) -> LockedVie
   }
 
   claim if succeeds and pending_id is some(id) {
-    state.transfers.row(id)?.status == :rejected
+    pending is some(asked)
+      and state.transfers.row(id) == Transfer { ..asked, status: :rejected, closed_at: tx.now }
       and state.transfers.differs_only_at((old state).transfers, id)
   }
 
   claim if pending_id is none { identical(state.transfers, (old state).transfers) }
   claim if was?.status == :locked { identical(state, old state) }
+  claim if fails and (old state).is_consistent() { identical(state, old state) }
   claim if (old state).is_consistent() { state.domains.differs_only_at((old state).domains, name) }
 
   // The harm to each side: no transfer of the domain is left open to be approved later, and none

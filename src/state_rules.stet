@@ -47,13 +47,14 @@ pub State is saved_state.Stored {
 
     tx.guard_rule("only a domain's registrar locks or unlocks it", only_own_locks)
 
-    kept_codes = tx.keeps_rule(
+    codes_are_fair = domains.all_changes(before.domains, (_, was, now) => {
+      now is some(domain) and is_fair_code_change(tx, was, domain)
+    })
+
+    tx.guard_rule(
       "only a domain's registrar or the operator revokes its code, or issues one for up to 30 days",
-      domains.all_changes(before.domains, (_, was, now) => {
-        now is some(domain) and is_fair_code_change(tx, was, domain)
-      }),
+      codes_are_fair,
     )
-    proved require kept_codes
 
     kept_requests = tx.keeps_rule(
       "a registrar requests a transfer for itself, of another's unlocked domain",
@@ -160,6 +161,7 @@ pub State is saved_state.Stored {
       proved require if before.is_consistent() { only_operator_registers }
       proved require if before.is_consistent() { registrar_exists }
       proved require if before.is_consistent() { only_own_locks }
+      proved require if before.is_consistent() { codes_are_fair }
       proved require if before.is_consistent() { only_approved_moves }
       proved require if before.is_consistent() { nobody_is_robbed }
       proved require if before.is_consistent() { events_are_true }

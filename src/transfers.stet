@@ -67,6 +67,9 @@ pub fn open(edit state: State, tx: Tx, id: Str, name: DomainName, code_hash: Str
   claim state.domains.differs_only_at((old state).domains, name)
   claim state.transfers.differs_only_at((old state).transfers, id)
 
+  // The harm to the customer: a guess can't spoil its code, and a used one isn't left to use again.
+  claim if fails { identical(state, old state) } else { state.domains.row(name)?.code is none }
+
   if not state.registrars.has(tx.user_id) {
     fail error.forbidden("Only a registrar may request a transfer.", code: "not_allowed")
   }
@@ -77,7 +80,7 @@ pub fn open(edit state: State, tx: Tx, id: Str, name: DomainName, code_hash: Str
   }
 
   require_unlocked(domain)
-  if not (domain.live_code(tx.now) is some(code) and code_hash == code.hash) {
+  if not is_live_code(domain, code_hash, tx.now) {
     fail error.forbidden("That isn't the domain's authorization code.", code: "bad_code")
   }
 
@@ -109,6 +112,12 @@ pub fn close(
   registrar = if status.moves_domain { closed.gaining } else { closed.losing }
   state.record(tx, closed.domain, Domain { registrar, status: :unlocked }, status.action, id)
   closed
+}
+
+fn is_live_code(domain: Domain, hash: Str?, now: Moment) -> Bool {
+  claim result == (domain.code is some(code) and hash == code.hash and now < code.expires_at)
+
+  domain.live_code(now) is some(code) and hash == code.hash
 }
 
 pub fn require_unlocked(domain: Domain) {
