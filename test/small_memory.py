@@ -16,7 +16,7 @@ os.environ["STET_MEMORY"] = "64M"
 server = start()
 try:
     ann, bo = add_registrar("ann"), add_registrar("bo")
-    with ThreadPoolExecutor(16) as callers:
+    with ThreadPoolExecutor(64) as callers:
         ids = list(callers.map(request, range(30_000)))
         list(callers.map(lambda id: expect(200, ann, "POST", f"/transfers/{id}/reject"), ids))
 finally:
