@@ -28,9 +28,8 @@ None.
 - Deadlines follow the machine's clock, even when it's set back, which extends one whose approval hasn't been recorded. A recorded approval never reopens.
 - A code's expiry follows that clock too, so setting it back can revive a code that has only expired. One that was used, replaced or locked out never comes back, and nor does one that was revoked, even after it had expired.
 - A code isn't tied to a gaining registrar, so any other registrar that has it may use it.
-- A request's `code` is compared exactly, capitals and spaces included. One that's null, or isn't a string, is a `bad_code` like any other.
+- A request's `code` is compared exactly, capitals and spaces included. One that's null, or isn't a string, is a `bad_code` like any other, so long as the body can be read.
 - Replacing a registrar's token doesn't end the codes that were issued with the old one.
-- Names that were saved before there were codes start without one, and their pending transfers go on.
 - A transfer's id may hint at other requests. Ids sort in the order that they were made, so an id counts the requests just before it in the same millisecond. After the clock is set back, it counts those since, and shows when the last one before that was. It never shows their domains or registrars.
 - The operator enters names and registrars. Neither can be deleted.
 - The number of registrars is unlimited, though they're kept in memory, which `KEEP_FREE_MB` doesn't watch.

@@ -1,6 +1,6 @@
 # Domain Transfer Desk
 
-An HTTP service where registrars move domain names between them. The gaining registrar requests a transfer, and the losing one has until a deadline to approve or reject it. Silence approves it. A registrar can lock its domains against requests. The registry's operator sets the response period and reviews each name's history.
+An HTTP service where registrars move domain names between them. The customer gets an authorization code from the losing registrar, and the gaining one requests a transfer with it. The losing one then has until a deadline to approve or reject it. Silence approves it. A registrar can lock its domains against requests. The registry's operator sets the response period and reviews each name's history.
 
 ## Running it
 
@@ -14,8 +14,8 @@ An HTTP service where registrars move domain names between them. The gaining reg
 | `HOST`, `PORT` | 127.0.0.1, 8080 | Where it listens. Put a proxy with TLS in front of it |
 | `HOSTS` | | The host names that it answers to |
 | `DATA` | data | The folder for its data |
-| `DAILY_QUOTA` | 100000 | How many transfer requests and unlocks one registrar may send in a day |
-| `KEEP_FREE_MB` | 1000 | While the data's disk has fewer megabytes (of 1,000,000 bytes) free, new names and registrars get 507. With 0, or a disk that doesn't report its space, they're let through |
+| `DAILY_QUOTA` | 100000 | How many transfer requests, unlocks and calls for a new code one registrar may send in a day |
+| `KEEP_FREE_MB` | 1000 | While the data's disk has fewer megabytes (of 1,000,000 bytes) free, new names and registrars, and the operator's new codes, get 507. With 0, or a disk that doesn't report its space, they're let through |
 
 A whole transfer, from the same shell:
 
@@ -26,7 +26,8 @@ A whole transfer, from the same shell:
     bo=$(call $OPERATOR_TOKEN /registrars --json '{"id": "bo"}' | field token)
     call $OPERATOR_TOKEN /domains --json '{"name": "example.com", "registrar": "ann"}'
 
-    id=$(call $bo /transfers --json '{"domain": "example.com"}' | field id)
+    code=$(call $ann /domains/example.com/code --json '{}' | field code)
+    id=$(call $bo /transfers --json '{"domain": "example.com", "code": "'$code'"}' | field id)
     call $ann '/transfers?pending=true'
     call $ann /transfers/$id/approve -X POST
     call $OPERATOR_TOKEN /domains/example.com/history
@@ -43,12 +44,14 @@ Every route but `GET /healthz` needs `authorization: Bearer TOKEN`.
 | `PUT /policy` `{"response_seconds"}` | operator | Sets the response period, from a second to 365 days. It starts at five days |
 | `GET /policy` | any | Shows it |
 | `POST /domains` `{"name", "registrar"}` | operator | Registers a name |
-| `GET /domains/:name` | any | Its `registrar` and `status`: `unlocked`, `locked` or `pending` |
+| `GET /domains/:name` | any | Its `registrar`, its `code_expires_at`, and its `status`: `unlocked`, `locked` or `pending` |
 | `GET /domains` | any | A registrar's own domains, or all of them for the operator |
 | `GET /domains/:name/history` | operator | Its events, oldest first |
 | `PUT`, `DELETE /domains/:name/lock` | its registrar | Locks or unlocks it |
 | `POST /domains/:name/reject-and-lock` | its registrar | Rejects any pending transfer and locks it, in one step. The reply has the domain's fields, and `rejected`: that transfer's id, or null |
-| `POST /transfers` `{"domain"}` | another registrar | Requests a transfer to the caller |
+| `POST /domains/:name/code` `{"valid_seconds"}` | its registrar, operator | Issues a code for an unlocked domain, valid for a second to 30 days, or 14 days with `{}`. The reply has `name`, `expires_at` and the `code`, which is shown only once |
+| `DELETE /domains/:name/code` | its registrar, operator | Revokes it. The reply has `name`, and `revoked`: whether this call ended a live code |
+| `POST /transfers` `{"domain", "code"}` | another registrar | Requests a transfer to the caller, and uses up the code |
 | `POST /transfers/:id/approve`, `/reject` | losing registrar | Answers it |
 | `POST /transfers/:id/cancel` | gaining registrar | Withdraws it |
 | `GET /transfers/:id` | either side, operator | Its `status` is `pending`, `approved`, `auto_approved`, `rejected` or `canceled` |
@@ -58,7 +61,18 @@ A list is `{"items", "next"}`. Pass `next` as `?from=` for the following page, a
 
 A refusal is `{"error", "message"}`. A 409's `error` is `locked`, `transfer_pending`, `already_yours`, `too_late`, `already_approved`, `already_rejected`, `already_canceled` or `already_exists`. A write can carry an `idempotency-key` header, so that retrying it within a day doesn't do it twice. Keys have their own 409s, and a limit of 100,000 a day for each caller, past which a new key gets 429 `too_many`.
 
-An approval, a rejection or a cancellation is never refused because of its key, and doesn't count toward that limit. If its sender has already given that answer, it gets the first reply again under any key, and 409 without one. Reject-and-lock takes no notice of a key, so a repeat acts on the domain as it then is.
+An approval, a rejection or a cancellation is never refused because of its key, and doesn't count toward that limit. If its sender has already given that answer, it gets the first reply again under any key, and 409 without one. Reject-and-lock and a revocation take no notice of a key, so a repeat acts on the domain as it then is.
+
+## Authorization codes
+
+- **A code is live** until it's used, replaced, revoked or expired, or its domain is locked in either way. The instant of `expires_at` is too late. After a rejection, a cancellation or an unlock, the customer needs a new one.
+- **A request without the live code gets 403 `bad_code`,** whatever was wrong with it, once every other refusal has been ruled out. A refused request leaves the code live.
+- **Only a hash is saved,** so a lost code can't be shown again, and a retry of the issuing under its key gets 409 `already_done`. Issue another, which replaces it.
+- **`code_expires_at`** is in every reply that shows a domain. It's null if there's no live code, and always for anyone but the domain's registrar and the operator.
+- **A revocation never touches a pending transfer.** To stop one, reject it. Send a revocation again after a 5xx or a lost reply.
+- **History** has `code_issued`, and `code_revoked` if the code was live.
+
+Data from before there were codes opens as it is. Its names start without one, and its pending transfers go on. Once a code has been issued, the earlier program refuses the data, so going back takes a backup.
 
 ## Deadlines, cancellations and races
 
@@ -66,24 +80,24 @@ An approval, a rejection or a cancellation is never refused because of its key, 
 - **The exact instant is too late.** An answer counts only before the deadline, to the millisecond.
 - **Send a rejection again after a 5xx or a lost reply,** and before the deadline. It's only sure to be kept once it has been answered with 200, and one that wasn't kept counts as silence. 409 `already_rejected` means that the first try worked. The same goes for reject-and-lock, whose repeat gets 200.
 - **A cancellation** is an answer like the others: it has to come before the deadline, and before any other answer.
-- **A background job records automatic approvals,** and catches up after a restart. If it's behind, a request, a lock, an unlock or a late answer records the approval before it replies. Reads show only what's been saved, so they may say `pending` until then.
-- **A lock and a request exclude each other.** Whichever is recorded second gets 409. After a plain rejection the domain is unlocked, and a rival can ask again before you lock it.
+- **A background job records automatic approvals,** and catches up after a restart. If it's behind, a request, a lock, an unlock, a call about a code or a late answer records the approval before it replies. Reads show only what's been saved, so they may say `pending` until then.
+- **A lock and a request exclude each other.** Whichever is recorded second gets 409. After a plain rejection the domain is unlocked, but a rival needs a new code to ask again.
 - **To keep a domain, call reject-and-lock.** Nothing comes between its rejection and its lock, which are two events in history with the same time. From the deadline on, the approval stands and the old registrar gets 403.
 
 ## When the disk fills
 
-The store holds a reserve of up to 350 MB, so that a rejection can still be saved on a full disk. `KEEP_FREE_MB` keeps an import away from it: `POST /domains` and `POST /registrars` get 507 and save nothing until there's room again.
+The store holds a reserve of up to 350 MB, so that a rejection can still be saved on a full disk. `KEEP_FREE_MB` keeps an import away from it: `POST /domains`, `POST /registrars` and the operator's issuing of codes get 507 and save nothing until there's room again.
 
 **Don't set it below 400.** On a full disk the store gives its reserve up as free space, and a lower setting could take that for room. The rest is for the registrations that have already been let through.
 
 These can still use up the reserve, and then a rejection gets 507. So watch the disk, and act when registrations start to be refused.
 
-- Answers, automatic approvals, locks and reject-and-lock, if there are a great many. Each domain can take one closing and one lock, so a registrar with many domains or requests can use a lot.
+- Answers, automatic approvals, locks, reject-and-lock and revocations, if there are a great many. Each domain can take one closing or revocation, and one lock, so a registrar with many domains or requests can use a lot.
 - The operator's other writes, which set the period or replace a token.
 - Anything else that writes to the same disk, such as a log or a backup. It can take the space as the store gives it up.
 - An import, if the setting is too low, the disk doesn't report its space, or what runs out is a user's disk quota, which the free space may not show.
 
-If another program fills the disk at a stroke, the registrations that were waiting to be saved at that moment still go into the reserve. No later one does.
+If another program fills the disk at a stroke, the registrations and the operator's codes that were waiting to be saved at that moment still go into the reserve. No later one does.
 
 The setting doesn't watch memory, where registrars are kept. About 135,000 of them filled 48 MB, and rejections then got 507.
 
@@ -97,8 +111,10 @@ These hold for every change that any route or job can save, starting from an emp
 - Only the losing registrar approves or rejects, and only the gaining one cancels, each before the deadline. Automatic approval never comes before the deadline, and a deadline never moves.
 - A domain always has one registrar, which exists. That changes when a transfer to the new one is approved, and at no other time.
 - A transfer only opens on an unlocked domain, and only a domain's registrar locks or unlocks it.
+- A transfer only opens while its domain has a code that hasn't expired, and that ends the code. So does a lock.
+- Only a domain's registrar or the operator gives it a code, for at most 30 days and only while it's unlocked. Nobody else removes one, except by opening a transfer.
 - Only the operator adds registrars and names, replaces tokens or sets the period.
-- Each change to a domain adds exactly one event to its history, with the right time, caller, registrar, action and transfer. The exception is a rejection with a lock, which adds exactly those two. An automatic approval is in nobody's name. No other event is added, and none is edited or removed.
+- Each change to a domain adds exactly one event to its history, with the right time, caller, registrar, action and transfer. The exceptions are a rejection with a lock, which adds exactly those two, and the removal of an expired code, which adds none. An automatic approval is in nobody's name. No other event is added, and none is edited or removed.
 
 It's also proved, with no check at run time, that a domain has at most one pending transfer, is never both locked and pending, and has an event for each time that a transfer of it opens or closes.
 
@@ -106,32 +122,35 @@ It's also proved, with no check at run time, that a domain has at most one pendi
 
 The functions behind the routes never refuse these, and change no other domain:
 
-- an answer from the right side, before the deadline
-- a request for another registrar's unlocked domain
+- an answer from the right side, before the deadline. It leaves the domain unlocked, and its handler records no lock, so a plain rejection never locks a domain
+- a request for another registrar's unlocked domain, with the hash of its live code. No other request opens, and one that's refused changes nothing
+- an issuing by the domain's registrar or the operator, if it's unlocked. The new code replaces any other, and expires when the reply says
+- a revocation by the domain's registrar or the operator. It leaves no code, live or expired, says whether there was a live one, and touches no transfer
 - a lock by the domain's registrar, unless a transfer is pending
 - reject-and-lock by the domain's registrar, unless a pending transfer is due. It leaves the domain theirs and locked, with no transfer of it pending, and says which one it rejected. It never touches a transfer that's closed or due
 - an unlock by the domain's registrar, which lifts a lock and does nothing else
 - the automatic approval of a transfer that's due
 
-Those proofs start once the change has its turn, and don't cover a panic or a disk that fails. Before that, a call can be refused because it's malformed or too large, its token was replaced, or the server is overloaded. A request, a lock or an unlock can also be refused for its idempotency key, and a request or an unlock for the quota or a store that's nearly full.
+Those proofs start once the change has its turn, and don't cover a panic or a disk that fails. Before that, a call can be refused because it's malformed or too large, its token was replaced, or the server is overloaded. A request, an issuing, a lock or an unlock can also be refused for its idempotency key, and all but the lock for the quota or a store that's nearly full.
 
-An answer and reject-and-lock are each proved to spend no quota, to be refused by nothing in the handler before they're sent to the store, and to be allowed the store's reserve. That the store ignores their keys is only tested.
+An answer, a revocation and reject-and-lock are each proved to spend no quota, to be refused by nothing in the handler before they're sent to the store, and to be allowed the store's reserve. That the store ignores their keys is only tested.
 
-It isn't proved that any of the reserve is left (see "When the disk fills"). The routes that add a name or a registrar are proved to write only after the check of free space has passed. What that check decides is only tested.
+It isn't proved that any of the reserve is left (see "When the disk fills"). The routes that add a name or a registrar, and the operator's issuing, are proved to write only after the check of free space has passed. What that check decides is only tested.
 
-### That transfers are private
+### That transfers and codes are private
 
-Take two stores that agree on the response period, each domain's registrar and public status, and one registrar's own account and transfers. Whatever that registrar looks up, locks, unlocks, requests or answers, it gets the same reply or refusal from both, and they still agree afterward. So does its reject-and-lock, if each store's pending domains and transfers name each other, as every change is proved to leave them. Also, its lists of transfers have only its own, history is a route for staff, and every route but `/healthz` needs a token.
+Take two stores that agree on the response period, each domain's registrar and public status, and one registrar's own account, transfers and codes. Whatever that registrar looks up, locks, unlocks, issues, revokes, requests or answers, it gets the same reply or refusal from both, and they still agree afterward. The exception is a request with a code that's live in just one of them. So does its reject-and-lock, if each store's pending domains and transfers name each other, as every change is proved to leave them. Also, its lists of transfers have only its own, history is a route for staff, and every route but `/healthz` needs a token.
 
 The proof in src/privacy.stet covers the functions that are listed there. It leaves out the handlers around them, `GET /domains` and how lists are paged, which are only tested. It says nothing of how long a reply takes, and it takes a new transfer's id as given. An id does give a little away (see NOTES.md).
 
 ## What's only tested
 
 - That a write records an overdue approval first, and then goes ahead. So it's only tested that `too_late` means the approval has been saved, and that a late reject-and-lock gets 403.
+- That each code is new and random, that the one in a request is hashed as it was when issued, and that its text is never saved or logged. So the proofs that an ended code opens nothing take it that the same one isn't drawn again.
 - That the job finds every due transfer, and that each route calls the right function for the real caller.
 - That acknowledged changes survive crashes, power losses and disk faults, and that racing callers get the right replies.
 - That lists are complete, in order and up to date, and that a reply shows what was saved.
 - That `KEEP_FREE_MB` refuses just when it should, and that this leaves room for a rejection.
 - Sign-in, that only the operator is staff, idempotency keys, the spelling of names and the quota.
 
-The tests compare every list with a plain model of three domains, simulate faults, races, a full disk and a clock that jumps, and compare what an outsider is sent with and without a hidden transfer. Scripts run the built program with 30,000 pending transfers in 64 MB of memory, with more names than would fit in its memory, with `KEEP_FREE_MB` above the real disk's size, and with a registrar that has used all 100,000 of its keys.
+The tests compare every list with a plain model of three domains, simulate faults, races, a full disk and a clock that jumps, and compare what an outsider is sent with and without a hidden transfer or code. They also open a data folder from before there were codes. Scripts run the built program with 30,000 pending transfers in 64 MB of memory, with more names than would fit in its memory, with `KEEP_FREE_MB` above the real disk's size, and with a registrar that has used all 100,000 of its keys.
