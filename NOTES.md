@@ -1,7 +1,8 @@
 # Notes
 
 ## Open questions
-None.
+- **Should a domain's registrar see its earlier transfers between other registrars?** The history ticket gives it the operator's events, and doesn't mention rule 9, which forbids that. So rule 9 stands: those events are left out, and the rest are numbered without gaps. Such a registrar's numbers then differ from the operator's. Showing them would take an exception to rule 9.
+- **May it see who held the domain before?** The ticket's case 4 shows it an earlier holder's events, so it gets every earlier holder's registration, locks and codes. From their `registrar` it can tell that the domain moved, and between which two events. That's taken to be within rule 9, since anyone could look up the holder at the time.
 
 ## Rules that must always hold
 1. If I reject a transfer in time, I keep the domain, whatever I've spent of my quota or my idempotency keys. Nothing approves that transfer later, even after a restart.
@@ -21,6 +22,8 @@ None.
 15. Without the code, no other registrar can learn from the desk what it is, or whether my domain has one.
 16. A code is never saved or logged readably.
 17. A plain rejection leaves my domain unlocked.
+18. Only the operator and a domain's registrar can read its history.
+19. The operator sees every event of every name.
 
 ## Other rules
 - A rejection is received when the desk takes it up, in the one order that all changes share. Waiting for the disk to save it doesn't count against the sender, but time on the network, or queued at an overloaded server, does.
@@ -41,6 +44,8 @@ None.
 - A domain arrives unlocked, with no code, and can be requested again as soon as it has a new one, as it can after a rejection or a cancellation.
 - Locking a locked domain, or unlocking one that isn't locked, succeeds and adds nothing to its history. That unlock leaves a code live. Refused attempts aren't in the history either.
 - In history, `by` is "registry:operator" for the operator, and null for an automatic approval. That approval's `at` and `closed_at` are when it was recorded, which may be after the deadline.
+- A registrar's history leaves out each transfer in which it was neither side, however that ended. Its `number` and `next` count only the events that it's shown, so a cursor is only good for the caller that got it.
+- While an approval is due but not yet recorded, the history is still the old registrar's to read.
 - Transfers are listed oldest first, except that the operator's pending ones go by deadline.
 - Nobody is notified of a request, so a registrar has to poll `GET /transfers?pending=true`.
 - A refused request, unlock or issuing also spends the quota, though the operator's issuing doesn't. The quota refills steadily, and in full at a restart. Over it, the reply is 429. Answers, locks, reject-and-lock and revocations never spend it.
