@@ -70,6 +70,7 @@ pub fn refusal(reply: Reply) -> Text { "{reply.status()} {reply.text_at("error")
 // Most scenes are about this one domain.
 pub const domain_path = "/domains/a.example"
 pub const code_path = "/domains/a.example/code"
+pub const history_path = "/domains/a.example/history"
 pub const lock_path = "/domains/a.example/lock"
 pub const reject_and_lock_path = "/domains/a.example/reject-and-lock"
 
@@ -98,9 +99,7 @@ pub fn column(list: Reply, field: Str) -> List<Text> {
   List.filled_by(list.int_at("items.size"), i => list.text_at("items.{i}.{field}"))
 }
 
-pub fn actions() -> List<Text> {
-  column(operator().get("/domains/a.example/history"), "action")
-}
+pub fn actions() -> List<Text> { column(operator().get(history_path), "action") }
 
 pub fn issue_code(by: TestClient, name: Str = "a.example") -> Text {
   issued = by.post("/domains/{name}/code", `{}`)

@@ -1,17 +1,14 @@
-// The operator's view of what has happened to each name.
+// What has happened to each name, for the operator and the name's registrar.
 import error
 import json { Json }
-import server/http { Request }
+import server/http { Request, SignedIn }
 import server/verbs { Verbs }
-import ./access { Operator }
+import ./access
 import ./names { DomainName }
 import ./paging { Page }
-import ./state { database, Action, Event }
+import ./state { database, operator_role, registrar_role, Action, Event, State }
 
 pub fn add_routes(edit router: http.Router<Text>) {
-  // History names the transfers and their registrars.
-  claim before http.Router.adds(_, route, _) { route.entry is :staff }
-
   router.read("GET /domains/:name/history", list)
 }
 
@@ -31,10 +28,57 @@ fn view(number: Int, event: Event) -> EventView {
   EventView { number, at, action, by: if by == "" { none } else { by }, registrar, transfer }
 }
 
-fn list(_: Operator, request: Request, name: DomainName, wanted: paging.Wanted) -> Page<EventView> {
-  database.read(request, state => {
-    if not state.domains.has(name) { fail error.not_found() }
-    rows = state.history.all().under(name)
-    Page.of(rows.page(wanted.from, wanted.limit, ((_, number), event) => some(view(number, event))))
-  })
+fn list(
+  caller: SignedIn<Text>,
+  request: Request,
+  name: DomainName,
+  wanted: paging.Wanted,
+) -> Page<EventView> {
+  database.read(request, state => look_up(state, caller.id, caller.role, name, wanted))
+}
+
+fn look_up(
+  state: State,
+  user_id: Str,
+  role: Int,
+  name: DomainName,
+  wanted: paging.Wanted,
+) -> Page<EventView> {
+  domain = error.found(state.domains.get(name))
+  if role == operator_role { return operators_page(state, name, wanted) }
+  if user_id != domain.registrar { fail error.forbidden() }
+  registrars_page(state, user_id, name, wanted)
+}
+
+fn operators_page(state: State, name: DomainName, wanted: paging.Wanted) -> Page<EventView> {
+  rows = state.history.all().under(name)
+  Page.of(rows.page(wanted.from, wanted.limit, ((_, number), event) => some(view(number, event))))
+}
+
+// Leaves out the transfers between other registrars. A gap in the numbers would give those away,
+// and so would the store's cursor, which has the saved number. So the events are counted afresh
+// from the first, and the cursor is that count.
+fn registrars_page(
+  state: State,
+  registrar: Str,
+  name: DomainName,
+  wanted: paging.Wanted,
+) -> Page<EventView> {
+  already_sent = wanted.from.to_int() else 0  // As in every list, a bad cursor gets the first page.
+  var items = List<EventView>(), number = 0
+  for row in state.history.all().under(name) {
+    event = row.value()
+    if not is_shown_to(state, registrar, event) { continue }
+    if items.size == wanted.limit { return Page { items, next: "{number}" } }
+    number += 1
+    if number > already_sent { items.push(view(number, event)) }
+  }
+
+  Page { items, next: none }
+}
+
+fn is_shown_to(state: State, registrar: Str, event: Event) -> Bool {
+  id = event.transfer else return true
+  transfer = state.transfers.get(id) else panic("a transfer is never removed")
+  access.may_see(registrar, registrar_role, transfer)
 }

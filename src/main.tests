@@ -45,7 +45,7 @@ fn set_up_customer(name: Str) -> Customer {
   Customer {
     people: [losing, gaining],
     staff: [operator()],
-    staff_only: ["/registrars/*", "POST /domains", "PUT /policy", "/domains/:name/history"],
+    staff_only: ["/registrars/*", "POST /domains", "PUT /policy"],
   }
 }
 
