@@ -58,10 +58,10 @@ def expect(status, *request):
     return body
 
 
-def list_all(path):
+def list_all(path, token=OPERATOR):
     items, cursor = [], ""
     while cursor is not None:
-        page = expect(200, OPERATOR, "GET", f"{path}limit=1000&from={cursor}")
+        page = expect(200, token, "GET", f"{path}limit=1000&from={cursor}")
         items += page["items"]
         cursor = page["next"]
     return items
