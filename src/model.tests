@@ -52,14 +52,16 @@ data ModelTransfer {
 // `shown` is the expiry as the service wrote it.
 data ModelCode { text: Text, expires: Int, shown: Text }
 
-// Each event is a line with the fields in `event_fields`. `code` is the live one, and `issued` has
-// them all.
+// `line` has the fields in `event_fields` that follow the number.
+data ModelEvent { line: Text, transfer: Text }
+
+// `code` is the live one, and `issued` has them all.
 data ModelDomain {
   owner: Int,
   is_locked: Bool = false,
   code: ModelCode? = none,
   issued: List<Text> = [],
-  history: List<Text> = [],
+  history: List<ModelEvent> = [],
 }
 
 const event_fields = "number action by registrar transfer"
@@ -82,9 +84,8 @@ fn Model.status(self, name: Name) -> Text {
 
 fn Model.note(edit self, name: Name, action: Str, by: Str, transfer: Str = "null") {
   edit domain = @domains[Int(name)]
-  domain.history.push(
-    "{domain.history.size + 1} {action} {by} {registrars[domain.owner]} {transfer}"
-  )
+  line = "{action} {by} {registrars[domain.owner]} {transfer}"
+  domain.history.push(ModelEvent { line, transfer })
 }
 
 fn Model.register(edit self, name: Name) {
@@ -219,11 +220,15 @@ fn expect_transfers(viewer: TestClient, path: Str, transfers: [ModelTransfer]) {
   })
 }
 
+fn expect_history(viewer: TestClient, name: Name, events: [ModelEvent]) {
+  expect lines(viewer, "/domains/{name.path}/history?", event_fields)
+    == List.filled_by(events.size, at => "{at + 1} {events[at].line}")
+}
+
 // Compares every list that any caller can read.
 fn Model.expect_same_lists(self, clients: [TestClient]) {
   for name in Name.all {
-    expect lines(operator(), "/domains/{name.path}/history?", event_fields)
-      == @domains[Int(name)].history
+    expect_history(operator(), name, @domains[Int(name)].history)
   }
 
   @expect_domains(operator(), Name.all)
@@ -235,11 +240,18 @@ fn Model.expect_same_lists(self, clients: [TestClient]) {
     @expect_domains(client, Name.all.filter(name => @domains[Int(name)].owner == who))
     for name in Name.all.filter(name => @domains[Int(name)].owner != who) {
       expect client.get("/domains/{name.path}").json_at("code_expires_at") == "null"
+      expect client.get("/domains/{name.path}/history").status() == 403
     }
 
     own = @transfers.filter(it => it.losing == who or it.gaining == who)
     expect_transfers(client, "/transfers?", own)
     expect_transfers(client, "/transfers?pending=true&", own.filter(it => it.status == "pending"))
+
+    for name in Name.all.filter(name => @domains[Int(name)].owner == who) {
+      expect_history(client, name, @domains[Int(name)].history.filter(event => {
+        event.transfer == "null" or own.any(it => it.id == event.transfer)
+      }))
+    }
   }
 }
 

@@ -2,8 +2,8 @@
 import server/scenarios { TestClient, anonymous }
 import server/two_worlds
 import ./desk {
-  add_domain, add_registrar, ask, code_path, issue_code, lock_path, open_transfer, operator,
-  set_up_desk, with_server,
+  add_domain, add_registrar, ask, code_path, history_path, issue_code, lock_path, open_transfer,
+  operator, set_up_desk, with_server,
 }
 
 with scenarios
@@ -36,6 +36,32 @@ test "a registrar can't tell that a transfer between others was rejected or canc
 
     add_own_transfers(cy)
     worlds.also_get(lists)
+  })
+}
+
+test "nor can it tell from the history, once the domain is its own" {
+  set_time_limit(120s)
+  is_canceled = each(false, true)
+  two_worlds.run(with_server, worlds => {
+    (ann, bo, cy) = set_up_desk()
+    code = issue_code(ann)
+    closed = worlds.secretly(owner: ann, outsiders: [cy, anonymous()], () => {
+      transfer = "/transfers/{ask(bo, code).text_at("id")}"
+      if is_canceled { bo.post("{transfer}/cancel", "") } else { ann.post("{transfer}/reject", "") }
+    })
+
+    expect ann.post("{open_transfer(cy)}/approve", "").status() == 200
+    expect cy.get(history_path).int_at("items.size") == 5
+    for verb in ["approve", "reject", "cancel"] {
+      expect cy.post("/transfers/{closed.text_at("id")}/{verb}", "").status() == 404
+    }
+
+    // Cy may make up its cursors, and try those past the end.
+    for cursor in 0..=7 {
+      for limit in 1..=5 {
+        expect cy.get("{history_path}?limit={limit}&from={cursor}").status() == 200
+      }
+    }
   })
 }
 
