@@ -3,8 +3,8 @@ import server/scenarios {
   Reply, TestClient, day, kill, move_clock, power_loss, set_disk_fault, start, wait,
 }
 import ./desk {
-  actions, ask, ask_with_new_code, code_path, holder, issue_code, lock_path, open_transfer,
-  operator, refusal, reject_and_lock_path, set_period, with_desk, with_key,
+  actions, ask, ask_with_new_code, code_path, history_path, holder, issue_code, lock_path,
+  open_transfer, operator, refusal, reject_and_lock_path, set_period, with_desk, with_key,
 }
 
 with scenarios
@@ -96,6 +96,19 @@ fn pass_deadline_unnoticed() {
   wait(100ms)
   move_clock(day * 6)
   expect holder() == "ann pending"
+}
+
+test "the history changes hands when an approval is recorded, and reading it records none" {
+  with_desk((ann, bo, _) => {
+    _ = open_transfer(bo)
+    pass_deadline_unnoticed()
+    expect ann.get(history_path).status() == 200 and bo.get(history_path).status() == 403
+    expect holder() == "ann pending"
+
+    wait(3s)
+    expect holder() == "bo unlocked" and ann.get(history_path).status() == 403
+    expect bo.get(history_path).text_at("items.3.action") == "auto_approved"
+  })
 }
 
 test "a late rejection is refused though the job hasn't run, and the approval is then final" {

@@ -3,9 +3,9 @@ import json
 import tasks
 import server/scenarios { day, main_host, set_disk_fault, start, wait }
 import ./desk {
-  actions, add_domain, ample_bytes, ask, code_path, register, set_free_bytes, fill_disk, holder,
-  issue_code, lock_path, open_transfer, operator, refusal, reject_and_lock_path, set_period,
-  with_desk, with_key,
+  actions, add_domain, ample_bytes, ask, code_path, register, set_free_bytes, fill_disk,
+  history_path, holder, issue_code, lock_path, open_transfer, operator, refusal,
+  reject_and_lock_path, set_period, with_desk, with_key,
 }
 
 with scenarios
@@ -211,5 +211,16 @@ test "a revocation works with no quota, a used key and a full disk, and a repeat
     start([])
     expect refusal(ask(bo, code)) == "403 bad_code"
     expect actions() == ["registered", "code_issued", "code_revoked"]
+  })
+}
+
+test "a registrar reads its history on a full disk, and that saves nothing" {
+  with_desk((ann, bo, _) => {
+    _ = open_transfer(bo)
+    fill_disk()
+    files_before = files()
+    expect ann.get(history_path).int_at("items.size") == 3
+    was_saved = files() != files_before
+    expect not was_saved
   })
 }

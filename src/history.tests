@@ -1,3 +1,4 @@
+import tasks
 import server/scenarios { Reply, TestClient, anonymous, kill, start, wait }
 import ./desk {
   add_domain, add_registrar, ask, code_path, column, history_path, issue_code, lock_path,
@@ -129,6 +130,24 @@ test "the right to read a history goes with the domain" {
     expect history.status() == 200 and history.text_at("items.3.registrar") == "bo"
     expect column(history, "action") == ["registered", "code_issued", "requested", "approved"]
     for other in [ann, cy] { expect other.get(history_path).status() == 403 }
+  })
+}
+
+test "a read that races an approval is judged and answered from the same moment" {
+  with_desk((ann, bo, _) => {
+    transfer = open_transfer(bo)
+    (approved, by_ann, by_bo) = simulate(
+      only: [],
+      () => tasks.all(
+        () => ann.post("{transfer}/approve", ""),
+        () => ann.get(history_path),
+        () => bo.get(history_path),
+      ),
+    )
+
+    expect approved.status() == 200
+    expect by_ann.status() == 403 or column(by_ann, "action").last() == "requested"
+    expect by_bo.status() == 403 or column(by_bo, "action").last() == "approved"
   })
 }
 

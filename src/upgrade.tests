@@ -2,7 +2,7 @@
 // Ann has a.example and b.example, and Bo's request for a.example is pending until January 2028.
 import server/scenarios { TestClient, day, move_clock, wait }
 import ./desk {
-  actions, ask, column, holder, issue_code, operator, refusal, with_files, with_token,
+  actions, ask, column, history_path, holder, issue_code, operator, refusal, with_files, with_token,
 }
 
 with scenarios
@@ -36,5 +36,13 @@ test "a transfer that was opened before there were codes goes on" {
     }
 
     expect holder() == "bo unlocked" and actions() == ["registered", "requested", ending]
+  })
+}
+
+test "a registrar reads the history that an earlier build saved" {
+  with_files(old_data, () => {
+    history = with_new_token("ann").get(history_path)
+    expect column(history, "action") == ["registered", "requested"]
+    expect history.body == operator().get(history_path).body
   })
 }
