@@ -12,7 +12,7 @@ pub fn add_routes(edit router: http.Router<Text>) {
   router.read("GET /domains/:name/history", list)
 }
 
-data EventView {
+pub data EventView {
   number: Int,
   at: Moment,
   action: Action,
@@ -21,7 +21,7 @@ data EventView {
   transfer: Text?,
 }
 
-EventView is Json { writes_null = true }
+pub EventView is Json { writes_null = true }
 
 fn view(number: Int, event: Event) -> EventView {
   Event { at, action, by, registrar, transfer } = event
@@ -37,17 +37,31 @@ fn list(
   database.read(request, state => look_up(state, caller.id, caller.role, name, wanted))
 }
 
-fn look_up(
+pub fn look_up(
   state: State,
   user_id: Str,
   role: Int,
   name: DomainName,
   wanted: paging.Wanted,
 ) -> Page<EventView> {
+  claim succeeds
+    == (state.domains.row(name) is some(saved)
+      and (role == operator_role or user_id == saved.registrar))
+  claim if succeeds and role != operator_role {
+    every item in result.items { is_own_business(state, user_id, item) }
+  }
+
   domain = error.found(state.domains.get(name))
   if role == operator_role { return operators_page(state, name, wanted) }
   if user_id != domain.registrar { fail error.forbidden() }
   registrars_page(state, user_id, name, wanted)
+}
+
+// This doesn't call `access.may_see`, so that a slip there isn't repeated here.
+spec fn is_own_business(state: State, registrar: Str, item: EventView) -> Bool {
+  if item.transfer is some(id) {
+    state.transfers.row(id)?.losing == registrar or state.transfers.row(id)?.gaining == registrar
+  }
 }
 
 fn operators_page(state: State, name: DomainName, wanted: paging.Wanted) -> Page<EventView> {
@@ -64,9 +78,22 @@ fn registrars_page(
   name: DomainName,
   wanted: paging.Wanted,
 ) -> Page<EventView> {
+  claim every item in result.items { is_own_business(state, registrar, item) }
+
+  // The numbers and the cursor depend only on the request, and on how many events are shown.
+  spec first = max(wanted.from.to_int() else 0, 0) + 1
+  claim every at in 0..result.items.size { result.items[at].number == first + at }
+  claim if result.next is some(cursor) {
+    result.items.size == wanted.limit and cursor == "{first + wanted.limit - 1}"
+  }
+
   already_sent = wanted.from.to_int() else 0  // As in every list, a bad cursor gets the first page.
   var items = List<EventView>(), number = 0
   for row in state.history.all().under(name) {
+    invariant every item in items { is_own_business(state, registrar, item) }
+    invariant items.size == max(number + 1 - first, 0)
+    invariant every at in 0..items.size { items[at].number == first + at }
+
     event = row.value()
     if not is_shown_to(state, registrar, event) { continue }
     if items.size == wanted.limit { return Page { items, next: "{number}" } }

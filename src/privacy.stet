@@ -5,14 +5,17 @@ import server/saved_state { Tx }
 import ./answers { Answer }
 import ./codes { IssuedView, RevokedView, ValidSeconds }
 import ./domains { DomainView }
+import ./history { EventView }
 import ./locks { LockedView }
 import ./names { DomainName }
+import ./paging { Page }
 import ./state { operator_role, Domain, State, Transfer }
 import ./transfers { TransferView }
 
 // What a registrar can send about one domain or one transfer. Add a case for each new route.
 pub type Call =
   | show_domain(DomainName)
+  | show_history(DomainName, paging.Wanted)
   | lock(DomainName)
   | unlock(DomainName)
   | reject_and_lock(DomainName)
@@ -24,6 +27,7 @@ pub type Call =
 
 type Outcome =
   | domain(DomainView)
+  | history(Page<EventView>)
   | locked(LockedView)
   | issued(IssuedView)
   | revoked(RevokedView)
@@ -34,6 +38,8 @@ fn reply_to(edit state: State, tx: Tx, call: Call) -> Outcome {
   viewer = domains.writer(tx)
   match call {
     :show_domain(name) => :domain(domains.look_up(state, name, viewer))
+    :show_history(name, wanted) =>
+      :history(history.look_up(state, tx.user_id, tx.role, name, wanted))
     :lock(name) => :domain(domains.view(name, locks.lock(edit state, tx, name), viewer))
     :unlock(name) => :domain(domains.view(name, locks.unlock(edit state, tx, name), viewer))
     :reject_and_lock(name) => :locked(locks.reject_and_lock(edit state, tx, name))
@@ -105,6 +111,12 @@ spec fn sends_live_code(call: Call, state: State, now: Moment) -> Bool {
     and now < code.expires_at
 }
 
+// States that look alike may have different histories. history.stet claims what a domain's own
+// registrar is shown of one.
+spec fn reads_own_history(call: Call, state: State, registrar: Str) -> Bool {
+  call is :show_history(name, _) and state.domains.row(name)?.registrar == registrar
+}
+
 type Proved = ProofOnly<Bool>
 
 // Whether a call gets the same reply or refusal in two states that look alike, and they still look
@@ -112,8 +124,10 @@ type Proved = ProofOnly<Bool>
 fn reveals_nothing(edit one: State, edit other: State, tx: Tx, call: Call) -> Proved {
   // Whoever has the live code does learn that it's live.
   spec is_equally_right = sends_live_code(call, one, tx.now) == sends_live_code(call, other, tx.now)
-  spec were_alike =
-    tx.role != operator_role and look_alike(one, other, tx.user_id) and is_equally_right
+  spec were_alike = tx.role != operator_role
+    and look_alike(one, other, tx.user_id)
+    and is_equally_right
+    and not reads_own_history(call, one, tx.user_id)
   in_one = outcome_of(edit one, tx, call)
   in_other = outcome_of(edit other, tx, call)
   proof_only(
@@ -134,6 +148,7 @@ pub fn no_call_reveals_a_transfer_or_code(
 
   match call {
     :show_domain(name) => show_domain_is_safe(edit one, edit other, tx, name)
+    :show_history(name, wanted) => show_history_is_safe(edit one, edit other, tx, name, wanted)
     :lock(name) => lock_is_safe(edit one, edit other, tx, name)
     :unlock(name) => unlock_is_safe(edit one, edit other, tx, name)
     :reject_and_lock(name) => reject_and_lock_is_safe(edit one, edit other, tx, name)
@@ -150,6 +165,18 @@ fn show_domain_is_safe(edit one: State, edit other: State, tx: Tx, name: DomainN
   claim succeeds and result
 
   reveals_nothing(edit one, edit other, tx, :show_domain(name))
+}
+
+fn show_history_is_safe(
+  edit one: State,
+  edit other: State,
+  tx: Tx,
+  name: DomainName,
+  wanted: paging.Wanted,
+) -> Proved {
+  claim succeeds and result
+
+  reveals_nothing(edit one, edit other, tx, :show_history(name, wanted))
 }
 
 fn lock_is_safe(edit one: State, edit other: State, tx: Tx, name: DomainName) -> Proved {
