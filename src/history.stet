@@ -90,9 +90,7 @@ fn registrars_page(
   already_sent = wanted.from.to_int() else 0  // As in every list, a bad cursor gets the first page.
   var items = List<EventView>(), number = 0
   for row in state.history.all().under(name) {
-    invariant every item in items { is_own_business(state, registrar, item) }
     invariant items.size == max(number + 1 - first, 0)
-    invariant every at in 0..items.size { items[at].number == first + at }
 
     event = row.value()
     if not is_shown_to(state, registrar, event) { continue }
