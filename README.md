@@ -1,6 +1,6 @@
 # Domain Transfer Desk
 
-An HTTP service where registrars move domain names between them. The customer gets an authorization code from the losing registrar, and the gaining one requests a transfer with it. The losing one then has until a deadline to approve or reject it. Silence approves it. A registrar can lock its domains against requests. The registry's operator sets the response period and reviews each name's history.
+An HTTP service where registrars move domain names between them. The customer gets an authorization code from the losing registrar, and the gaining one requests a transfer with it. The losing one then has until a deadline to approve or reject it. Silence approves it. A registrar can lock its domains against requests, and read their history. The registry's operator sets the response period and reviews each name's history.
 
 ## Running it
 
@@ -46,7 +46,7 @@ Every route but `GET /healthz` needs `authorization: Bearer TOKEN`.
 | `POST /domains` `{"name", "registrar"}` | operator | Registers a name |
 | `GET /domains/:name` | any | Its `registrar`, its `code_expires_at`, and its `status`: `unlocked`, `locked` or `pending` |
 | `GET /domains` | any | A registrar's own domains, or all of them for the operator |
-| `GET /domains/:name/history` | operator | Its events, oldest first |
+| `GET /domains/:name/history` | its registrar, operator | Its events, oldest first. A registrar isn't shown transfers between others |
 | `PUT`, `DELETE /domains/:name/lock` | its registrar | Locks or unlocks it |
 | `POST /domains/:name/reject-and-lock` | its registrar | Rejects any pending transfer and locks it, in one step. The reply has the domain's fields, and `rejected`: that transfer's id, or null |
 | `POST /domains/:name/code` `{"valid_seconds"}` | its registrar, operator | Issues a code for an unlocked domain, valid for a second to 30 days, or 14 days with `{}`. The reply has `name`, `expires_at` and the `code`, which is shown only once |
@@ -62,6 +62,13 @@ A list is `{"items", "next"}`. Pass `next` as `?from=` for the following page, a
 A refusal is `{"error", "message"}`. A 409's `error` is `locked`, `transfer_pending`, `already_yours`, `too_late`, `already_approved`, `already_rejected`, `already_canceled` or `already_exists`. A write can carry an `idempotency-key` header, so that retrying it within a day doesn't do it twice. Keys have their own 409s, and a limit of 100,000 a day for each caller, past which a new key gets 429 `too_many`.
 
 An approval, a rejection or a cancellation is never refused because of its key, and doesn't count toward that limit. If its sender has already given that answer, it gets the first reply again under any key, and 409 without one. Reject-and-lock and a revocation take no notice of a key, so a repeat acts on the domain as it then is.
+
+## History
+
+- **The right to read it goes with the domain.** It passes to a new registrar as soon as `GET /domains/:name` shows that one. Any other registrar gets 403, even with a request pending.
+- **The operator sees every event.** A registrar sees the same ones, including those from before the domain was its own, except the events of a transfer in which it had no part.
+- **A registrar's events are numbered from 1 with no gaps,** so where a transfer was left out, the later numbers are lower than the operator's. Use `at` to point the operator to an event.
+- **A registrar's later pages take longer,** because each counts the events before it. The last page of 230,000 events took a third of a second.
 
 ## Authorization codes
 
@@ -139,7 +146,9 @@ It isn't proved that any of the reserve is left (see "When the disk fills"). The
 
 ### That transfers and codes are private
 
-Take two stores that agree on the response period, each domain's registrar and public status, and one registrar's own account, transfers and codes. Whatever that registrar looks up, locks, unlocks, issues, revokes, requests or answers, it gets the same reply or refusal from both, and they still agree afterward. The exception is a request with a code that's live in just one of them. So does its reject-and-lock, if each store's pending domains and transfers name each other, as every change is proved to leave them. Also, its lists of transfers have only its own, history is a route for staff, and every route but `/healthz` needs a token.
+Take two stores that agree on the response period, each domain's registrar and public status, and one registrar's own account, transfers and codes. Whatever that registrar looks up, locks, unlocks, issues, revokes, requests or answers, it gets the same reply or refusal from both, and they still agree afterward. That goes for its reject-and-lock too, if each store's pending domains and transfers name each other, as every change is proved to leave them. The exceptions are a request with a code that's live in just one of them, and reading the history of its own domain. Also, its lists of transfers have only its own, and every route but `/healthz` needs a token.
+
+The function behind the history route answers the operator and the domain's registrar, and nobody else. No event that it shows a registrar names a transfer in which that registrar had no part, and the numbers on its page and in its cursor don't skip. That its pages are otherwise the same with and without another's rejected or canceled transfer is only tested. It can tell who held the domain before (see NOTES.md).
 
 The proof in src/privacy.stet covers the functions that are listed there. It leaves out the handlers around them, `GET /domains` and how lists are paged, which are only tested. It says nothing of how long a reply takes, and it takes a new transfer's id as given. An id does give a little away (see NOTES.md).
 
@@ -149,8 +158,8 @@ The proof in src/privacy.stet covers the functions that are listed there. It lea
 - That each code is new and random, that the one in a request is hashed as it was when issued, and that its text is never saved or logged. So the proofs that an ended code opens nothing take it that the same one isn't drawn again.
 - That the job finds every due transfer, and that each route calls the right function for the real caller.
 - That acknowledged changes survive crashes, power losses and disk faults, and that racing callers get the right replies.
-- That lists are complete, in order and up to date, and that a reply shows what was saved.
+- That lists, history among them, are complete, in order and up to date, and that a reply shows what was saved.
 - That `KEEP_FREE_MB` refuses just when it should, and that this leaves room for a rejection.
 - Sign-in, that only the operator is staff, idempotency keys, the spelling of names and the quota.
 
-The tests compare every list with a plain model of three domains, simulate faults, races, a full disk and a clock that jumps, and compare what an outsider is sent with and without a hidden transfer or code. They also open a data folder from before there were codes. Scripts run the built program with 30,000 pending transfers in 64 MB of memory, with more names than would fit in its memory, with `KEEP_FREE_MB` above the real disk's size, and with a registrar that has used all 100,000 of its keys.
+The tests compare every list with a plain model of three domains, simulate faults, races, a full disk and a clock that jumps, and compare what an outsider is sent with and without a hidden transfer or code. They also open a data folder from before there were codes. Scripts run the built program with 30,000 pending transfers in 64 MB of memory, with more names than would fit in its memory, with `KEEP_FREE_MB` above the real disk's size, with a history of 23,000 events, and with a registrar that has used all 100,000 of its keys.
