@@ -110,9 +110,11 @@ The setting doesn't watch memory, where registrars are kept. About 135,000 of th
 
 ## What's proved
 
+The proofs trust the store, the sign-in and the machine's clock. Changes are made one at a time, and **"before the deadline" means that a call got its turn by then.** It isn't proved that a rejection which arrives in time gets its turn in time, and on a busy server or a slow disk it may not.
+
 ### For every change that's saved
 
-These hold for every change that any route or job can save, starting from an empty store, and are also checked as it's saved. They trust the store, the sign-in and the machine's clock. Rows that were saved before a rule was added aren't checked again.
+These hold for every change that any route or job can save, starting from an empty store, and are also checked as it's saved. Rows that were saved before a rule was added aren't checked again.
 
 - A transfer that's been rejected, canceled or approved never changes again, so no automatic approval follows a rejection.
 - Only the losing registrar approves or rejects, and only the gaining one cancels, each before the deadline. Automatic approval never comes before the deadline, and a deadline never moves.
@@ -129,8 +131,8 @@ It's also proved, with no check at run time, that a domain has at most one pendi
 
 The functions behind the routes never refuse these, and change no other domain:
 
-- an answer from the right side, before the deadline. It leaves the domain unlocked, and its handler records no lock, so a plain rejection never locks a domain
-- a request for another registrar's unlocked domain, with the hash of its live code. No other request opens, and one that's refused changes nothing
+- an answer from the right side, before the deadline. That answer is the one that's saved, and it leaves the domain unlocked, even if it's a rejection
+- a request for another registrar's unlocked domain, with its live code. No other request opens, and one that's refused changes nothing
 - an issuing by the domain's registrar or the operator, if it's unlocked. The new code replaces any other, and expires when the reply says
 - a revocation by the domain's registrar or the operator. It leaves no code, live or expired, says whether there was a live one, and touches no transfer
 - a lock by the domain's registrar, unless a transfer is pending
@@ -140,17 +142,22 @@ The functions behind the routes never refuse these, and change no other domain:
 
 Those proofs start once the change has its turn, and don't cover a panic or a disk that fails. Before that, a call can be refused because it's malformed or too large, its token was replaced, or the server is overloaded. A request, an issuing, a lock or an unlock can also be refused for its idempotency key, and all but the lock for the quota or a store that's nearly full.
 
-An answer, a revocation and reject-and-lock are each proved to spend no quota, to be refused by nothing in the handler before they're sent to the store, and to be allowed the store's reserve. That the store ignores their keys is only tested.
+The handlers for answers, revocations and reject-and-lock are proved to spend no quota, to refuse nothing themselves, and to allow the use of the disk's reserve. It's only tested that nothing else on the way refuses them: an idempotency key, the check for an overdue approval, or the three routes that pass answers to their handler.
 
 It isn't proved that any of the reserve is left (see "When the disk fills"). The routes that add a name or a registrar, and the operator's issuing, are proved to write only after the check of free space has passed. What that check decides is only tested.
 
 ### That transfers and codes are private
 
-Take two stores that agree on the response period, each domain's registrar and public status, and one registrar's own account, transfers and codes. Whatever that registrar looks up, locks, unlocks, issues, revokes, requests or answers, it gets the same reply or refusal from both, and they still agree afterward. That goes for its reject-and-lock too, if each store's pending domains and transfers name each other, as every change is proved to leave them. The exceptions are a request with a code that's live in just one of them, and reading the history of its own domain. Also, its lists of transfers have only its own, and every route but `/healthz` needs a token.
+- Every route but `/healthz` needs a token.
+- Looking up a domain or a transfer, locking, unlocking, issuing, revoking, requesting, answering and reject-and-lock tell a registrar nothing about transfers between others, beyond each domain's registrar and status. That goes for refusals too, and for any series of those calls.
+- Nor do they tell it anything about the code of another's domain, or whether there is one, unless it sends the live code.
+- A registrar's list of transfers has only its own.
+- A request for a domain's history is answered for the operator and that domain's registrar, and for nobody else.
+- A registrar's history never has the id of a transfer between others, and its numbers have no gaps that would give one away.
 
-The function behind the history route answers the operator and the domain's registrar, and nobody else. No event that it shows a registrar names a transfer in which that registrar had no part, and the numbers on its page and in its cursor don't skip. That its pages are otherwise the same with and without another's rejected or canceled transfer is only tested. It can tell who held the domain before (see NOTES.md).
+Nothing more is proved of a history's pages. It's only tested that they have the right domain's events, and no other trace of a rejected or canceled transfer between others. They do show who held the domain before (see NOTES.md).
 
-The proof in src/privacy.stet covers the functions that are listed there. It leaves out the handlers around them, `GET /domains` and how lists are paged, which are only tested. It says nothing of how long a reply takes, and it takes a new transfer's id as given. An id does give a little away (see NOTES.md).
+Apart from the first, these are proved of the functions behind the routes. The handlers around them, `GET /domains` and the paging of other lists are only tested. The proofs say nothing of how long a reply takes, or of a new transfer's id, which does give a little away (see NOTES.md).
 
 ## What's only tested
 
