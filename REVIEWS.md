@@ -36,3 +36,27 @@ The open question on earlier holders also stands as NOTES.md has it: after ann t
 - Registrars added until 48 MB was full, at 186,000. A rejection was still saved, though README.md warns that it may not be.
 
 Not settled: scenes with a `:stalled` store folder ran out of time, and I didn't find why. Gap 1 is the nearest case on the built program.
+
+## 2027-01-06, a second review, at a536ed3
+
+No new bug, and five more gaps for the owner to decide. All of this was seen on the built program. The code hasn't changed since the review above, so its bug and gaps stand.
+
+### For the owner to decide
+
+1. **Should the operator be able to hold automatic approvals after a restore?** I copied the stopped server's data with bo's request pending. ann then called reject-and-lock, revoked another domain's code and had her token replaced, all with 200. After the deadline I started on the copy. The transfer was approved within 0.1 s, before anyone could act, and the revoked code and the old token both worked again. Any restore loses later writes, but here that gives a domain away, and the operator can't move it back by itself. README.md says that "going back takes a backup", with no warning.
+2. **Should `/healthz` fail while rejections can't be saved?** I replaced the journal with a copy of itself while the server ran. All 66 of ann's rejections got 503, up to the deadline, and `/healthz` got 200 after each. After a restart the domain was bo's. It also stayed 200 when one flipped bit in a table's file gave 500 to as many as 27 of 40,000 rejections, or to a page of `GET /transfers?pending=true`. Only the log tells the operator, and deadlines run meanwhile.
+3. **Should a registrar be able to fill the log without spending its quota?** With `DAILY_QUOTA=1`, bo sent `POST /transfers/1/reject` 100,000 times in 3 s. Each got 404, and the log grew by 20 MB, which is over 20 GB an hour. The same calls with a bad token added 64 KB. README.md warns that a log on the data's disk can take the reserve, but not that a rival can drive it. That would be the other writer in gap 2 of the review above. I didn't fill a disk this way.
+4. **Should replacing a leaked token end its codes?** With ann's token I unlocked her domain and issued a 30-day code. The operator replaced the token, bo's request with that code still got 201, and silence moved the domain. NOTES.md allows it, but README.md doesn't tell her to check her locks and codes after a leak.
+5. **Should README.md name `DATA_THERE`?** Restarted with its data folder moved away, the desk logged a warning and served an empty registry, where a pending transfer was 404. With `DATA_THERE=1` it refuses to start.
+
+### Tried, with nothing wrong
+
+- **A stalled disk.** With each sync held for 10 to 45 s, a rejection sent 3 to 4 s before the deadline was always kept, even behind 700 other writes or through a SIGTERM. I didn't rerun the `:stalled` scenes that the review above left unsettled.
+- **A backlog.** 100,000 transfers fell due after a `kill -9`. Each was approved once, within 13 s of the restart, and the calls that I made meanwhile took under 10 ms. A one-second deadline made after a year-long one fired on time.
+- **Upgrades** of 6,000 names and 4,000 transfers written by the builds of 76c0cd0 and 389bf5b, after a clean stop and after a kill. Lists, histories and a stored reply were the same. Going back after a code was issued was refused, and harmed nothing.
+- **Files.** With the data folder moved, removed or swapped while in use, or the journal emptied, no rejection was acknowledged. A missing, short or swapped table stops the start. A linked store/ works once it's in `MORE_DATA`.
+- **The shape of a call.** Rejections with bodies, browser and proxy headers, HTTP/1.0 or an early hang-up. Pipelined locks, misspelled and doubled fields, and 16 calls at once under one idempotency key.
+- **A code in the wrong place,** such as the path, the query, the token, the idempotency key or broken JSON. None reached the log or the data readably.
+- **Crowding out a rejection,** by 3,000 connections with unfinished bodies or unread replies, 100,000 bad tokens, a limit of 1,024 open files, or a log that's blocked or full. A SIGTERM amid 20,000 rejections lost none that was acknowledged.
+- **A history of a million events.** Its last page took 0.23 s. While 3,000 connections asked for it, and were mostly refused, another registrar's polls and rejections took 5 ms at most.
+- README.md's example of a transfer, operator's tokens with inner spaces, punctuation and accents, and the quota across 40 connections.
