@@ -53,6 +53,13 @@ pub fn add_registrar(id: Str) -> TestClient {
   with_token(id, added.text_at("token"))
 }
 
+// Has the operator replace a registrar's token, and returns a client with the new one.
+pub fn with_new_token(id: Str) -> TestClient {
+  replaced = operator().post("/registrars/{id}/token", "")
+  expect replaced.status() == 200
+  with_token(id, replaced.text_at("token"))
+}
+
 pub fn register(name: Str, registrar: Str) -> Reply {
   operator().post("/domains", json.object().put("name", name).put("registrar", registrar).finish())
 }

@@ -1,17 +1,14 @@
 // test/before_codes has a data folder that the last build without codes wrote, less its reserve.
 // Ann has a.example and b.example, and Bo's request for a.example is pending until January 2028.
-import server/scenarios { TestClient, day, move_clock, wait }
+import server/scenarios { day, move_clock, wait }
 import ./desk {
-  actions, ask, column, history_path, holder, issue_code, operator, refusal, with_files, with_token,
+  actions, ask, column, history_path, holder, issue_code, operator, refusal, with_files,
+  with_new_token,
 }
 
 with scenarios
 
 const old_data = embed "../test/before_codes/"
-
-fn with_new_token(id: Str) -> TestClient {
-  with_token(id, operator().post("/registrars/{id}/token", "").text_at("token"))
-}
 
 test "a name that was saved before there were codes has none until one is issued" {
   with_files(old_data, () => {
