@@ -2,7 +2,9 @@
 import json
 import random
 import server/scenarios { Reply, TestClient, day, move_clock, power_loss, start, wait }
-import ./desk { add_domain, ask, operator, refusal, set_period, with_desk, with_key }
+import ./desk {
+  add_domain, ask, operator, refusal, set_period, with_desk, with_key, with_new_token,
+}
 
 with scenarios
 
@@ -36,6 +38,7 @@ type Step =
   | reject_and_lock(Name, Who, has_key: Bool)
   | issue(Name, Who?, is_long: Bool)  // None is the operator.
   | revoke(Name, Who?, has_key: Bool)
+  | replace_token(Name, Who)
   | pass_time(job_runs: Bool)
   | set_period(is_long: Bool)
   | crash
@@ -175,6 +178,12 @@ fn Model.revoke(edit self, name: Name, by: Int?) -> Text {
   "200 true"
 }
 
+fn Model.replace_token(edit self, of: Int) {
+  for edit domain in @domains {
+    if domain.owner == of { domain.code = none }
+  }
+}
+
 fn Model.pass(edit self, seconds: Int) {
   @now += seconds
   for edit domain in @domains {
@@ -263,10 +272,13 @@ fn client_of(clients: [TestClient], by: Int?) -> TestClient {
 //
 // Time passes 50 minutes at a step, and no period or validity is a multiple of that. So the moments
 // that the requests themselves take never decide a deadline or an expiry.
-fn Model.take_step(edit self, clients: [TestClient], step: Step) {
+fn Model.take_step(edit self, edit clients: List<TestClient>, step: Step) {
   match step {
     :request(name, who, offer) => {
-      if offer == :fresh { @take_step(clients, :issue(name, :owner, is_long: true)) }
+      if offer == :fresh {
+        @take_step(edit clients, :issue(name, :owner, is_long: true))
+      }
+
       (by, code) = (@caller(name, who), @offered(name, offer))
       reply = match code {
         some(text) => ask(clients[by], text, name.path)
@@ -323,6 +335,11 @@ fn Model.take_step(edit self, clients: [TestClient], step: Step) {
       client = if has_key { with_key(client_of(clients, by), "k") } else { client_of(clients, by) }
       expect outcome(client.delete("/domains/{name.path}/code"), "revoked") == @revoke(name, by)
     }
+    :replace_token(name, who) => {
+      of = @caller(name, who)
+      clients[of] = with_new_token(registrars[of])
+      @replace_token(of)
+    }
     :pass_time(job_runs) => {
       @pass(3000)
       move_clock(3000s)
@@ -364,14 +381,14 @@ fn expect_rivals_can_be_locked_out(clients: [TestClient], codes: [Text]) {
 fn play(steps: [Step]) -> Model {
   var model = Model {}
   with_desk((ann, bo, cy) => {
-    clients = [ann, bo, cy]
+    var clients: List<TestClient> = [ann, bo, cy]
     for name in Name.all {
       if name != :plain { add_domain(name.path, registrars[name.first_owner]) }
       model.register(name)
     }
 
     set_period(Duration.from_seconds(model.period))
-    for step in steps { model.take_step(clients, step) }
+    for step in steps { model.take_step(edit clients, step) }
     wait(3s)
     model.expect_same_lists(clients)
     expect_rivals_can_be_locked_out(clients, Name.all.map(it => model.offered(it, :latest) else ""))
@@ -393,7 +410,7 @@ fn likely_step(edit rng: random.Rng) -> Step {
   (anyone, rival) = (Who.all[rng.below(3)], Who.all[1 + rng.below(2)])
   coin = rng.below(2) == 0
   manager: Who? = if rng.below(2) == 0 { :owner } else { none }
-  match rng.below(43) {
+  match rng.below(46) {
     0..=5 => :request(name, rival, :fresh)
     6..=8 => :request(name, rival, :latest)
     9..=16 => :answer(name, if verb == :cancel { rival } else { :owner }, verb, true, coin)
@@ -406,6 +423,7 @@ fn likely_step(edit rng: random.Rng) -> Step {
     31..=36 => :issue(name, manager, coin)
     37..=38 => :revoke(name, manager, coin)
     39..=41 => :request(name, rival, Offer.all[rng.below(5)])
+    42..=44 => :replace_token(name, anyone)
     else => :crash
   }
 }
