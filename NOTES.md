@@ -24,15 +24,15 @@
 17. A plain rejection leaves my domain unlocked.
 18. Only the operator and a domain's registrar can read its history.
 19. The operator sees every event of every name.
+20. Once my token is replaced, no earlier code of my domains, nor any issued with the old token, opens a transfer, through any race, restart or change of clock.
 
 ## Other rules
 - A rejection is received when the desk takes it up, in the one order that all changes share. Waiting for the disk to save it doesn't count against the sender, but time on the network, or queued at an overloaded server, does.
 - An outage doesn't extend a deadline. One that passes while the service is down, or can't save, is an approval.
 - Deadlines follow the machine's clock, even when it's set back, which extends one whose approval hasn't been recorded. A recorded approval never reopens.
-- A code's expiry follows that clock too, so setting it back can revive a code that has only expired. One that was used, replaced or locked out never comes back, and nor does one that was revoked, even after it had expired.
+- A code's expiry follows that clock too, so setting it back can revive a code that has only expired. One that was used, replaced, locked out or ended by a new token never comes back, and nor does one that was revoked, even after it had expired.
 - A code isn't tied to a gaining registrar, so any other registrar that has it may use it.
 - A request's `code` is compared exactly, capitals and spaces included. One that's null, or isn't a string, is a `bad_code` like any other, so long as the body can be read.
-- Replacing a registrar's token doesn't end the codes that were issued with the old one.
 - A transfer's id may hint at other requests. Ids sort in the order that they were made, so an id counts the requests just before it in the same millisecond. After the clock is set back, it counts those since, and shows when the last one before that was. It never shows their domains or registrars.
 - The operator enters names and registrars. Neither can be deleted.
 - The number of registrars is unlimited, though they're kept in memory, which `KEEP_FREE_MB` doesn't watch.

@@ -39,7 +39,7 @@ Every route but `GET /healthz` needs `authorization: Bearer TOKEN`.
 | Route | Who | |
 |-|-|-|
 | `POST /registrars` `{"id"}` | operator | Adds a registrar. The reply has its `token`, which is shown only once |
-| `POST /registrars/:id/token` | operator | Replaces its token |
+| `POST /registrars/:id/token` | operator | Replaces its token, and ends every code on its domains |
 | `GET /registrars` | operator | Lists the registrars |
 | `PUT /policy` `{"response_seconds"}` | operator | Sets the response period, from a second to 365 days. It starts at five days |
 | `GET /policy` | any | Shows it |
@@ -72,14 +72,22 @@ An approval, a rejection or a cancellation is never refused because of its key, 
 
 ## Authorization codes
 
-- **A code is live** until it's used, replaced, revoked or expired, or its domain is locked in either way. The instant of `expires_at` is too late. After a rejection, a cancellation or an unlock, the customer needs a new one.
+- **A code is live** until it's used, replaced, revoked or expired, its domain is locked in either way, or its registrar's token is replaced. The instant of `expires_at` is too late. After a rejection, a cancellation or an unlock, the customer needs a new one.
 - **A request without the live code gets 403 `bad_code`,** whatever was wrong with it, once every other refusal has been ruled out. A refused request leaves the code live.
 - **Only a hash is saved,** so a lost code can't be shown again, and a retry of the issuing under its key gets 409 `already_done`. Issue another, which replaces it.
 - **`code_expires_at`** is in every reply that shows a domain. It's null if there's no live code, and always for anyone but the domain's registrar and the operator.
 - **A revocation never touches a pending transfer.** To stop one, reject it. Send a revocation again after a 5xx or a lost reply.
 - **History** has `code_issued`, and `code_revoked` if the code was live.
 
-Data from before there were codes opens as it is. Its names start without one, and its pending transfers go on. Once a code has been issued, the earlier program refuses the data, so going back takes a backup.
+Data from before there were codes opens as it is. Its names start without one, and its pending transfers go on. Codes that an earlier program issued stay live. Once a code has been issued or a token replaced, an earlier program may refuse the data, so going back takes a backup.
+
+## When a token leaks
+
+Have the operator replace it. That ends every code on the registrar's domains at once, whoever issued them, and works on a full disk. It adds nothing to history. Customers who were given one of those codes need another.
+
+**Then check your locks and pending transfers,** which stay as the thief left them. Reject any in `GET /transfers?pending=true` that your customer didn't ask for, before its deadline, and cancel any request that you didn't make. Lock again whatever `GET /domains` shows as unlocked and shouldn't be. Each domain's history says what was done in your name.
+
+Earlier programs didn't record that a token was replaced. So if one leaked before this upgrade, replace it once more, to end the codes from then.
 
 ## Deadlines, cancellations and races
 

@@ -57,7 +57,10 @@ pub fn issue(
   claim succeeds
     == (was?.status == :unlocked and (was?.registrar == tx.user_id or tx.role == operator_role))
   claim if succeeds {
-    state.domains.row(name)?.code == Code { hash, expires_at: result.expires_at }
+    state.domains.row(name) is some(saved)
+      and state.is_live(saved, tx.now)
+      and saved.code?.hash == hash
+      and saved.code?.expires_at == result.expires_at
       and result.expires_at == tx.now + Duration.from_seconds(valid_seconds)
   }
 
@@ -67,9 +70,11 @@ pub fn issue(
   transfers.require_unlocked(domain)
   if domain.code?.hash == hash { panic("a new code is drawn at random") }
 
-  code = Code { hash, expires_at: tx.now + Duration.from_seconds(valid_seconds) }
+  registrar = state.registrars.get(domain.registrar) else panic("a domain's registrar exists")
+  expires_at = tx.now + Duration.from_seconds(valid_seconds)
+  code = Code { hash, expires_at, generation: registrar.generation }
   state.record(tx, name, Domain { ..domain, code }, :code_issued)
-  IssuedView { name, expires_at: code.expires_at }
+  IssuedView { name, expires_at }
 }
 
 // `revoked` is whether this call ended a live code.
@@ -92,7 +97,7 @@ pub fn revoke(edit state: State, tx: Tx, name: DomainName) -> RevokedView {
   spec was = (old state).domains.row(name)
   claim succeeds == (was is not none and (was?.registrar == tx.user_id or tx.role == operator_role))
   claim if succeeds {
-    result.revoked == (was?.code is some(code) and tx.now < code.expires_at)
+    result.revoked == (was is some(domain) and (old state).is_live(domain, tx.now))
   }
 
   // No code is left, live or not, so no later time or request can make use of one.
@@ -105,11 +110,11 @@ pub fn revoke(edit state: State, tx: Tx, name: DomainName) -> RevokedView {
   claim state.domains.differs_only_at((old state).domains, name)
 
   domain = managed_domain(state, tx, name)
-  is_live = domain.live_code(tx.now) is not none
+  is_live = state.live_code(domain, tx.now) is not none
   if is_live {
     state.record(tx, name, Domain { ..domain, code: none }, :code_revoked)
   } else if domain.code is not none {
-    // It has expired, so there's no event. But it would be live again if the clock were set back.
+    // It has ended, so there's no event. But if it only expired, setting the clock back revives it.
     state.domains.put(name, Domain { ..domain, code: none })
   }
 

@@ -28,9 +28,9 @@ fn reader(caller: SignedIn<Text>) -> Viewer {
 pub data DomainView { name: DomainName, registrar: Text, status: Text, code_expires_at: Moment? }
 pub DomainView is Json { writes_null = true }
 
-pub fn view(name: DomainName, domain: Domain, viewer: Viewer) -> DomainView {
+pub fn view(state: State, name: DomainName, domain: Domain, viewer: Viewer) -> DomainView {
   spec may_see = viewer.user_id == domain.registrar or viewer.role == operator_role
-  spec is_live = domain.code is some(code) and viewer.now < code.expires_at
+  spec is_live = state.is_live(domain, viewer.now)
   claim result.code_expires_at == if may_see and is_live { domain.code?.expires_at } else { none }
 
   status = match domain.status {
@@ -40,7 +40,7 @@ pub fn view(name: DomainName, domain: Domain, viewer: Viewer) -> DomainView {
   }
 
   sees_code = access.manages_code(viewer.user_id, viewer.role, domain)
-  code_expires_at = if sees_code { domain.live_code(viewer.now)?.expires_at } else { none }
+  code_expires_at = if sees_code { state.live_code(domain, viewer.now)?.expires_at } else { none }
   DomainView { name, registrar: domain.registrar, status, code_expires_at }
 }
 
@@ -62,7 +62,7 @@ fn register(caller: Operator, request: Request, new: NewDomain) -> Response {
 
     domain = Domain { registrar: new.registrar }
     state.record(tx, new.name, domain, :registered)
-    http.json_of(201, view(new.name, domain, writer(tx)))
+    http.json_of(201, view(state, new.name, domain, writer(tx)))
   })
 }
 
@@ -73,7 +73,7 @@ fn show(caller: SignedIn<Text>, request: Request, name: DomainName) -> DomainVie
 }
 
 pub fn look_up(state: State, name: DomainName, viewer: Viewer) -> DomainView {
-  view(name, error.found(state.domains.get(name)), viewer)
+  view(state, name, error.found(state.domains.get(name)), viewer)
 }
 
 fn list(caller: SignedIn<Text>, request: Request, wanted: paging.Wanted) -> Page<DomainView> {
@@ -81,10 +81,14 @@ fn list(caller: SignedIn<Text>, request: Request, wanted: paging.Wanted) -> Page
   database.read(request, state => {
     if access.is_operator(caller) {
       all = state.domains.all()
-      Page.of(all.page(wanted.from, wanted.limit, (name, row) => some(view(name, row, viewer))))
+      Page.of(
+        all.page(wanted.from, wanted.limit, (name, row) => some(view(state, name, row, viewer)))
+      )
     } else {
       own = state.domains.all_with_key(it => it.registrar, caller.id)
-      Page.of(own.page(wanted.from, wanted.limit, (name, row) => some(view(name, row, viewer))))
+      Page.of(
+        own.page(wanted.from, wanted.limit, (name, row) => some(view(state, name, row, viewer)))
+      )
     }
   })
 }

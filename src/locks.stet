@@ -24,14 +24,16 @@ fn put_lock(caller: SignedIn<Text>, request: Request, name: DomainName) -> Respo
   deadlines.write(request, rules.caller(caller), :domain(name), (state, tx) => {
     // A repeated lock would only save its idempotency key, in space that a rejection may need.
     if state.domains.get(name)?.status == :unlocked { tx.allow_when_full() }
-    http.json_of(200, domains.view(name, lock(edit state, tx, name), domains.writer(tx)))
+    domain = lock(edit state, tx, name)
+    http.json_of(200, domains.view(state, name, domain, domains.writer(tx)))
   })
 }
 
 fn delete_lock(caller: SignedIn<Text>, request: Request, name: DomainName) -> Response {
   quota.spend(caller)
   deadlines.write(request, rules.caller(caller), :domain(name), (state, tx) => {
-    http.json_of(200, domains.view(name, unlock(edit state, tx, name), domains.writer(tx)))
+    domain = unlock(edit state, tx, name)
+    http.json_of(200, domains.view(state, name, domain, domains.writer(tx)))
   })
 }
 
@@ -118,8 +120,9 @@ pub fn reject_and_lock(edit state: State, tx: Tx, name: DomainName) -> LockedVie
     rejected = id
   }
 
+  locked = lock(edit state, tx, name)
   DomainView { registrar, status, code_expires_at, .. } =
-    domains.view(name, lock(edit state, tx, name), domains.writer(tx))
+    domains.view(state, name, locked, domains.writer(tx))
   LockedView { name, registrar, status, code_expires_at, rejected }
 }
 

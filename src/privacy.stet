@@ -40,8 +40,14 @@ fn reply_to(edit state: State, tx: Tx, call: Call) -> Outcome {
     :show_domain(name) => :domain(domains.look_up(state, name, viewer))
     :show_history(name, wanted) =>
       :history(history.look_up(state, tx.user_id, tx.role, name, wanted))
-    :lock(name) => :domain(domains.view(name, locks.lock(edit state, tx, name), viewer))
-    :unlock(name) => :domain(domains.view(name, locks.unlock(edit state, tx, name), viewer))
+    :lock(name) => {
+      domain = locks.lock(edit state, tx, name)
+      :domain(domains.view(state, name, domain, viewer))
+    }
+    :unlock(name) => {
+      domain = locks.unlock(edit state, tx, name)
+      :domain(domains.view(state, name, domain, viewer))
+    }
     :reject_and_lock(name) => :locked(locks.reject_and_lock(edit state, tx, name))
     :issue(name, hash, seconds) => :issued(codes.issue(edit state, tx, name, hash, seconds))
     :revoke(name) => :revoked(codes.revoke(edit state, tx, name))
@@ -106,9 +112,9 @@ spec fn has_part(registrar: Str, transfer: Transfer?) -> Bool {
 
 spec fn sends_live_code(call: Call, state: State, now: Moment) -> Bool {
   call is :request(name, _, code_hash)
-    and state.domains.row(name)?.code is some(code)
-    and code_hash == code.hash
-    and now < code.expires_at
+    and state.domains.row(name) is some(domain)
+    and state.is_live(domain, now)
+    and code_hash == domain.code?.hash
 }
 
 // States that look alike may have different histories. history.stet claims what a domain's own

@@ -37,14 +37,15 @@ fn add(caller: Operator, request: Request, new: NewRegistrar) -> Response {
   })
 }
 
-// The old token stops working at once. This is how to recover from one that's lost or leaked.
+// The old token stops working at once, and so does every code on the registrar's domains. This is
+// how to recover from a token that's lost or leaked.
 fn replace_token(caller: Operator, request: Request, id: RegistrarId) -> Response {
   token = auth.new_token()
   database.write(request, caller, (state, tx) => {
     access.require_operator(tx)
-    if not state.registrars.has(id) { fail error.not_found() }
+    generation = error.found(state.registrars.get(id)).generation + 1
     tx.allow_when_full()
-    state.registrars.put(id, Registrar { token_hash: codec.hex(token.hash) })
+    state.registrars.put(id, Registrar { token_hash: codec.hex(token.hash), generation })
     http.json_of(200, RegistrarView { id }).with_token("token", token)
   })
 }

@@ -8,7 +8,9 @@ import ./names { DomainName }
 pub const registrar_role = 0
 pub const operator_role = 1
 
-pub data Registrar { token_hash: Text }
+// `generation` goes up each time that the token is replaced. That ends all of the registrar's codes
+// by writing one row, so it fits in one change, and on a full disk, however many there are.
+pub data Registrar { token_hash: Text, generation: Int = 0 }
 pub data RegistrarIndexes { token_hash: store.Index<Text> }
 
 RegistrarIndexes is store.Indexes<Text, Registrar> {
@@ -20,17 +22,14 @@ RegistrarIndexes is store.Indexes<Text, Registrar> {
 // A pending domain names its one transfer, and can't be locked as well.
 pub type DomainStatus = unlocked | locked | pending(Text)
 
-// An authorization code. Only its hash is kept.
-pub data Code { hash: Text, expires_at: Moment }
+// An authorization code. Only its hash is kept. `generation` is what its domain's registrar had
+// when it was issued, even if the operator issued it.
+pub data Code { hash: Text, expires_at: Moment, generation: Int = 0 }
 
-// A lock or a request ends the code. One that has expired may still be here.
+// A lock or a request ends the code. One that has expired, or whose generation is past, may still
+// be here, so read it through `State.live_code`.
 pub data Domain { registrar: Text, status: DomainStatus = :unlocked, code: Code? = none }
   where code is none or status == :unlocked
-
-// The instant of `expires_at` is already too late.
-pub fn Domain.live_code(self, now: Moment) -> Code? {
-  if @code is some(code) and now < code.expires_at { code } else { none }
-}
 
 pub data DomainIndexes { registrar: store.Index<Text> }
 
@@ -111,6 +110,13 @@ pub type State {
 pub State is store.Tables
 
 pub const database = saved_state.Database<State>.new()
+
+// The instant of `expires_at` is already too late.
+pub fn State.live_code(self, domain: Domain, now: Moment) -> Code? {
+  code = try domain.code
+  is_current = @registrars.get(domain.registrar)?.generation == code.generation
+  if is_current and now < code.expires_at { code } else { none }
+}
 
 // Saves a domain, and adds the change to its history.
 pub fn State.record(

@@ -24,10 +24,16 @@ fn with_registrars() -> State {
 test "only the operator changes registrars, and none is removed" {
   rule = "only the operator changes registrars, and none is removed"
   before = with_registrars()
-  other = Registrar { token_hash: "other" }
+  other = Registrar { token_hash: "other", generation: 1 }
   expect broken_rule(before, operator, noon, (s, _) => s.registrars.put("bo", other)) is none
   expect broken_rule(before, "ann", noon, (s, _) => s.registrars.put("bo", other)) == rule
   expect broken_rule(before, operator, noon, (s, _) => s.registrars.remove("bo")) == rule
+}
+
+test "a new token starts a new generation" {
+  renewed = Registrar { token_hash: "other", generation: each(0, -1) }
+  expect broken_rule(with_registrars(), operator, noon, (s, _) => s.registrars.put("bo", renewed))
+    == "a new token starts a new generation"
 }
 
 fn register(edit state: State, tx: Tx, registrar: Str) {
@@ -118,6 +124,13 @@ fn with_code() -> State {
   state
 }
 
+// Ann's token has been replaced since the code was issued.
+fn with_past_code() -> State {
+  var state = with_code()
+  state.registrars.put("ann", Registrar { token_hash: "other", generation: 1 })
+  state
+}
+
 const unfair_code =
   "only a domain's registrar or the operator revokes its code, or issues one for up to 30 days"
 
@@ -133,6 +146,12 @@ test "only a domain's registrar or the operator issues its code, for up to 30 da
   )
   new = Code { hash: "d", expires_at: noon + valid_for }
   expect broken_rule(before, by, noon, (s, tx) => issue(edit s, tx, new)) == rule
+}
+
+test "a new code is of its registrar's generation, and not of a past or a future one" {
+  (generation, rule): (Int, Text?) = each((0, unfair_code), (1, none), (2, unfair_code))
+  new = Code { ..code, hash: "d", generation }
+  expect broken_rule(with_past_code(), "ann", noon, (s, tx) => issue(edit s, tx, new)) == rule
 }
 
 fn revoke(edit state: State, tx: Tx) {
@@ -154,6 +173,8 @@ test "a code's removal has an event just when the code was live" {
   expect broken_rule(with_code(), "ann", expired, (s, _) => s.domains.put(name, bare)) is none
   expect broken_rule(with_code(), "ann", last_live, (s, _) => s.domains.put(name, bare))
     == unrecorded
+  expect broken_rule(with_past_code(), "ann", noon, (s, tx) => revoke(edit s, tx)) == untrue_event
+  expect broken_rule(with_past_code(), "ann", noon, (s, _) => s.domains.put(name, bare)) is none
 
   // Nothing else gets by without an event because the code has expired.
   other = each(
@@ -212,6 +233,7 @@ test "a transfer only opens while its domain has a live code" {
   (before, now, rule): (State, Moment, Text?) = each(
     (with_code(), code.expires_at - 1ms, none),
     (with_code(), code.expires_at, needs_code),
+    (with_past_code(), noon, needs_code),
     (with_domain(), noon, needs_code),
   )
   transfer = Transfer { ..to_bo, requested_at: now, deadline: now + 120h }
@@ -417,8 +439,8 @@ test "the instant of the deadline belongs to the automatic approval" {
 
 test "the instant of a code's expiry is too late" {
   domain = Domain { registrar: "ann", code }
-  expect domain.live_code(code.expires_at - 1ms) == code
-  expect domain.live_code(code.expires_at) is none
+  expect with_code().live_code(domain, code.expires_at - 1ms) == code
+  expect with_code().live_code(domain, code.expires_at) is none
 }
 
 fn is_on_disk<K: store.SavedKey, V: Copy + Owned, In: store.Place<V>, By: store.Indexes<K, V>>(

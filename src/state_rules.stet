@@ -21,6 +21,15 @@ pub State is saved_state.Stored {
     )
     proved require kept_registrars
 
+    kept_generations = tx.keeps_rule(
+      "a new token starts a new generation",
+      registrars.all_changes(before.registrars, (_, was, now) => {
+        earlier = was else return true
+        now is some(later) and (later == earlier or later.generation > earlier.generation)
+      }),
+    )
+    proved require kept_generations
+
     kept_period = tx.keeps_rule(
       "only the operator sets the response period",
       is_operator or response_seconds == before.response_seconds,
@@ -48,7 +57,7 @@ pub State is saved_state.Stored {
     tx.guard_rule("only a domain's registrar locks or unlocks it", only_own_locks)
 
     codes_are_fair = domains.all_changes(before.domains, (_, was, now) => {
-      now is some(domain) and is_fair_code_change(tx, was, domain)
+      now is some(domain) and is_fair_code_change(before, tx, was, domain)
     })
 
     tx.guard_rule(
@@ -71,7 +80,7 @@ pub State is saved_state.Stored {
       transfers.all_changes(before.transfers, (_, was, now) => {
         if was is not none { return true }
         transfer = now else return false
-        before.domains.get(transfer.domain)?.code is some(code) and tx.now < code.expires_at
+        before.domains.get(transfer.domain) is some(domain) and has_live_code(before, tx, domain)
       }),
     )
     proved require kept_consent
@@ -122,7 +131,7 @@ pub State is saved_state.Stored {
     kept_recorded = tx.keeps_rule(
       "each change to a domain is the next event in its history",
       domains.all_changes(before.domains, (name, was, now) => {
-        if only_forgets_expired_code(tx, was, now) { return true }
+        if only_forgets_ended_code(before, tx, was, now) { return true }
         next = (copy name, before.history.count_under(name) + 1)
         event = history.get(next) else return false
         not before.history.has(next)
@@ -148,7 +157,7 @@ pub State is saved_state.Stored {
       } else {
         number == next
           and tells_change(event, was, domain, after)
-          and not only_forgets_expired_code(tx, was, domain)
+          and not only_forgets_ended_code(before, tx, was, domain)
       }
     })
 
@@ -170,18 +179,30 @@ pub State is saved_state.Stored {
   }
 }
 
-fn is_fair_code_change(tx: Tx, was: Domain?, now: Domain) -> Bool {
+fn has_live_code(state: State, tx: Tx, domain: Domain) -> Bool {
+  domain.code is some(code)
+    and tx.now < code.expires_at
+    and state.registrars.get(domain.registrar)?.generation == code.generation
+}
+
+fn is_fair_code_change(before: State, tx: Tx, was: Domain?, now: Domain) -> Bool {
   // A lock or a request ends a code too, and each has its own rule.
   if now.code == was?.code or now.status != :unlocked { return true }
   was?.status == :unlocked
     and (was?.registrar == tx.user_id or tx.role == operator_role)
-    and if now.code is some(code) { tx.now < code.expires_at <= tx.now + 24h * 30 } else { true }
+    and if now.code is some(code) {
+      has_live_code(before, tx, now) and code.expires_at <= tx.now + 24h * 30
+    } else {
+      true
+    }
 }
 
 // That's the one edit of a domain's row that nobody can see, and so the one that has no event.
-fn only_forgets_expired_code(tx: Tx, was: Domain?, now: Domain?) -> Bool {
+fn only_forgets_ended_code(before: State, tx: Tx, was: Domain?, now: Domain?) -> Bool {
   domain = was else return false
-  domain.code is some(code) and tx.now >= code.expires_at and now == Domain { ..domain, code: none }
+  domain.code is not none
+    and not has_live_code(before, tx, domain)
+    and now == Domain { ..domain, code: none }
 }
 
 // An `unlocked` domain has neither a lock nor a pending transfer, so whichever came first wins.
@@ -276,6 +297,14 @@ fn follows_transfer(domain: Domain?, id: Str, transfer: Transfer) -> Bool {
     :rejected =>
       domain?.registrar == transfer.losing and domain?.status is some(:unlocked | :locked)
   }
+}
+
+// What claims mean by a live code. It doesn't call `live_code`, so that a slip there isn't
+// repeated.
+pub spec fn State.is_live(self, domain: Domain, now: Moment) -> Bool {
+  domain.code is some(code)
+    and now < code.expires_at
+    and @registrars.row(domain.registrar)?.generation == code.generation
 }
 
 // Pending transfers and pending domains name each other, and each such transfer would go to a

@@ -60,9 +60,8 @@ pub fn open(edit state: State, tx: Tx, id: Str, name: DomainName, code_hash: Str
       and (old state).domains.row(name) is some(was)
       and was.registrar != tx.user_id
       and was.status == :unlocked
-      and was.code is some(code)
-      and code_hash == code.hash
-      and tx.now < code.expires_at)
+      and (old state).is_live(was, tx.now)
+      and code_hash == was.code?.hash)
   claim if succeeds { state.transfers.row(id) == result and result.domain == name }
   claim state.domains.differs_only_at((old state).domains, name)
   claim state.transfers.differs_only_at((old state).transfers, id)
@@ -80,7 +79,7 @@ pub fn open(edit state: State, tx: Tx, id: Str, name: DomainName, code_hash: Str
   }
 
   require_unlocked(domain)
-  if not is_live_code(domain, code_hash, tx.now) {
+  if not is_live_code(state, domain, code_hash, tx.now) {
     fail error.forbidden("That isn't the domain's authorization code.", code: "bad_code")
   }
 
@@ -114,10 +113,10 @@ pub fn close(
   closed
 }
 
-fn is_live_code(domain: Domain, hash: Str?, now: Moment) -> Bool {
-  claim result == (domain.code is some(code) and hash == code.hash and now < code.expires_at)
+fn is_live_code(state: State, domain: Domain, hash: Str?, now: Moment) -> Bool {
+  claim result == (state.is_live(domain, now) and hash == domain.code?.hash)
 
-  domain.live_code(now) is some(code) and hash == code.hash
+  state.live_code(domain, now) is some(code) and hash == code.hash
 }
 
 pub fn require_unlocked(domain: Domain) {
