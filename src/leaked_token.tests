@@ -1,8 +1,9 @@
 // Replacing a registrar's token ends its domains' codes, since a thief may have issued them.
-import server/scenarios { kill, start }
+import tasks
+import server/scenarios { day, kill, move_clock, power_loss, set_disk_fault, start, wait }
 import ./desk {
   actions, add_domain, ask, code_path, holder, issue_code, open_transfer, operator, refusal,
-  with_desk, with_new_token,
+  with_desk, with_new_token, with_key, fill_disk, set_free_bytes, ample_bytes,
 }
 
 with scenarios
@@ -55,5 +56,76 @@ test "replacing a token leaves locks and pending transfers as they are" {
     expect operator().get("/domains/b.example").text_at("status") == "locked"
     expect ann.post("{transfer}/reject", "").status() == 401
     expect renewed.post("{transfer}/reject", "").status() == 200
+  })
+}
+
+test "no change of the clock brings such a code back, even one that had expired" {
+  with_desk((ann, bo, _) => {
+    code = ann.post(code_path, `{"valid_seconds":60}`).text_at("code")
+    jump = each(-day, 1h)
+    move_clock(jump)
+    _ = with_new_token("ann")
+    power_loss()
+    move_clock(-jump)
+    start([])
+    expect refusal(ask(bo, code)) == "403 bad_code"
+  })
+}
+
+test "replacing a token ends its codes on a full disk" {
+  with_desk((ann, bo, _) => {
+    code = issue_code(ann)
+    fill_disk()
+    _ = with_new_token("ann")
+    power_loss()
+    set_free_bytes(ample_bytes)
+    start([])
+    expect refusal(ask(bo, code)) == "403 bad_code"
+  })
+}
+
+test "a code that the old token issues as it's being replaced opens nothing, in any order" {
+  with_desk((ann, bo, _) => {
+    thief = if each(false, true) { with_key(ann, "k") } else { ann }
+    (issued, _) = simulate(
+      only: [],
+      () => tasks.all(() => thief.post(code_path, `{}`), () => with_new_token("ann")),
+    )
+
+    if issued.status() == 201 {
+      expect refusal(ask(bo, issued.text_at("code"))) == "403 bad_code"
+    } else {
+      expect issued.status() == 401 and actions() == ["registered"]
+    }
+  })
+}
+
+test "the old token issues nothing while a slow disk is saving its replacement" {
+  with_desk((ann, _, _) => {
+    set_disk_fault(:slow(5s))
+    (_, issued) = tasks.all(
+      () => with_new_token("ann"),
+      () => {
+        wait(1s)
+        ann.post(code_path, `{}`)
+      },
+    )
+
+    expect issued.status() == 401 and actions() == ["registered"]
+  })
+}
+
+test "whatever fails, a token and its codes end together" {
+  set_time_limit(120s)
+  with_desk((ann, bo, _) => {
+    code = issue_code(ann)
+    reply = simulate(() => operator().post("/registrars/ann/token", ""))
+    wait(2m)
+    asked = ask(bo, code)
+    if reply.end is :status(200) or asked.status() != 201 {
+      expect refusal(asked) == "403 bad_code" and ann.get("/policy").status() == 401
+    } else {
+      expect ann.get("/policy").status() == 200
+    }
   })
 }
