@@ -1,7 +1,7 @@
 // Helpers for the scenes, which run the real server on a simulated network, disk and clock.
 import json
 import server/saved_state
-import server/scenarios { Reply, TestClient, as_user, main_host, wait }
+import server/scenarios { Reply, TestClient, anonymous, as_user, main_host, wait }
 import ./main
 
 const operator_token = "the-operator's-token-for-tests"
@@ -73,6 +73,8 @@ pub fn set_period(period: Duration) {
 
 // A refusal's status and code, as in "409 locked".
 pub fn refusal(reply: Reply) -> Text { "{reply.status()} {reply.text_at("error")}" }
+
+pub fn health_status() -> Int { anonymous().get("/healthz").status() }
 
 // Most scenes are about this one domain.
 pub const domain_path = "/domains/a.example"

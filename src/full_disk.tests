@@ -4,7 +4,7 @@ import tasks
 import server/scenarios { day, main_host, set_disk_fault, start, wait }
 import ./desk {
   actions, add_domain, ample_bytes, ask, code_path, register, set_free_bytes, fill_disk,
-  history_path, holder, issue_code, lock_path, open_transfer, operator, refusal,
+  health_status, history_path, holder, issue_code, lock_path, open_transfer, operator, refusal,
   reject_and_lock_path, set_period, with_desk, with_key,
 }
 
@@ -110,6 +110,8 @@ test "on a full disk, a call is saved only if it locks a domain, or ends a trans
         if was_saved { wait(5s) }  // The store soon moves those rows to a new file, by itself.
       }
     }
+
+    expect health_status() == 200
   })
 }
 

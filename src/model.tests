@@ -3,7 +3,7 @@ import json
 import random
 import server/scenarios { Reply, TestClient, day, move_clock, power_loss, start, wait }
 import ./desk {
-  add_domain, ask, operator, refusal, set_period, with_desk, with_key, with_new_token,
+  add_domain, ask, health_status, operator, refusal, set_period, with_desk, with_key, with_new_token,
 }
 
 with scenarios
@@ -240,6 +240,7 @@ fn Model.expect_same_lists(self, clients: [TestClient]) {
     expect_history(operator(), name, @domains[Int(name)].history)
   }
 
+  expect health_status() == 200  // The disk is sound, whatever has been refused.
   @expect_domains(operator(), Name.all)
   expect_transfers(operator(), "/transfers?", @transfers)
   pending = @transfers.filter(it => it.status == "pending")
