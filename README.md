@@ -99,6 +99,17 @@ Earlier programs didn't record that a token was replaced. So if one leaked befor
 - **A lock and a request exclude each other.** Whichever is recorded second gets 409. After a plain rejection the domain is unlocked, but a rival needs a new code to ask again.
 - **To keep a domain, call reject-and-lock.** Nothing comes between its rejection and its lock, which are two events in history with the same time. From the deadline on, the approval stands and the old registrar gets 403.
 
+## Health
+
+**`GET /healthz` gets 503 for a minute after each rejection or reject-and-lock that failed because the data couldn't be read or saved.** It's then 200 again by itself, and no refusal on a sound disk changes it. Alert on it, and look in the log for the cause, because deadlines run meanwhile. The desk still takes every call that it can, so don't let a proxy stop sending them on that 503. It's also 503 while the desk is shutting down, or if one of its cores is stuck.
+
+It misses these, so 200 doesn't promise that a rejection can be saved:
+
+- A fault that no rejection has run into in the last minute, whether nobody has sent one or its sender has given up. Other calls' failures don't count, so it's 200 on a full disk while the reserve lasts.
+- A failure from before a restart.
+- A rejection that's only slow, or is still waiting for a disk that has hung.
+- One that's turned away before it starts because the desk is overloaded, even if a slow disk is why.
+
 ## When the disk fills
 
 The store holds a reserve of up to 350 MB, so that a rejection can still be saved on a full disk. `KEEP_FREE_MB` keeps an import away from it: `POST /domains`, `POST /registrars` and the operator's issuing of codes get 507 and save nothing until there's room again.

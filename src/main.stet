@@ -4,6 +4,7 @@
 // whichever route or job makes it.
 
 import cores
+import error
 import settings
 import system
 import server/config
@@ -16,6 +17,7 @@ import ./codes
 import ./deadlines
 import ./domains
 import ./free_space
+import ./health
 import ./history
 import ./locks
 import ./policy
@@ -39,7 +41,12 @@ fn add_routes(edit router: http.Router<Text>) {
   transfers.add_routes(edit router)
   answers.add_routes(edit router)
   deadlines.add_job(edit router)
-  router.health("/healthz", () => true)
+  health.add_route(edit router)
+}
+
+fn respond_to_failure(request: http.Request, failure: error.Error) -> http.Response {
+  health.note_failure(request, failure)
+  http.coded_errors(request, failure)
 }
 
 pub fn main() { serve(saved_state.Options {}) }
@@ -57,6 +64,7 @@ pub fn serve(store_options: saved_state.Options) {
   http_config.validate(host)
   with settings.Given = settings.give(daily_quota),
       settings.Given = settings.give(keep_free),
+      health.FailedRejections = health.LastFailure {},
       saved_state.Store = saved_state_disk.open(database, store_options) {
     cores.each(config.core_count(port), _ => {
       http.serve(
@@ -64,7 +72,7 @@ pub fn serve(store_options: saved_state.Options) {
         port,
         http_config,
         request => access.sign_in(request, operator_key),
-        http.coded_errors,
+        respond_to_failure,
         add_routes,
         store: database.upkeep(),
       )

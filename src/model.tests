@@ -3,7 +3,8 @@ import json
 import random
 import server/scenarios { Reply, TestClient, day, move_clock, power_loss, start, wait }
 import ./desk {
-  add_domain, ask, health_status, operator, refusal, set_period, with_desk, with_key, with_new_token,
+  add_domain, ask, health_status, operator, refusal, set_period, with_desk, with_key,
+  with_new_token,
 }
 
 with scenarios
