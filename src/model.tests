@@ -1,7 +1,7 @@
 // Compares the whole service with a plain model.
 import json
 import random
-import server/scenarios { Reply, TestClient, day, move_clock, power_loss, start, wait }
+import server/scenarios { Reply, TestClient, checkpoint, day, move_clock, power_loss, start, wait }
 import ./desk {
   add_domain, ask, health_status, operator, refusal, set_period, with_desk, with_key,
   with_new_token,
@@ -43,6 +43,11 @@ type Step =
   | pass_time(job_runs: Bool)
   | set_period(is_long: Bool)
   | crash
+
+// History is the record of a domain, so a call about one leaves no line, whatever its reply.
+fn Step.is_logged(self) -> Bool {
+  self is :replace_token(_, _) | :set_period(_) | :pass_time(_) | :crash
+}
 
 data ModelTransfer {
   id: Text,
@@ -390,7 +395,12 @@ fn play(steps: [Step]) -> Model {
     }
 
     set_period(Duration.from_seconds(model.period))
-    for step in steps { model.take_step(edit clients, step) }
+    for step in steps {
+      since = checkpoint()
+      model.take_step(edit clients, step)
+      if not step.is_logged() { expect since.log_lines() == [] }
+    }
+
     wait(3s)
     model.expect_same_lists(clients)
     expect_rivals_can_be_locked_out(clients, Name.all.map(it => model.offered(it, :latest) else ""))

@@ -33,6 +33,6 @@ try:
     token = expect(200, OPERATOR, "POST", "/registrars/bo/token")["token"]
     with open("server.log") as file:
         log = file.read()
-    assert 'the token of registrar "bo" was replaced' in log and token not in log
+    assert "the token of registrar bo was replaced" in log and token not in log
 finally:
     server.kill()
