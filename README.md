@@ -110,6 +110,10 @@ It misses these, so 200 doesn't promise that a rejection can be saved:
 - A rejection that's only slow, or is still waiting for a disk that has hung.
 - One that's turned away before it starts because the desk is overloaded, even if a slow disk is why.
 
+## The log
+
+The log goes to standard error. It has failures to read or save, callers who were turned away at sign-in or for their role, and the operator's new registrars, replaced tokens and changes of period. It never has a token or a code. Other writes have no lines of their own, since history is the record of a domain.
+
 ## When the disk fills
 
 The store holds a reserve of up to 350 MB, so that a rejection can still be saved on a full disk. `KEEP_FREE_MB` keeps an import away from it: `POST /domains`, `POST /registrars` and the operator's issuing of codes get 507 and save nothing until there's room again.

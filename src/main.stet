@@ -58,7 +58,13 @@ pub fn serve(store_options: saved_state.Options) {
   operator_key = access.operator_key()
   daily_quota = quota.from_settings()
   keep_free = free_space.from_settings()
-  http_config = http.Config { max_body: 65_536, staff_role: operator_role }
+
+  // With a line for each write, a registrar could fill the disk by sending ones that cost no quota.
+  http_config = http.Config {
+    max_body: 65_536,
+    staff_role: operator_role,
+    audit_before_write: false,
+  }
 
   // Check the settings first, since opening the data may upgrade it, and that can't be undone.
   http_config.validate(host)

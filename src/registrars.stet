@@ -33,6 +33,7 @@ fn add(caller: Operator, request: Request, new: NewRegistrar) -> Response {
     }
 
     state.registrars.insert(new.id, Registrar { token_hash: codec.hex(token.hash) })
+    tx.log_after_commit("registrar {new.id} was added")
     http.json_of(201, RegistrarView { id: new.id }).with_token("token", token)
   })
 }
@@ -46,6 +47,7 @@ fn replace_token(caller: Operator, request: Request, id: RegistrarId) -> Respons
     generation = error.found(state.registrars.get(id)).generation + 1
     tx.allow_when_full()
     state.registrars.put(id, Registrar { token_hash: codec.hex(token.hash), generation })
+    tx.log_after_commit("the token of registrar {id} was replaced")
     http.json_of(200, RegistrarView { id }).with_token("token", token)
   })
 }
