@@ -1,8 +1,9 @@
 // What the log has, and what a registrar can add to it. test/log_flood.py floods the built program.
+import tasks
 import server/scenarios { checkpoint, set_disk_fault, start, wait }
 import ./desk {
-  code_path, lock_path, open_transfer, operator, reject_and_lock_path, set_period, with_desk,
-  with_key,
+  code_path, fill_disk, lock_path, open_transfer, operator, reject_and_lock_path, set_period,
+  with_desk, with_key,
 }
 
 with scenarios
@@ -56,5 +57,34 @@ test "a failure to save is logged" {
     set_disk_fault(each(:full, :error))
     failed = ann.post("{transfer}/reject", "")
     expect failed.status() >= 500 and since.was_logged(failed.header("x-request-id"))
+  })
+}
+
+test "a flood of refusals and 5xx adds 10 KB a second at most, and the operator's lines get through" {
+  set_time_limit(120s)
+  with_desk((ann, _, _) => {
+    fill_disk()
+    since = checkpoint()
+    _ = tasks.map_index(100, caller => {
+      for turn in 0..60 {
+        if caller == 0 and turn == 59 {
+          expect operator().post("/registrars/bo/token", "").status() == 200
+        } else if caller % 10 == 0 {
+          expect ann.get("/registrars").status() == 403
+        } else {
+          expect ann.post(code_path, `{}`).status() == 507
+        }
+      }
+    })
+
+    expect checkpoint().at - since.at < 1000
+    wait(2s)
+    expect since.was_logged("the token of registrar bo was replaced")
+    lines = since.log_lines()
+    for kind in ["audit: role_too_low", "http: 507"] {
+      expect lines.any(it => it.starts_with(kind))
+    }
+
+    expect lines.sum(it => it.size) <= 11_000  // That allows for the other lines.
   })
 }
