@@ -114,6 +114,8 @@ It misses these, so 200 doesn't promise that a rejection can be saved:
 
 The log goes to standard error. It has failures to read or save, callers who were turned away at sign-in or for their role, and the operator's new registrars, replaced tokens and changes of period. It never has a token or a code. Other writes have no lines of their own, since history is the record of a domain.
 
+**Whatever a registrar sends, it grows by less than 100 KB a second.** In any two seconds it takes 64 of those refusals, even with `STET_AUDIT=all`, and 30 lines for a 503 or a 507. The rest are dropped, so in a flood a reply's `x-request-id` may not be there. The operator's lines and the store's own are never dropped for that. A flood adds up to about 10 KB a second, and 70 KB more if it runs into a damaged file, so the log still needs rotating.
+
 ## When the disk fills
 
 The store holds a reserve of up to 350 MB, so that a rejection can still be saved on a full disk. `KEEP_FREE_MB` keeps an import away from it: `POST /domains`, `POST /registrars` and the operator's issuing of codes get 507 and save nothing until there's room again.

@@ -27,7 +27,8 @@ pub fn require_room() {
         fail error.new(507, "the disk has less than KEEP_FREE_MB free", code: "full")
       }
       :failed(:unsupported) => {}
-      :failed(cause) => fail cause.at_disk("the disk's free space couldn't be read")
+      :failed(cause) =>
+        fail cause.at_disk("the disk's free space couldn't be read for KEEP_FREE_MB")
     }
   }
 }

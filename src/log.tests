@@ -2,8 +2,8 @@
 import tasks
 import server/scenarios { checkpoint, set_disk_fault, start, wait }
 import ./desk {
-  code_path, fill_disk, lock_path, open_transfer, operator, reject_and_lock_path, set_period,
-  with_desk, with_key,
+  code_path, fill_disk, lock_path, open_transfer, operator, register, reject_and_lock_path,
+  set_free_bytes, set_period, with_desk, with_key,
 }
 
 with scenarios
@@ -60,6 +60,14 @@ test "a failure to save is logged" {
   })
 }
 
+test "the log says when it's KEEP_FREE_MB that refuses the operator" {
+  with_desk((_, _, _) => {
+    set_free_bytes(500_000_000)
+    since = checkpoint()
+    expect register("b.example", "ann").status() == 507 and since.was_logged("KEEP_FREE_MB")
+  })
+}
+
 test "a flood of refusals and 5xx adds 10 KB a second at most, and the operator's lines get through" {
   set_time_limit(120s)
   with_desk((ann, _, _) => {
@@ -81,7 +89,7 @@ test "a flood of refusals and 5xx adds 10 KB a second at most, and the operator'
     wait(2s)
     expect since.was_logged("the token of registrar bo was replaced")
     lines = since.log_lines()
-    for kind in ["audit: role_too_low", "http: 507"] {
+    for kind in ["audit: role_too_low", "failed: 507"] {
       expect lines.any(it => it.starts_with(kind))
     }
 

@@ -20,6 +20,7 @@ import ./free_space
 import ./health
 import ./history
 import ./locks
+import ./log_limit
 import ./policy
 import ./privacy
 import ./quota
@@ -46,6 +47,7 @@ fn add_routes(edit router: http.Router<Text>) {
 
 fn respond_to_failure(request: http.Request, failure: error.Error) -> http.Response {
   health.note_failure(request, failure)
+  log_limit.log_failure(request, failure)
   http.coded_errors(request, failure)
 }
 
@@ -71,6 +73,8 @@ pub fn serve(store_options: saved_state.Options) {
   with settings.Given = settings.give(daily_quota),
       settings.Given = settings.give(keep_free),
       health.FailedRejections = health.LastFailure {},
+      log_limit.Allowances = log_limit.Logged {},
+      Log = log_limit.WithoutFloods {},
       saved_state.Store = saved_state_disk.open(database, store_options) {
     cores.each(config.core_count(port), _ => {
       http.serve(
@@ -81,6 +85,7 @@ pub fn serve(store_options: saved_state.Options) {
         respond_to_failure,
         add_routes,
         store: database.upkeep(),
+        on_audit: batch => log_limit.on_refusals(batch.events.size),
       )
     })
   }
