@@ -79,7 +79,7 @@ An approval, a rejection or a cancellation is never refused because of its key, 
 - **A revocation never touches a pending transfer.** To stop one, reject it. Send a revocation again after a 5xx or a lost reply.
 - **History** has `code_issued`, and `code_revoked` if the code was live.
 
-Data from before there were codes opens as it is. Its names start without one, and its pending transfers go on. Codes that an earlier program issued stay live. Once a code has been issued or a token replaced, an earlier program may refuse the data, so going back takes a backup.
+Data from before there were codes opens as it is. Its names start without one, and its pending transfers go on. Codes that an earlier program issued stay live. Once a code has been issued or a token replaced, an earlier program may refuse the data, so going back takes a backup. Read "Restoring a backup" first.
 
 ## When a token leaks
 
@@ -132,6 +132,17 @@ These can still use up the reserve, and then a rejection gets 507. So watch the 
 If another program fills the disk at a stroke, the registrations and the operator's codes that were waiting to be saved at that moment still go into the reserve. No later one does.
 
 The setting doesn't watch memory, where registrars are kept. About 135,000 of them filled 48 MB, and rejections then got 507.
+
+## Restoring a backup
+
+**A restore can give a domain away.** It undoes everything since the backup, including rejections, locks, revocations and replaced tokens, and the desk can't tell. A rejected transfer is pending again, and if its deadline has passed, it's approved as soon as the desk starts. Nothing can hold that back. A leaked token works again, and so does a code that has since been used or ended.
+
+So restore only if the current data can't be used, and keep that data and the log. Then:
+
+1. Start the desk where only you can reach it.
+2. Replace every registrar's token, which also ends every code. Add again the registrars and names that are missing, and set the period again. The log has the registrars and the period.
+3. Let the registrars in, and tell them when the backup was taken. They need to send their rejections and locks again at once, since deadlines are running, and then their other calls.
+4. In `GET /transfers`, find each `auto_approved` one that closed after the restore, and ask its two registrars whether it had been rejected or canceled. You can't move a domain back yourself. Issue a code for it to the old registrar, which requests it, and have the new one approve.
 
 ## What's proved
 
