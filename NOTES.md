@@ -29,7 +29,7 @@
 ## Other rules
 - A rejection is received when the desk takes it up, in the one order that all changes share. Waiting for the disk to save it doesn't count against the sender, but time on the network, or queued at an overloaded server, does.
 - An outage doesn't extend a deadline. One that passes while the service is down, or can't save, is an approval.
-- Deadlines follow the machine's clock, even when it's set back, which extends one whose approval hasn't been recorded. A recorded approval never reopens.
+- Deadlines follow the machine's clock. Setting it back by over a minute extends one whose approval hasn't been recorded. A smaller step may not: until a restart, the desk's time stands still at the latest that a write has seen, and if that's past the deadline, an answer gets 409 `too_late`. A recorded approval never reopens.
 - A code's expiry follows that clock too, so setting it back can revive a code that has only expired. One that was used, replaced, locked out or ended by a new token never comes back, and nor does one that was revoked, even after it had expired.
 - A code isn't tied to a gaining registrar, so any other registrar that has it may use it.
 - A request's `code` is compared exactly, capitals and spaces included. One that's null, or isn't a string, is a `bad_code` like any other, so long as the body can be read.

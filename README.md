@@ -99,6 +99,14 @@ Earlier programs didn't record that a token was replaced. So if one leaked befor
 - **A lock and a request exclude each other.** Whichever is recorded second gets 409. After a plain rejection the domain is unlocked, but a rival needs a new code to ask again.
 - **To keep a domain, call reject-and-lock.** Nothing comes between its rejection and its lock, which are two events in history with the same time. From the deadline on, the approval stands and the old registrar gets 403.
 
+## The clock
+
+The desk trusts the machine's clock, and can't tell which time was right. So keep it in step.
+
+- **A fast clock approves for good.** Once a transfer has been approved because the clock passed its deadline, putting the clock right doesn't reopen it.
+- **A small step back may not extend a deadline.** Through a step of up to a minute, writes keep to the latest time that one of them has seen. So a rejection can get 409 `too_late`, though the clock is before the deadline and a read has just said `pending`.
+- **A large step back can revive an expired code,** and extends the deadlines of the transfers that are still pending. A code that ended in any other way stays ended.
+
 ## Health
 
 **`GET /healthz` gets 503 for a minute after each rejection or reject-and-lock that failed because the data couldn't be read or saved.** It's then 200 again by itself, and no refusal on a sound disk changes it. Alert on it, and look in the log for the cause, because deadlines run meanwhile. The desk still takes every call that it can, so don't let a proxy stop sending them on that 503. It's also 503 while the desk is shutting down, or if one of its cores is stuck.

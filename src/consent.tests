@@ -91,6 +91,16 @@ test "a request that's refused for its quota or its key leaves the code live" {
   })
 }
 
+test "setting the clock far back revives a code that has only expired" {
+  with_desk((ann, bo, _) => {
+    code = ann.post(code_path, `{"valid_seconds":60}`).text_at("code")
+    move_clock(1h)
+    expect refusal(ask(bo, code)) == "403 bad_code"
+    move_clock(-1h)
+    expect ask(bo, code).status() == 201
+  })
+}
+
 test "setting the clock back doesn't revive a code that was ended after it had expired" {
   with_desk((ann, bo, _) => {
     code = ann.post(code_path, `{"valid_seconds":60}`).text_at("code")

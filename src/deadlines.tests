@@ -160,6 +160,20 @@ test "a rejection that was called late stays late, though the clock had been set
   })
 }
 
+test "a small step back doesn't extend a deadline that a write has seen pass, but a large one does" {
+  with_desk((ann, bo, _) => {
+    (step, status, afterward) = each((30s, 409, "bo unlocked"), (1h, 200, "ann unlocked"))
+    set_period(20s)
+    transfer = open_transfer(bo)
+    wait(100ms)
+    move_clock(step)
+    set_period(1m)
+    move_clock(-step)
+    expect ann.get(transfer).text_at("status") == "pending"
+    expect ann.post("{transfer}/reject", "").status() == status and holder() == afterward
+  })
+}
+
 test "a domain is its new registrar's from the deadline on, though the request isn't saved yet" {
   with_desk((_, bo, _) => {
     set_period(1s)
