@@ -1,8 +1,7 @@
 # Notes
 
 ## Open questions
-- **Should a domain's registrar see its earlier transfers between other registrars?** The history ticket gives it the operator's events, and doesn't mention rule 9, which forbids that. So rule 9 stands: those events are left out, and the rest are numbered without gaps. Such a registrar's numbers then differ from the operator's. Showing them would take an exception to rule 9.
-- **May it see who held the domain before?** The ticket's case 4 shows it an earlier holder's events, so it gets every earlier holder's registration, locks and codes. From their `registrar` it can tell that the domain moved, and between which two events. That's taken to be within rule 9, since anyone could look up the holder at the time.
+None.
 
 ## Rules that must always hold
 1. If I reject a transfer in time, I keep the domain, whatever I've spent of my quota or my idempotency keys. Nothing approves that transfer later, even after a restart.
@@ -13,7 +12,7 @@
 6. Nobody acts in my name, or outside their role.
 7. Every change to a domain is in its history, once, with what was done and in which transfer. Nothing else is, and history is never rewritten. A code has an event when it's issued, and when it's revoked while live, but none of its own for any other ending.
 8. I can lift the lock on my domain, within my quota and while the disk has room, and nobody else can.
-9. I learn nothing of a transfer in which I have no part, beyond the domain's public status and the hint in an id (below).
+9. I learn nothing of a transfer in which I have no part, beyond the domain's public status, who held my own domain before, and the hint in an id (below).
 10. Before the deadline, one reject-and-lock always leaves my domain mine and locked, whatever a rival sends, and no later request opens until I unlock it.
 11. That call never undoes an approval that was due.
 12. With the default `KEEP_FREE_MB`, adding names or registrars, or the operator's issuing of codes, never uses the disk space kept for my rejection. Checking the free space just before each write is enough, though a write that has passed the check goes on if another program then fills the disk.
@@ -31,6 +30,7 @@
 - An outage doesn't extend a deadline. One that passes while the service is down, or can't save, is an approval.
 - Deadlines follow the machine's clock. Setting it back by over a minute extends one whose approval hasn't been recorded. A smaller step may not: until a restart, the desk's time stands still at the latest that a write has seen, and if that's past the deadline, an answer gets 409 `too_late`. A recorded approval never reopens.
 - A code's expiry follows that clock too, so setting it back can revive a code that has only expired. One that was used, replaced, locked out or ended by a new token never comes back, and nor does one that was revoked, even after it had expired.
+- Only the token of a domain's registrar ends its code. Replacing the gaining registrar's, or changing `OPERATOR_TOKEN`, ends none.
 - A code isn't tied to a gaining registrar, so any other registrar that has it may use it.
 - A request's `code` is compared exactly, capitals and spaces included. One that's null, or isn't a string, is a `bad_code` like any other, so long as the body can be read.
 - A transfer's id may hint at other requests. Ids sort in the order that they were made, so an id counts the requests just before it in the same millisecond. After the clock is set back, it counts those since, and shows when the last one before that was. It never shows their domains or registrars.
@@ -44,7 +44,8 @@
 - A domain arrives unlocked, with no code, and can be requested again as soon as it has a new one, as it can after a rejection or a cancellation.
 - Locking a locked domain, or unlocking one that isn't locked, succeeds and adds nothing to its history. That unlock leaves a code live. Refused attempts aren't in the history either.
 - In history, `by` is "registry:operator" for the operator, and null for an automatic approval. That approval's `at` and `closed_at` are when it was recorded, which may be after the deadline.
-- A registrar's history leaves out each transfer in which it was neither side, however that ended. Its `number` and `next` count only the events that it's shown, so a cursor is only good for the caller that got it.
+- A registrar's history leaves out each transfer in which it was neither side, however that ended. Its `number` and `next` count only the events that it's shown, so they may differ from the operator's, and a cursor is only good for the caller that got it.
+- A registrar's history has every earlier holder's registration, locks and codes. From their `registrar` it can tell who held the domain, and between which two events it moved. Anyone could have looked up the holder at the time.
 - While an approval is due but not yet recorded, the history is still the old registrar's to read.
 - Transfers are listed oldest first, except that the operator's pending ones go by deadline.
 - Nobody is notified of a request, so a registrar has to poll `GET /transfers?pending=true`.
