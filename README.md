@@ -164,12 +164,12 @@ These hold for every change that any route or job can save, starting from an emp
 - Only the losing registrar approves or rejects, and only the gaining one cancels, each before the deadline. Automatic approval never comes before the deadline, and a deadline never moves.
 - A domain always has one registrar, which exists. That changes when a transfer to the new one is approved, and at no other time.
 - A transfer only opens on an unlocked domain, and only a domain's registrar locks or unlocks it.
-- A transfer only opens while its domain has a code that hasn't expired, and that ends the code. So does a lock.
+- A transfer only opens while its domain has a code that hasn't expired or been ended by a new token, and that ends the code. So does a lock.
 - Only a domain's registrar or the operator gives it a code, for at most 30 days and only while it's unlocked. Nobody else removes one, except by opening a transfer.
 - Only the operator adds registrars and names, replaces tokens or sets the period.
-- Each change to a domain adds exactly one event to its history, with the right time, caller, registrar, action and transfer. The exceptions are a rejection with a lock, which adds exactly those two, and the removal of an expired code, which adds none. An automatic approval is in nobody's name. No other event is added, and none is edited or removed.
+- Each change to a domain adds exactly one event to its history, with the right time, caller, registrar, action and transfer. The exceptions are a rejection with a lock, which adds exactly those two, and the removal of a code that had already ended, which adds none. An automatic approval is in nobody's name. No other event is added, and none is edited or removed.
 
-It's also proved, with no check at run time, that a domain has at most one pending transfer, is never both locked and pending, and has an event for each time that a transfer of it opens or closes.
+It's also proved, with no check at run time, that a domain has at most one pending transfer, is never both locked and pending, and has an event for each time that a transfer of it opens or closes. So is this: replacing a registrar's token ends every code on its domains, and no later change or time makes one live again.
 
 ### That a fair call is taken
 
@@ -178,7 +178,7 @@ The functions behind the routes never refuse these, and change no other domain:
 - an answer from the right side, before the deadline. That answer is the one that's saved, and it leaves the domain unlocked, even if it's a rejection
 - a request for another registrar's unlocked domain, with its live code. No other request opens, and one that's refused changes nothing
 - an issuing by the domain's registrar or the operator, if it's unlocked. The new code replaces any other, and expires when the reply says
-- a revocation by the domain's registrar or the operator. It leaves no code, live or expired, says whether there was a live one, and touches no transfer
+- a revocation by the domain's registrar or the operator. It leaves no code, live or not, says whether there was a live one, and touches no transfer
 - a lock by the domain's registrar, unless a transfer is pending
 - reject-and-lock by the domain's registrar, unless a pending transfer is due. It leaves the domain theirs and locked, with no transfer of it pending, and says which one it rejected. It never touches a transfer that's closed or due
 - an unlock by the domain's registrar, which lifts a lock and does nothing else
@@ -207,10 +207,12 @@ Apart from the first, these are proved of the functions behind the routes. The h
 
 - That a write records an overdue approval first, and then goes ahead. So it's only tested that `too_late` means the approval has been saved, and that a late reject-and-lock gets 403.
 - That each code is new and random, that the one in a request is hashed as it was when issued, and that its text is never saved or logged. So the proofs that an ended code opens nothing take it that the same one isn't drawn again.
+- That a call which began with a token that has since been replaced saves nothing, and so issues no code. And that a new token leaves locks, pending transfers and other registrars' codes alone.
+- What `/healthz` says, what's logged, and how fast the log can grow.
 - That the job finds every due transfer, and that each route calls the right function for the real caller.
 - That acknowledged changes survive crashes, power losses and disk faults, and that racing callers get the right replies.
 - That lists, history among them, are complete, in order and up to date, and that a reply shows what was saved.
 - That `KEEP_FREE_MB` refuses just when it should, and that this leaves room for a rejection.
 - Sign-in, that only the operator is staff, idempotency keys, the spelling of names and the quota.
 
-The tests compare every list with a plain model of three domains, simulate faults, races, a full disk and a clock that jumps, and compare what an outsider is sent with and without a hidden transfer or code. They also open a data folder from before there were codes. Scripts run the built program with 30,000 pending transfers in 64 MB of memory, with more names than would fit in its memory, with `KEEP_FREE_MB` above the real disk's size, with a history of 23,000 events, and with a registrar that has used all 100,000 of its keys.
+The tests compare every list with a plain model of three domains, simulate faults, races, a full disk and a clock that jumps, and compare what an outsider is sent with and without a hidden transfer or code. They also open data folders that two earlier programs wrote. Scripts run the built program with 30,000 pending transfers in 64 MB of memory, with more names than would fit in its memory, with `KEEP_FREE_MB` above the real disk's size, with a history of 23,000 events, with a registrar that floods it, and with a registrar that has used all 100,000 of its keys.

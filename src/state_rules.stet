@@ -175,6 +175,8 @@ pub State is saved_state.Stored {
       proved require if before.is_consistent() { nobody_is_robbed }
       proved require if before.is_consistent() { events_are_true }
       proved require no_transfer_goes_untold(before, after)
+      proved require if before.has_no_future_codes() { after.has_no_future_codes() }
+      proved require if before.has_no_future_codes() { no_code_outlives_a_token(before, after) }
     }
   }
 }
@@ -307,6 +309,29 @@ pub spec fn State.is_live(self, domain: Domain, now: Moment) -> Bool {
     and @registrars.row(domain.registrar)?.generation == code.generation
 }
 
+// The harm from a leak. If a code is live after a change, by any clock, then that change didn't
+// replace its registrar's token, and didn't bring it back from an earlier replacement either.
+spec fn no_code_outlives_a_token(before: State, after: State) -> Bool {
+  every name: DomainName, now: Moment {
+    if after.domains.row(name) is some(domain) and after.is_live(domain, now) {
+      after.registrars.row(domain.registrar)?.token_hash
+          == before.registrars.row(domain.registrar)?.token_hash
+        and if before.domains.row(name) is some(was) and was.code == domain.code {
+          before.is_live(was, now)
+        }
+    }
+  }
+}
+
+// Such a code would come to life when its registrar's token was replaced.
+spec fn State.has_no_future_codes(self) -> Bool {
+  every name: DomainName {
+    if @domains.row(name) is some(domain) and domain.code is some(code) {
+      @registrars.row(domain.registrar) is some(holder) and code.generation <= holder.generation
+    }
+  }
+}
+
 // Pending transfers and pending domains name each other, and each such transfer would go to a
 // registrar that exists.
 pub spec fn State.is_consistent(self) -> Bool {
@@ -328,7 +353,9 @@ pub spec fn State.is_consistent(self) -> Bool {
   transfers_have_domains and domains_have_transfers
 }
 
-pub proof fn new_state_is_consistent() { claim State {}.is_consistent() }
+pub proof fn new_state_is_consistent() {
+  claim State {}.is_consistent() and State {}.has_no_future_codes()
+}
 
 pub proof fn one_pending_transfer_for_a_domain(state: State, id: Text, other_id: Text) {
   require state.is_consistent()
