@@ -1,6 +1,7 @@
 import tasks
+import time
 import server/scenarios {
-  Reply, TestClient, day, kill, move_clock, power_loss, set_disk_fault, start, wait,
+  Reply, TestClient, checkpoint, day, kill, move_clock, power_loss, set_disk_fault, start, wait,
 }
 import ./desk {
   actions, ask, ask_with_new_code, code_path, history_path, holder, issue_code, lock_path,
@@ -35,6 +36,26 @@ test "a deadline that passes while the service is down is processed when it star
     start([])
     wait(2s)
     expect holder() == "bo unlocked"
+  })
+}
+
+test "that approval keeps its deadline, and has the time when it was recorded" {
+  with_desk((ann, bo, _) => {
+    set_period(1s)
+    opened = ask(bo, issue_code(ann))
+    kill()
+    wait(3s)
+    restarted_at = Moment.from_ms(checkpoint().at)
+    start([])
+    wait(2s)
+
+    closed = bo.get("/transfers/{opened.text_at("id")}")
+    expect closed.text_at("status") == "auto_approved"
+    expect closed.text_at("deadline") == opened.text_at("deadline")
+    expect time.parse(closed.text_at("closed_at")) is some(closed_at) and closed_at >= restarted_at
+    history = bo.get(history_path)
+    expect history.int_at("items.size") == 4 and history.json_at("items.3.by") == "null"
+    expect history.text_at("items.3.at") == closed.text_at("closed_at")
   })
 }
 

@@ -28,6 +28,16 @@ test "a setting above the disk's size refuses names and registrars, but lets tra
   })
 }
 
+test "a registration is checked for its form, then for room, and only then against the registry"
+    with scenarios {
+  with_desk((_, _, _) => {
+    start(["KEEP_FREE_MB=1000000"])
+    expect register("not a name", "ann").status() == 400
+    expect refusal(register("a.example", "ann")) == "507 full"
+    expect refusal(register("b.example", "nobody")) == "507 full"
+  })
+}
+
 test "a registration that was refused for room can be retried under its key" with scenarios {
   with_desk((_, _, _) => {
     for (free, status) in [

@@ -3,7 +3,7 @@ import tasks
 import server/scenarios { day, kill, move_clock, power_loss, set_disk_fault, start, wait }
 import ./desk {
   actions, add_domain, ask, code_path, holder, issue_code, open_transfer, operator, refusal,
-  with_desk, with_new_token, with_key, fill_disk, set_free_bytes, ample_bytes,
+  with_desk, with_new_token, with_key, fill_disk, set_free_bytes, ample_bytes, with_token,
 }
 
 with scenarios
@@ -127,5 +127,16 @@ test "whatever fails, a token and its codes end together" {
     } else {
       expect ann.get("/policy").status() == 200
     }
+  })
+}
+
+test "a new OPERATOR_TOKEN stops the old one working, and ends no code" {
+  with_desk((_, bo, _) => {
+    code = issue_code(operator())
+    token = "another-token-for-the-operator"
+    start(["OPERATOR_TOKEN={token}"])
+    expect operator().get("/registrars").status() == 401
+    expect with_token("renewed", token).get("/registrars").status() == 200
+    expect ask(bo, code).status() == 201
   })
 }

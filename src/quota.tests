@@ -1,5 +1,5 @@
 import server/scenarios { day, kill, start, wait }
-import ./desk { ask, lock_path, open_transfer, with_desk }
+import ./desk { ask, issue_code, lock_path, open_transfer, with_desk, with_key }
 
 with scenarios
 
@@ -14,5 +14,20 @@ test "a registrar that has spent its quota can still reject and lock" {
     expect ann.put(lock_path, "").status() == 200
     wait(day)
     expect ann.delete(lock_path).status() == 200
+  })
+}
+
+test "a retry spends the quota too, and gets its first reply once a restart has refilled that" {
+  with_desk((ann, bo, _) => {
+    start(["DAILY_QUOTA=1"])
+    code = issue_code(ann)
+    first = ask(with_key(bo, "k"), code)
+    expect first.status() == 201
+    expect ask(with_key(bo, "k"), code).status() == 429
+
+    start(["DAILY_QUOTA=1"])
+    again = ask(with_key(bo, "k"), code)
+    expect again.status() == 201 and again.body == first.body
+    expect ann.get("/transfers").int_at("items.size") == 1
   })
 }

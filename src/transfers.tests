@@ -75,6 +75,14 @@ test "every wrong code gets the same refusal, and leaves the right one to be use
   })
 }
 
+test "a request's body may have 65,536 bytes, and a longer one leaves its code live" {
+  with_desk((ann, bo, _) => {
+    body = json.object().put("domain", "a.example").put("code", issue_code(ann)).finish()
+    expect bo.post("/transfers", body.pad_end(65_537)).status() == 413
+    expect bo.post("/transfers", body.pad_end(65_536)).status() == 201
+  })
+}
+
 test "a lock blocks requests until it's lifted" {
   with_desk((ann, bo, _) => {
     _ = ann.put(lock_path, "")
