@@ -7,7 +7,7 @@ import time
 from concurrent.futures import ThreadPoolExecutor
 from urllib.request import urlopen
 
-from support.desk import OPERATOR, add_registrar, expect, start
+from support.desk import OPERATOR, add_registrar, expect, running
 
 
 def flood(seconds, status, *request):
@@ -42,9 +42,7 @@ def replace_journal_with_copy():
         os.rename(shutil.copy(path, "copy"), path)
 
 
-os.environ["DAILY_QUOTA"] = "1"
-server = start()
-try:
+with running(DAILY_QUOTA="1"):
     ann, bo = add_registrar("ann"), add_registrar("bo")
     expect(201, OPERATOR, "POST", "/domains", {"name": "b.example", "registrar": "ann"})
     grown = flood(5, 404, bo, "POST", "/transfers/1/reject") + flood(5, 200, ann, "PUT", "/domains/b.example/lock")
@@ -67,5 +65,3 @@ try:
         list(callers.map(lambda route: pipeline(end, *route), routes))
     grown = os.path.getsize("server.log") - size_before
     assert grown < 500_000, grown
-finally:
-    server.kill()

@@ -6,7 +6,7 @@ Set ROUNDS to try a longer one.
 import os
 from concurrent.futures import ThreadPoolExecutor
 
-from support.desk import OPERATOR, add_registrar, expect, list_all, longest_name, new_request, start
+from support.desk import OPERATOR, add_registrar, expect, list_all, longest_name, new_request, running
 
 ROUNDS = int(os.environ.get("ROUNDS", "1000"))
 NAME = longest_name(0)
@@ -19,8 +19,7 @@ def transfer(gaining, answer):
     return id
 
 
-server = start()
-try:
+with running():
     ann, bo, cy = map(add_registrar, ["ann", "bo", "cy"])
     expect(201, OPERATOR, "POST", "/domains", {"name": NAME, "registrar": "ann"})
     for _ in range(ROUNDS):
@@ -34,5 +33,3 @@ try:
     own = transfer(bo, "approve")
     shown = [event for event in list_all(HISTORY) if event["transfer"] in (None, own)]
     assert list_all(HISTORY, bo) == [{**event, "number": at + 1} for at, event in enumerate(shown)]
-finally:
-    server.kill()

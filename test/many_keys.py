@@ -2,7 +2,7 @@
 """A registrar that has used all of a day's idempotency keys can still reject under a new one."""
 from concurrent.futures import ThreadPoolExecutor
 
-from support.desk import OPERATOR, add_registrar, call, expect, new_request, start
+from support.desk import OPERATOR, add_registrar, call, expect, new_request, running
 
 KEYS_PER_DAY = 100_000
 
@@ -11,8 +11,7 @@ def lock(key):
     return call(ann, "PUT", "/domains/b.example/lock", None, f"key-{key}")[0]
 
 
-server = start()
-try:
+with running():
     ann, bo = add_registrar("ann"), add_registrar("bo")
     for name in ["a.example", "b.example"]:
         expect(201, OPERATOR, "POST", "/domains", {"name": name, "registrar": "ann"})
@@ -25,5 +24,3 @@ try:
     rejected = expect(200, *rejection)
     assert rejected["status"] == "rejected" and expect(200, *rejection) == rejected
     expect(200, ann, "PUT", "/domains/a.example/lock")
-finally:
-    server.kill()

@@ -1,10 +1,9 @@
 #!/usr/bin/env python3
 """A registry with more names than fit in memory still takes every rejection."""
-import os
 from collections import Counter
 from concurrent.futures import ThreadPoolExecutor
 
-from support.desk import OPERATOR, add_registrar, call, expect, longest_name, new_request, start
+from support.desk import OPERATOR, add_registrar, call, expect, longest_name, new_request, running
 
 NAMES, REQUESTED = 56_000, 3_000
 LOSING = "l" * 63
@@ -23,9 +22,7 @@ def reject(id):
     return call(losing, "POST", f"/transfers/{id}/reject")[0]
 
 
-os.environ["STET_MEMORY"] = "48M"
-server = start()
-try:
+with running(STET_MEMORY="48M"):
     losing, gaining = add_registrar(LOSING), add_registrar("bo")
     with ThreadPoolExecutor(16) as callers:
         ids = list(callers.map(request, range(REQUESTED)))
@@ -33,5 +30,3 @@ try:
         rejected = Counter(callers.map(reject, ids))
     assert set(rejected) == {200}, rejected
     assert set(registered) == {201}, registered
-finally:
-    server.kill()

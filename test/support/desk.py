@@ -4,6 +4,7 @@ import json
 import os
 import subprocess
 import threading
+from contextlib import contextmanager
 
 OPERATOR = "the-operator-token-for-this-script"
 connections = threading.local()
@@ -24,19 +25,24 @@ def new_request(token, name):
     return {"domain": name, "code": expect(201, token, "POST", f"/domains/{name}/code", {})["code"]}
 
 
-def environment(token):
+def environment(settings):
     """The disk is still asked for its space, but the machine needn't have the default 1,000 MB."""
-    return {"KEEP_FREE_MB": "1", **os.environ, "OPERATOR_TOKEN": token}
+    return {"KEEP_FREE_MB": "1", **os.environ, "OPERATOR_TOKEN": OPERATOR, **settings}
 
 
-def start():
+@contextmanager
+def running(**settings):
+    """Runs the server with these settings for the length of a block, and then kills it."""
     global current
     with open("server.log", "a") as log:
-        current = subprocess.Popen(
-            [os.environ["PROGRAM"]], env=environment(OPERATOR), stdout=subprocess.PIPE, stderr=log
-        )
-    assert current.stdout.readline().startswith(b"ready"), "the server didn't start"
-    return current
+        server = subprocess.Popen([os.environ["PROGRAM"]], env=environment(settings), stdout=subprocess.PIPE, stderr=log)
+    try:
+        assert server.stdout.readline().startswith(b"ready"), "the server didn't start"
+        current = server
+        yield server
+    finally:
+        server.kill()
+        server.wait()
 
 
 def call(token, method, path, body=None, key=None):

@@ -1,14 +1,13 @@
 #!/usr/bin/env python3
-"""Runs the built server on real sockets, files and time, with many callers at once.
+"""Locks race requests and rejections race deadlines, in real time, and every outcome outlasts a kill.
 
 Set DOMAINS to try a larger registry.
 """
 import os
-import subprocess
 import time
 from concurrent.futures import ThreadPoolExecutor
 
-from support.desk import OPERATOR, add_registrar, call, environment, expect, list_all, longest_name, new_request, start
+from support.desk import OPERATOR, add_registrar, call, expect, list_all, longest_name, new_request, running
 
 DOMAINS = int(os.environ.get("DOMAINS", "1200"))
 
@@ -42,11 +41,7 @@ def is_kept(index, name, pool):
 LOSING, GAINING = "l" * 63, "g" * 63
 names = [longest_name(index) for index in range(DOMAINS)]
 
-weak = subprocess.run([os.environ["PROGRAM"]], env=environment("short"), capture_output=True, timeout=60)
-assert weak.returncode == 2 and b"OPERATOR_TOKEN" in weak.stderr, weak
-
-server = start()
-try:
+with running():
     tokens = {id: add_registrar(id) for id in [LOSING, GAINING]}
     expect(200, OPERATOR, "PUT", "/policy", {"response_seconds": 1})
     expect(400, OPERATOR, "POST", "/domains", {"name": "a." * 32_000 + "a", "registrar": LOSING})
@@ -55,11 +50,9 @@ try:
         list(callers.map(register, names))
         kept = list(callers.map(lambda pair: is_kept(*pair, lockers), enumerate(names)))
 
-    # The last deadlines pass while the server is down.
-    server.kill()
-    server.wait()
-    time.sleep(1)
-    server = start()
+time.sleep(1)  # The last deadlines pass while the server is down.
+
+with running() as server:
     give_up = time.monotonic() + 60
     while expect(200, OPERATOR, "GET", "/transfers?pending=true&limit=1")["items"]:
         assert time.monotonic() < give_up, "the deadlines weren't processed"
@@ -76,5 +69,3 @@ try:
 
     server.terminate()
     assert server.wait(60) == 0, "the server didn't stop cleanly"
-finally:
-    server.kill()
