@@ -3,12 +3,12 @@
 import error
 import server/http { Request, Response, SignedIn }
 import server/rate
-import server/rules
 import server/saved_state { Tx }
 import server/verbs { Verbs }
 import ./deadlines
 import ./state { State, Transfer, TransferStatus }
 import ./transfers
+import ./unsilenced
 
 pub table Answer | status: TransferStatus {
   approve        | :approved
@@ -34,13 +34,10 @@ fn cancel(caller: SignedIn<Text>, request: Request, id: Str) -> Response {
   respond(caller, request, id, :cancel)
 }
 
-// The store would refuse an idempotency key that's been used or is over the caller's limit, and
-// that would turn a rejection into silence. So it isn't given the key. A closed transfer never
-// changes, so a retry can be answered from the transfer itself.
+// No reply is stored under the idempotency key. A closed transfer never changes, so a retry can be
+// answered from the transfer itself.
 fn respond(caller: SignedIn<Text>, request: Request, id: Str, answer: Answer) -> Response {
   claim deadlines.write called  // Nothing here refuses an answer before it gets to the store.
-
-  // A rejection mustn't be silenced by a quota or a full store either.
   claim never uses rate.Rates
   claim before give(_, _, _, _, _) { Tx.allow_when_full called }
 
@@ -49,9 +46,7 @@ fn respond(caller: SignedIn<Text>, request: Request, id: Str, answer: Answer) ->
 
   // A key that can't be read, as when it's sent twice, is still a key.
   may_be_retry = (request.header("idempotency-key") is not none) catch _ { true }
-  by = rules.caller(caller).ignore_idempotency_key()
-  deadlines.write(request, by, :transfer(id), (state, tx) => {
-    tx.allow_when_full()
+  unsilenced.write(request, caller, :transfer(id), (state, tx) => {
     http.json_of(200, transfers.view(id, give(edit state, tx, id, answer, may_be_retry)))
   })
 }

@@ -15,6 +15,7 @@ import ./names { DomainName }
 import ./quota
 import ./state { operator_role, Code, Domain, State }
 import ./transfers
+import ./unsilenced
 
 pub fn add_routes(edit router: http.Router<Text>) {
   router.write("POST /domains/:name/code", post_code)
@@ -80,15 +81,12 @@ pub fn issue(
 // `revoked` is whether this call ended a live code.
 pub data RevokedView is Json { name: DomainName, revoked: Bool }
 
-// Like reject-and-lock, this mustn't be silenced by a quota, a full store or an idempotency key.
 fn delete_code(caller: SignedIn<Text>, request: Request, name: DomainName) -> Response {
   claim deadlines.write called
   claim never uses rate.Rates
   claim before revoke(_, _, _) { Tx.allow_when_full called }
 
-  by = rules.caller(caller).ignore_idempotency_key()
-  deadlines.write(request, by, :domain(name), (state, tx) => {
-    tx.allow_when_full()
+  unsilenced.write(request, caller, :domain(name), (state, tx) => {
     http.json_of(200, revoke(edit state, tx, name))
   })
 }

@@ -13,6 +13,7 @@ import ./names { DomainName }
 import ./quota
 import ./state { Domain, State, Transfer }
 import ./transfers
+import ./unsilenced
 
 pub fn add_routes(edit router: http.Router<Text>) {
   router.write("PUT /domains/:name/lock", put_lock)
@@ -48,16 +49,12 @@ pub data LockedView {
 
 pub LockedView is Json { writes_null = true }
 
-// Like a rejection, this mustn't be silenced by a quota, a full store or an idempotency key. With
-// no key to save, a repeat takes nothing from the store's reserve.
 fn post_reject_and_lock(caller: SignedIn<Text>, request: Request, name: DomainName) -> Response {
   claim deadlines.write called
   claim never uses rate.Rates
   claim before reject_and_lock(_, _, _) { Tx.allow_when_full called }
 
-  by = rules.caller(caller).ignore_idempotency_key()
-  deadlines.write(request, by, :domain(name), (state, tx) => {
-    tx.allow_when_full()
+  unsilenced.write(request, caller, :domain(name), (state, tx) => {
     http.json_of(200, reject_and_lock(edit state, tx, name))
   })
 }
