@@ -1,4 +1,5 @@
-// Who is calling. The operator's token is a setting, and registrars' tokens are in the store.
+// Who is calling, and what they may see and do. The operator's token is a setting, and registrars'
+// tokens are in the store.
 import codec
 import error
 import keys
@@ -39,19 +40,33 @@ pub fn sign_in(request: http.SignInRequest, operator_key: keys.Key) -> auth.Sign
   })
 }
 
-pub fn is_operator(caller: http.SignedIn<Text>) -> Bool { caller.role == operator_role }
+// The server gives a handler a `SignedIn`, and the store gives a change a `Tx`. Both turn into this
+// before anything is decided about who is calling.
+pub data Caller { id: Str, role: Int }
 
-pub fn may_see(user_id: Str, role: Int, transfer: Transfer) -> Bool {
-  role == operator_role or user_id == transfer.losing or user_id == transfer.gaining
+pub fn Caller.of_request(signed_in: http.SignedIn<Text>) -> Caller {
+  Caller { id: signed_in.id, role: signed_in.role }
 }
 
-// The operator does, for a customer whose registrar doesn't answer.
-pub fn manages_code(user_id: Str, role: Int, domain: Domain) -> Bool {
-  role == operator_role or user_id == domain.registrar
+// Use this one inside a change, since the rules' proofs don't know that the two are the same.
+pub fn Caller.of_change(tx: Tx) -> Caller { Caller { id: tx.user_id, role: tx.role } }
+
+pub fn Caller.is_operator(self) -> Bool { @role == operator_role }
+
+pub fn Caller.holds(self, domain: Domain) -> Bool { @id == domain.registrar }
+
+pub fn Caller.has_part_in(self, transfer: Transfer) -> Bool {
+  @id == transfer.losing or @id == transfer.gaining
 }
+
+pub fn Caller.may_see(self, transfer: Transfer) -> Bool { @is_operator() or @has_part_in(transfer) }
+
+// Whether the caller may issue and revoke the domain's code, and see when it expires. The operator
+// may do that for any domain, so that it can help a customer whose registrar doesn't answer.
+pub fn Caller.manages_code(self, domain: Domain) -> Bool { @is_operator() or @holds(domain) }
 
 // A route that takes an `Operator` has already tested this, but the rules' proofs only see what's
 // tested inside the change.
 pub fn require_operator(tx: Tx) {
-  if tx.role != operator_role { fail error.forbidden() }
+  if not Caller.of_change(tx).is_operator() { fail error.forbidden() }
 }

@@ -5,6 +5,7 @@ import server/http { Request, Response, SignedIn }
 import server/rate
 import server/saved_state { Tx }
 import server/verbs { Verbs }
+import ./access { Caller }
 import ./deadlines
 import ./state { State, Transfer, TransferStatus }
 import ./transfers
@@ -22,21 +23,21 @@ pub fn add_routes(edit router: http.Router<Text>) {
   router.write("POST /transfers/:id/cancel", cancel)
 }
 
-fn approve(caller: SignedIn<Text>, request: Request, id: Str) -> Response {
-  respond(caller, request, id, :approve)
+fn approve(signed_in: SignedIn<Text>, request: Request, id: Str) -> Response {
+  respond(signed_in, request, id, :approve)
 }
 
-fn reject(caller: SignedIn<Text>, request: Request, id: Str) -> Response {
-  respond(caller, request, id, :reject)
+fn reject(signed_in: SignedIn<Text>, request: Request, id: Str) -> Response {
+  respond(signed_in, request, id, :reject)
 }
 
-fn cancel(caller: SignedIn<Text>, request: Request, id: Str) -> Response {
-  respond(caller, request, id, :cancel)
+fn cancel(signed_in: SignedIn<Text>, request: Request, id: Str) -> Response {
+  respond(signed_in, request, id, :cancel)
 }
 
 // No reply is stored under the idempotency key. A closed transfer never changes, so a retry can be
 // answered from the transfer itself.
-fn respond(caller: SignedIn<Text>, request: Request, id: Str, answer: Answer) -> Response {
+fn respond(signed_in: SignedIn<Text>, request: Request, id: Str, answer: Answer) -> Response {
   claim deadlines.write called  // Nothing here refuses an answer before it gets to the store.
   claim never uses rate.Rates
   claim before give(_, _, _, _, _) { Tx.allow_when_full called }
@@ -46,7 +47,7 @@ fn respond(caller: SignedIn<Text>, request: Request, id: Str, answer: Answer) ->
 
   // A key that can't be read, as when it's sent twice, is still a key.
   may_be_retry = (request.header("idempotency-key") is not none) catch _ { true }
-  unsilenced.write(request, caller, :transfer(id), (state, tx) => {
+  unsilenced.write(request, signed_in, :transfer(id), (state, tx) => {
     http.json_of(200, transfers.view(id, give(edit state, tx, id, answer, may_be_retry)))
   })
 }
@@ -89,13 +90,14 @@ pub fn give(edit state: State, tx: Tx, id: Str, answer: Answer, may_be_retry: Bo
 
   claim state.transfers.differs_only_at((old state).transfers, id)
 
-  transfer = transfers.find(state, tx.user_id, tx.role, id)
+  caller = Caller.of_change(tx)
+  transfer = transfers.find(state, caller, id)
   entitled = match answer {
     :approve | :reject => transfer.losing
     :cancel => transfer.gaining
   }
 
-  if tx.user_id != entitled {
+  if caller.id != entitled {
     fail error.forbidden("That answer isn't yours to give.", code: "not_allowed")
   }
 

@@ -8,7 +8,7 @@ import server/rate
 import server/rules
 import server/saved_state { Tx }
 import server/verbs { Verbs }
-import ./access
+import ./access { Caller }
 import ./deadlines
 import ./free_space
 import ./names { DomainName }
@@ -29,18 +29,28 @@ data NewCode is Json { valid_seconds: ValidSeconds = 14 * 86_400 }
 // The reply also has the `code`, which `with_token` keeps out of the store and the log.
 pub data IssuedView is Json { name: DomainName, expires_at: Moment }
 
-fn post_code(caller: SignedIn<Text>, request: Request, name: DomainName, new: NewCode) -> Response {
+fn post_code(
+  signed_in: SignedIn<Text>,
+  request: Request,
+  name: DomainName,
+  new: NewCode,
+) -> Response {
   claim before deadlines.write(_, _, _, _) {
-    if caller.role == operator_role {
+    if signed_in.role == operator_role {
       free_space.require_room returned _
     } else {
       quota.spend returned _
     }
   }
 
-  if access.is_operator(caller) { free_space.require_room() } else { quota.spend(caller) }
+  if Caller.of_request(signed_in).is_operator() {
+    free_space.require_room()
+  } else {
+    quota.spend(signed_in)
+  }
+
   code = auth.new_token()
-  deadlines.write(request, rules.caller(caller), :domain(name), (state, tx) => {
+  deadlines.write(request, rules.caller(signed_in), :domain(name), (state, tx) => {
     issued = issue(edit state, tx, name, codec.hex(code.hash), new.valid_seconds)
     http.json_of(201, issued).with_token("code", code)
   })
@@ -67,7 +77,7 @@ pub fn issue(
 
   claim state.domains.differs_only_at((old state).domains, name)
 
-  domain = managed_domain(state, tx, name)
+  domain = managed_domain(state, Caller.of_change(tx), name)
   transfers.require_unlocked(domain)
   if domain.code?.hash == hash { panic("a new code is drawn at random") }
 
@@ -81,12 +91,12 @@ pub fn issue(
 // `revoked` is whether this call ended a live code.
 pub data RevokedView is Json { name: DomainName, revoked: Bool }
 
-fn delete_code(caller: SignedIn<Text>, request: Request, name: DomainName) -> Response {
+fn delete_code(signed_in: SignedIn<Text>, request: Request, name: DomainName) -> Response {
   claim deadlines.write called
   claim never uses rate.Rates
   claim before revoke(_, _, _) { Tx.allow_when_full called }
 
-  unsilenced.write(request, caller, :domain(name), (state, tx) => {
+  unsilenced.write(request, signed_in, :domain(name), (state, tx) => {
     http.json_of(200, revoke(edit state, tx, name))
   })
 }
@@ -107,7 +117,7 @@ pub fn revoke(edit state: State, tx: Tx, name: DomainName) -> RevokedView {
   claim identical(state.transfers, (old state).transfers)
   claim state.domains.differs_only_at((old state).domains, name)
 
-  domain = managed_domain(state, tx, name)
+  domain = managed_domain(state, Caller.of_change(tx), name)
   is_live = state.live_code(domain, tx.now) is not none
   if is_live {
     state.record(tx, name, Domain { ..domain, code: none }, :code_revoked)
@@ -119,9 +129,9 @@ pub fn revoke(edit state: State, tx: Tx, name: DomainName) -> RevokedView {
   RevokedView { name, revoked: is_live }
 }
 
-fn managed_domain(state: State, tx: Tx, name: DomainName) -> Domain {
+fn managed_domain(state: State, caller: Caller, name: DomainName) -> Domain {
   domain = error.found(state.domains.get(name))
-  if not access.manages_code(tx.user_id, tx.role, domain) {
+  if not caller.manages_code(domain) {
     fail error.forbidden(
       "Only the domain's registrar or the operator may do that.",
       code: "not_allowed",

@@ -7,7 +7,7 @@ import server/http { Request, Response }
 import server/jobs
 import server/rules
 import server/saved_state { Tx }
-import ./access
+import ./access { Caller }
 import ./names { DomainName }
 import ./state { database, State }
 import ./transfers
@@ -33,7 +33,7 @@ fn Subject.is_overdue(self, state: State, tx: Tx) -> Bool {
   transfer = state.transfers.get(id) else return false
 
   // To an outsider who names it, a transfer doesn't exist.
-  transfer.is_due(tx.now) and (self is :domain(_) or access.may_see(tx.user_id, tx.role, transfer))
+  transfer.is_due(tx.now) and (self is :domain(_) or Caller.of_change(tx).may_see(transfer))
 }
 
 // Makes a route's write, and never while its subject has an approval that's due but not recorded.

@@ -3,10 +3,10 @@ import error
 import json { Json }
 import server/http { Request, SignedIn }
 import server/verbs { Verbs }
-import ./access
+import ./access { Caller }
 import ./names { DomainName }
 import ./paging { Page }
-import ./state { database, operator_role, registrar_role, Action, Event, State }
+import ./state { database, operator_role, Action, Event, State }
 
 pub fn add_routes(edit router: http.Router<Text>) {
   router.read("GET /domains/:name/history", list)
@@ -29,35 +29,34 @@ fn view(number: Int, event: Event) -> EventView {
 }
 
 fn list(
-  caller: SignedIn<Text>,
+  signed_in: SignedIn<Text>,
   request: Request,
   name: DomainName,
   wanted: paging.Wanted,
 ) -> Page<EventView> {
-  database.read(request, state => look_up(state, caller.id, caller.role, name, wanted))
+  database.read(request, state => look_up(state, Caller.of_request(signed_in), name, wanted))
 }
 
 pub fn look_up(
   state: State,
-  user_id: Str,
-  role: Int,
+  caller: Caller,
   name: DomainName,
   wanted: paging.Wanted,
 ) -> Page<EventView> {
   claim succeeds
     == (state.domains.row(name) is some(saved)
-      and (role == operator_role or user_id == saved.registrar))
-  claim if succeeds and role != operator_role {
-    every item in result.items { is_own_business(state, user_id, item) }
+      and (caller.role == operator_role or caller.id == saved.registrar))
+  claim if succeeds and caller.role != operator_role {
+    every item in result.items { is_own_business(state, caller.id, item) }
   }
 
   domain = error.found(state.domains.get(name))
-  if role == operator_role { return operators_page(state, name, wanted) }
-  if user_id != domain.registrar { fail error.forbidden() }
-  registrars_page(state, user_id, name, wanted)
+  if caller.is_operator() { return operators_page(state, name, wanted) }
+  if not caller.holds(domain) { fail error.forbidden() }
+  registrars_page(state, caller, name, wanted)
 }
 
-// This doesn't call `access.may_see`, so that a slip there isn't repeated here.
+// This doesn't call `Caller.has_part_in`, so that a slip there isn't repeated here.
 spec fn is_own_business(state: State, registrar: Str, item: EventView) -> Bool {
   if item.transfer is some(id) {
     state.transfers.row(id)?.losing == registrar or state.transfers.row(id)?.gaining == registrar
@@ -74,11 +73,11 @@ fn operators_page(state: State, name: DomainName, wanted: paging.Wanted) -> Page
 // from the first, and the cursor is that count.
 fn registrars_page(
   state: State,
-  registrar: Str,
+  registrar: Caller,
   name: DomainName,
   wanted: paging.Wanted,
 ) -> Page<EventView> {
-  claim every item in result.items { is_own_business(state, registrar, item) }
+  claim every item in result.items { is_own_business(state, registrar.id, item) }
 
   // The numbers and the cursor depend only on the request, and on how many events are shown.
   spec first = max(wanted.from.to_int() else 0, 0) + 1
@@ -102,8 +101,8 @@ fn registrars_page(
   Page { items, next: none }
 }
 
-fn is_shown_to(state: State, registrar: Str, event: Event) -> Bool {
+fn is_shown_to(state: State, registrar: Caller, event: Event) -> Bool {
   id = event.transfer else return true
   transfer = state.transfers.get(id) else panic("a transfer is never removed")
-  access.may_see(registrar, registrar_role, transfer)
+  registrar.has_part_in(transfer)
 }

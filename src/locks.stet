@@ -6,6 +6,7 @@ import server/rate
 import server/rules
 import server/saved_state { Tx }
 import server/verbs { Verbs }
+import ./access { Caller }
 import ./answers
 import ./deadlines
 import ./domains { DomainView }
@@ -21,20 +22,20 @@ pub fn add_routes(edit router: http.Router<Text>) {
   router.write("POST /domains/:name/reject-and-lock", post_reject_and_lock)
 }
 
-fn put_lock(caller: SignedIn<Text>, request: Request, name: DomainName) -> Response {
-  deadlines.write(request, rules.caller(caller), :domain(name), (state, tx) => {
+fn put_lock(signed_in: SignedIn<Text>, request: Request, name: DomainName) -> Response {
+  deadlines.write(request, rules.caller(signed_in), :domain(name), (state, tx) => {
     // A repeated lock would only save its idempotency key, in space that a rejection may need.
     if state.domains.get(name)?.status == :unlocked { tx.allow_when_full() }
     domain = lock(edit state, tx, name)
-    http.json_of(200, domains.view(state, name, domain, domains.writer(tx)))
+    http.json_of(200, domains.view(state, name, domain, Caller.of_change(tx), tx.now))
   })
 }
 
-fn delete_lock(caller: SignedIn<Text>, request: Request, name: DomainName) -> Response {
-  quota.spend(caller)
-  deadlines.write(request, rules.caller(caller), :domain(name), (state, tx) => {
+fn delete_lock(signed_in: SignedIn<Text>, request: Request, name: DomainName) -> Response {
+  quota.spend(signed_in)
+  deadlines.write(request, rules.caller(signed_in), :domain(name), (state, tx) => {
     domain = unlock(edit state, tx, name)
-    http.json_of(200, domains.view(state, name, domain, domains.writer(tx)))
+    http.json_of(200, domains.view(state, name, domain, Caller.of_change(tx), tx.now))
   })
 }
 
@@ -49,12 +50,12 @@ pub data LockedView {
 
 pub LockedView is Json { writes_null = true }
 
-fn post_reject_and_lock(caller: SignedIn<Text>, request: Request, name: DomainName) -> Response {
+fn post_reject_and_lock(signed_in: SignedIn<Text>, request: Request, name: DomainName) -> Response {
   claim deadlines.write called
   claim never uses rate.Rates
   claim before reject_and_lock(_, _, _) { Tx.allow_when_full called }
 
-  unsilenced.write(request, caller, :domain(name), (state, tx) => {
+  unsilenced.write(request, signed_in, :domain(name), (state, tx) => {
     http.json_of(200, reject_and_lock(edit state, tx, name))
   })
 }
@@ -112,14 +113,14 @@ pub fn reject_and_lock(edit state: State, tx: Tx, name: DomainName) -> LockedVie
   }
 
   var rejected: Text? = none
-  if own_domain(state, tx, name).status is :pending(id) {
+  if own_domain(state, Caller.of_change(tx), name).status is :pending(id) {
     _ = answers.give(edit state, tx, id, :reject, may_be_retry: false)
     rejected = id
   }
 
   locked = lock(edit state, tx, name)
   DomainView { registrar, status, code_expires_at, .. } =
-    domains.view(state, name, locked, domains.writer(tx))
+    domains.view(state, name, locked, Caller.of_change(tx), tx.now)
   LockedView { name, registrar, status, code_expires_at, rejected }
 }
 
@@ -135,7 +136,7 @@ pub fn lock(edit state: State, tx: Tx, name: DomainName) -> Domain {
 
   claim state.domains.differs_only_at((old state).domains, name)
 
-  var domain = own_domain(state, tx, name)
+  var domain = own_domain(state, Caller.of_change(tx), name)
   match domain.status {
     :locked => {}
     :pending(_) => fail transfers.already_pending()
@@ -161,7 +162,7 @@ pub fn unlock(edit state: State, tx: Tx, name: DomainName) -> Domain {
 
   claim state.domains.differs_only_at((old state).domains, name)
 
-  var domain = own_domain(state, tx, name)
+  var domain = own_domain(state, Caller.of_change(tx), name)
   if domain.status is :locked {
     domain.status = :unlocked
     state.record(tx, name, domain, :unlocked)
@@ -170,9 +171,9 @@ pub fn unlock(edit state: State, tx: Tx, name: DomainName) -> Domain {
   domain
 }
 
-fn own_domain(state: State, tx: Tx, name: DomainName) -> Domain {
+fn own_domain(state: State, caller: Caller, name: DomainName) -> Domain {
   domain = error.found(state.domains.get(name))
-  if domain.registrar != tx.user_id {
+  if not caller.holds(domain) {
     fail error.forbidden("Only the domain's registrar may do that.", code: "not_allowed")
   }
 

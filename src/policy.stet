@@ -16,8 +16,8 @@ fn show(_: SignedIn<Text>, request: Request) -> Policy {
   database.read(request, state => Policy { response_seconds: state.response_seconds })
 }
 
-fn set(caller: Operator, request: Request, policy: Policy) -> Response {
-  database.write(request, caller, (state, tx) => {
+fn set(operator: Operator, request: Request, policy: Policy) -> Response {
+  database.write(request, operator, (state, tx) => {
     access.require_operator(tx)
     state.response_seconds = policy.response_seconds
     tx.log_after_commit("the response period is now {policy.response_seconds} seconds")

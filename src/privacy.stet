@@ -2,6 +2,7 @@
 // public status, or of another's authorization code. Nothing calls this code.
 import error
 import server/saved_state { Tx }
+import ./access { Caller }
 import ./answers { Answer }
 import ./codes { IssuedView, RevokedView, ValidSeconds }
 import ./domains { DomainView }
@@ -35,26 +36,24 @@ type Outcome =
   | refused(error.Error)
 
 fn reply_to(edit state: State, tx: Tx, call: Call) -> Outcome {
-  viewer = domains.writer(tx)
+  caller = Caller.of_change(tx)
   match call {
-    :show_domain(name) => :domain(domains.look_up(state, name, viewer))
-    :show_history(name, wanted) =>
-      :history(history.look_up(state, tx.user_id, tx.role, name, wanted))
+    :show_domain(name) => :domain(domains.look_up(state, name, caller, tx.now))
+    :show_history(name, wanted) => :history(history.look_up(state, caller, name, wanted))
     :lock(name) => {
       domain = locks.lock(edit state, tx, name)
-      :domain(domains.view(state, name, domain, viewer))
+      :domain(domains.view(state, name, domain, caller, tx.now))
     }
     :unlock(name) => {
       domain = locks.unlock(edit state, tx, name)
-      :domain(domains.view(state, name, domain, viewer))
+      :domain(domains.view(state, name, domain, caller, tx.now))
     }
     :reject_and_lock(name) => :locked(locks.reject_and_lock(edit state, tx, name))
     :issue(name, hash, seconds) => :issued(codes.issue(edit state, tx, name, hash, seconds))
     :revoke(name) => :revoked(codes.revoke(edit state, tx, name))
     :request(name, id, code_hash) =>
       :transfer(transfers.view(id, transfers.open(edit state, tx, id, name, code_hash)))
-    :show_transfer(id) =>
-      :transfer(transfers.view(id, transfers.find(state, tx.user_id, tx.role, id)))
+    :show_transfer(id) => :transfer(transfers.view(id, transfers.find(state, caller, id)))
     :answer(id, answer, may_be_retry) =>
       :transfer(transfers.view(id, answers.give(edit state, tx, id, answer, may_be_retry)))
   }
@@ -68,7 +67,7 @@ fn outcome_of(edit state: State, tx: Tx, call: Call) -> Outcome {
 // histories, different transfers between other registrars, and different codes, or none, for other
 // registrars' domains.
 //
-// This doesn't call `access.may_see` or `domains.view`, so that a slip in one isn't repeated here.
+// This doesn't call `Caller.may_see` or `domains.view`, so that a slip in one isn't repeated here.
 spec fn look_alike(one: State, other: State, registrar: Str) -> Bool {
   domains_look_alike(one, other)
     and codes_look_alike(one, other, registrar)

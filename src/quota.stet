@@ -13,7 +13,7 @@ pub fn from_settings() -> Quota {
   Quota { per_day: settings.int("DAILY_QUOTA", 1, 1_000_000_000) else 100_000 }
 }
 
-pub fn spend(caller: SignedIn<Text>) {
+pub fn spend(signed_in: SignedIn<Text>) {
   n = settings.Given<Quota>.get().per_day
-  rate.enforce(rate.Rate { name: "daily quota", n, per: 24h, burst: n }, caller.id)
+  rate.enforce(rate.Rate { name: "daily quota", n, per: 24h, burst: n }, signed_in.id)
 }

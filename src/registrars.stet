@@ -21,12 +21,12 @@ pub fn add_routes(edit router: http.Router<Text>) {
 data NewRegistrar is Json { id: RegistrarId }
 data RegistrarView is Json { id: Text }
 
-fn add(caller: Operator, request: Request, new: NewRegistrar) -> Response {
+fn add(operator: Operator, request: Request, new: NewRegistrar) -> Response {
   claim before saved_state.Database.write(_, _, _, _) { free_space.require_room returned _ }
 
   free_space.require_room()
   token = auth.new_token()
-  database.write(request, caller, (state, tx) => {
+  database.write(request, operator, (state, tx) => {
     access.require_operator(tx)
     if state.registrars.has(new.id) {
       fail error.conflict("There is already a registrar with that id.", code: "already_exists")
@@ -40,9 +40,9 @@ fn add(caller: Operator, request: Request, new: NewRegistrar) -> Response {
 
 // The old token stops working at once, and so does every code on the registrar's domains. This is
 // how to recover from a token that's lost or leaked.
-fn replace_token(caller: Operator, request: Request, id: RegistrarId) -> Response {
+fn replace_token(operator: Operator, request: Request, id: RegistrarId) -> Response {
   token = auth.new_token()
-  database.write(request, caller, (state, tx) => {
+  database.write(request, operator, (state, tx) => {
     access.require_operator(tx)
     generation = error.found(state.registrars.get(id)).generation + 1
     tx.allow_when_full()

@@ -8,7 +8,7 @@ import server/rules
 import server/saved_state { Tx }
 import server/store
 import server/verbs { Verbs }
-import ./access
+import ./access { Caller }
 import ./deadlines
 import ./names { DomainName }
 import ./paging { Page }
@@ -44,10 +44,10 @@ data NewTransfer is Json { domain: DomainName, code: json.Tree? = none }
 
 fn NewTransfer.code_hash(self) -> Text? { codec.hex(sha256.sha256(try @code?.as_text())) }
 
-fn create(caller: SignedIn<Text>, request: Request, new: NewTransfer) -> Response {
-  quota.spend(caller)
+fn create(signed_in: SignedIn<Text>, request: Request, new: NewTransfer) -> Response {
+  quota.spend(signed_in)
   code_hash = new.code_hash()
-  deadlines.write(request, rules.caller(caller), :domain(new.domain), (state, tx) => {
+  deadlines.write(request, rules.caller(signed_in), :domain(new.domain), (state, tx) => {
     id = tx.new_id()
     http.json_of(201, view(id, open(edit state, tx, id, new.domain, code_hash)))
   })
@@ -69,12 +69,13 @@ pub fn open(edit state: State, tx: Tx, id: Str, name: DomainName, code_hash: Str
   // The harm to the customer: a guess can't spoil its code, and a used one isn't left to use again.
   claim if fails { identical(state, old state) } else { state.domains.row(name)?.code is none }
 
-  if not state.registrars.has(tx.user_id) {
+  caller = Caller.of_change(tx)
+  if not state.registrars.has(caller.id) {
     fail error.forbidden("Only a registrar may request a transfer.", code: "not_allowed")
   }
 
   domain = error.found(state.domains.get(name))
-  if domain.registrar == tx.user_id {
+  if caller.holds(domain) {
     fail error.conflict("You already have that domain.", code: "already_yours")
   }
 
@@ -86,7 +87,7 @@ pub fn open(edit state: State, tx: Tx, id: Str, name: DomainName, code_hash: Str
   transfer = Transfer {
     domain: name,
     losing: domain.registrar,
-    gaining: tx.user_id,
+    gaining: caller.id,
     requested_at: tx.now,
     deadline: tx.now + Duration.from_seconds(state.response_seconds),
   }
@@ -131,19 +132,19 @@ pub fn already_pending() -> error.Error {
   error.conflict("A transfer of the domain is pending.", code: "transfer_pending")
 }
 
-fn show(caller: SignedIn<Text>, request: Request, id: Str) -> TransferView {
-  view(id, database.read(request, state => find(state, caller.id, caller.role, id)))
+fn show(signed_in: SignedIn<Text>, request: Request, id: Str) -> TransferView {
+  view(id, database.read(request, state => find(state, Caller.of_request(signed_in), id)))
 }
 
 // To a registrar that has no part in it, a transfer doesn't exist.
-pub fn find(state: State, user_id: Str, role: Int, id: Str) -> Transfer {
+pub fn find(state: State, caller: Caller, id: Str) -> Transfer {
   claim succeeds
     == (state.transfers.row(id) is some(saved)
-      and (role == operator_role or user_id == saved.losing or user_id == saved.gaining))
+      and (caller.role == operator_role or caller.id == saved.losing or caller.id == saved.gaining))
   claim if succeeds { state.transfers.row(id) == result }
 
   transfer = error.found(state.transfers.get(id))
-  if not access.may_see(user_id, role, transfer) { fail error.not_found() }
+  if not caller.may_see(transfer) { fail error.not_found() }
   transfer
 }
 
@@ -151,43 +152,41 @@ data Filter is http.Query { pending: Bool = false }
 
 // This is how a registrar learns that one of its domains has been requested.
 fn list(
-  caller: SignedIn<Text>,
+  signed_in: SignedIn<Text>,
   request: Request,
   filter: Filter,
   wanted: paging.Wanted,
 ) -> Page<TransferView> {
-  database.read(request, state => listed(state, caller.id, caller.role, filter, wanted))
+  database.read(request, state => listed(state, Caller.of_request(signed_in), filter, wanted))
 }
 
 fn listed(
   state: State,
-  user_id: Str,
-  role: Int,
+  caller: Caller,
   filter: Filter,
   wanted: paging.Wanted,
 ) -> Page<TransferView> {
-  claim if succeeds and role != operator_role {
-    every item in result.items { item.losing == user_id or item.gaining == user_id }
+  claim if succeeds and caller.role != operator_role {
+    every item in result.items { item.losing == caller.id or item.gaining == caller.id }
   }
 
-  match (role == operator_role, filter.pending) {
-    (true, false) => page_of(state.transfers.all(), user_id, role, wanted)
-    (true, true) => page_of(state.transfers.all_by(it => it.deadline.index), user_id, role, wanted)
+  match (caller.is_operator(), filter.pending) {
+    (true, false) => page_of(state.transfers.all(), caller, wanted)
+    (true, true) => page_of(state.transfers.all_by(it => it.deadline.index), caller, wanted)
     (false, false) =>
-      page_of(state.transfers.all_with_key(it => it.party, user_id), user_id, role, wanted)
+      page_of(state.transfers.all_with_key(it => it.party, caller.id), caller, wanted)
     (false, true) =>
-      page_of(state.transfers.all_with_key(it => it.pending_party, user_id), user_id, role, wanted)
+      page_of(state.transfers.all_with_key(it => it.pending_party, caller.id), caller, wanted)
   }
 }
 
 // A proof doesn't know which rows an index on disk has, so each one is checked.
 fn page_of<Order: store.Order<Text, Transfer, store.OnDisk>>(
   take rows: store.Iter<Text, Transfer, store.OnDisk, Order>,
-  user_id: Str,
-  role: Int,
+  caller: Caller,
   wanted: paging.Wanted,
 ) -> Page<TransferView> {
   Page.of(rows.page(wanted.from, wanted.limit, (id, transfer) => {
-    if access.may_see(user_id, role, transfer) { some(view(id, transfer)) } else { none }
+    if caller.may_see(transfer) { some(view(id, transfer)) } else { none }
   }))
 }

@@ -14,12 +14,17 @@ import ./state { State }
 // use up the disk's reserve.
 pub fn write(
   request: Request,
-  caller: SignedIn<Text>,
+  signed_in: SignedIn<Text>,
   subject: Subject,
   edits: saved_state.Edit<State, Response>,
 ) -> Response {
-  deadlines.write(request, rules.caller(caller).ignore_idempotency_key(), subject, (state, tx) => {
-    tx.allow_when_full()
-    edits(edit state, edit tx)
-  })
+  deadlines.write(
+    request,
+    rules.caller(signed_in).ignore_idempotency_key(),
+    subject,
+    (state, tx) => {
+      tx.allow_when_full()
+      edits(edit state, edit tx)
+    },
+  )
 }
