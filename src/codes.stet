@@ -1,7 +1,9 @@
-// A customer gets an authorization code from its registrar, and hands it to the next one.
+// A customer gets an authorization code from its registrar, and hands it to the next one. This
+// module issues codes, revokes them, and checks the one that comes with a request.
 import codec
 import error
 import json { Json }
+import sha256
 import server/auth
 import server/http { Request, Response, SignedIn }
 import server/rate
@@ -10,11 +12,11 @@ import server/saved_state { Tx }
 import server/verbs { Verbs }
 import ./access { Caller }
 import ./deadlines
+import ./domains
 import ./free_space
 import ./names { DomainName }
 import ./quota
 import ./state { operator_role, Code, Domain, State }
-import ./transfers
 import ./unsilenced
 
 pub fn add_routes(edit router: http.Router<Text>) {
@@ -69,7 +71,7 @@ pub fn issue(
     == (was?.status == :unlocked and (was?.registrar == tx.user_id or tx.role == operator_role))
   claim if succeeds {
     state.domains.row(name) is some(saved)
-      and state.is_live(saved, tx.now)
+      and state.code_is_live_for_claims(saved, tx.now)
       and saved.code?.hash == hash
       and saved.code?.expires_at == result.expires_at
       and result.expires_at == tx.now + Duration.from_seconds(valid_seconds)
@@ -78,7 +80,7 @@ pub fn issue(
   claim state.domains.differs_only_at((old state).domains, name)
 
   domain = managed_domain(state, Caller.of_change(tx), name)
-  transfers.require_unlocked(domain)
+  domains.require_unlocked(domain)
   if domain.code?.hash == hash { panic("a new code is drawn at random") }
 
   registrar = state.registrars.get(domain.registrar) else panic("a domain's registrar exists")
@@ -105,7 +107,7 @@ pub fn revoke(edit state: State, tx: Tx, name: DomainName) -> RevokedView {
   spec was = (old state).domains.row(name)
   claim succeeds == (was is not none and (was?.registrar == tx.user_id or tx.role == operator_role))
   claim if succeeds {
-    result.revoked == (was is some(domain) and (old state).is_live(domain, tx.now))
+    result.revoked == (was is some(domain) and (old state).code_is_live_for_claims(domain, tx.now))
   }
 
   // No code is left, live or not, so no later time or request can make use of one.
@@ -140,3 +142,17 @@ fn managed_domain(state: State, caller: Caller, name: DomainName) -> Domain {
 
   domain
 }
+
+// Refuses a request unless it came with the domain's live code. Every wrong one gets the same
+// refusal, so a guess can't tell whether the domain has a code.
+pub fn require_right_code(state: State, domain: Domain, sent_hash: Str?, now: Moment) {
+  claim succeeds == (state.code_is_live_for_claims(domain, now) and sent_hash == domain.code?.hash)
+
+  is_right = state.live_code(domain, now) is some(code) and sent_hash == code.hash
+  if not is_right {
+    fail error.forbidden("That isn't the domain's authorization code.", code: "bad_code")
+  }
+}
+
+// This has to give what `post_code` saved, which is the SHA-256 of the code's text, in hex.
+pub fn hash_of_sent(code: Str?) -> Text? { codec.hex(sha256.sha256(try code)) }

@@ -1,4 +1,4 @@
-// The routes for domains.
+// Registering and showing domains, and the refusals that come from a domain's status.
 import error
 import json { Json }
 import server/http { Request, Response, SignedIn }
@@ -28,7 +28,7 @@ pub fn view(
   now: Moment,
 ) -> DomainView {
   spec may_see = caller.id == domain.registrar or caller.role == operator_role
-  spec is_live = state.is_live(domain, now)
+  spec is_live = state.code_is_live_for_claims(domain, now)
   claim result.code_expires_at == if may_see and is_live { domain.code?.expires_at } else { none }
 
   status = match domain.status {
@@ -96,4 +96,16 @@ fn page_of<Order: store.Order<DomainName, Domain, store.OnDisk>>(
   Page.of(rows.page(wanted.from, wanted.limit, (name, domain) => {
     some(view(state, name, domain, caller, now))
   }))
+}
+
+pub fn require_unlocked(domain: Domain) {
+  match domain.status {
+    :unlocked => {}
+    :locked => fail error.conflict("The domain is locked.", code: "locked")
+    :pending(_) => fail already_pending()
+  }
+}
+
+pub fn already_pending() -> error.Error {
+  error.conflict("A transfer of the domain is pending.", code: "transfer_pending")
 }

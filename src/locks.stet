@@ -1,5 +1,6 @@
 // A domain's registrar locks it to block requests for it.
 import error
+import format
 import json { Json }
 import server/http { Request, Response, SignedIn }
 import server/rate
@@ -13,7 +14,6 @@ import ./domains { DomainView }
 import ./names { DomainName }
 import ./quota
 import ./state { Domain, State, Transfer }
-import ./transfers
 import ./unsilenced
 
 pub fn add_routes(edit router: http.Router<Text>) {
@@ -39,15 +39,8 @@ fn delete_lock(signed_in: SignedIn<Text>, request: Request, name: DomainName) ->
   })
 }
 
-// `rejected` is the id of the transfer that this call rejected.
-pub data LockedView {
-  name: DomainName,
-  registrar: Text,
-  status: Text,
-  code_expires_at: Moment?,
-  rejected: Text?,
-}
-
+// The domain's fields, and then the id of the transfer that this call rejected.
+pub data LockedView { domain: format.Flat<DomainView>, rejected: Text? }
 pub LockedView is Json { writes_null = true }
 
 fn post_reject_and_lock(signed_in: SignedIn<Text>, request: Request, name: DomainName) -> Response {
@@ -75,13 +68,9 @@ pub fn reject_and_lock(edit state: State, tx: Tx, name: DomainName) -> LockedVie
 
   claim if succeeds {
     state.domains.row(name) == Domain { registrar: tx.user_id, status: :locked }
-      and result == LockedView {
-        name,
-        registrar: tx.user_id,
-        status: "locked",
-        code_expires_at: none,
-        rejected: pending_id,
-      }
+      and result.domain.value
+        == DomainView { name, registrar: tx.user_id, status: "locked", code_expires_at: none }
+      and result.rejected == pending_id
   }
 
   claim if succeeds and pending_id is some(id) {
@@ -119,9 +108,8 @@ pub fn reject_and_lock(edit state: State, tx: Tx, name: DomainName) -> LockedVie
   }
 
   locked = lock(edit state, tx, name)
-  DomainView { registrar, status, code_expires_at, .. } =
-    domains.view(state, name, locked, Caller.of_change(tx), tx.now)
-  LockedView { name, registrar, status, code_expires_at, rejected }
+  shown = domains.view(state, name, locked, Caller.of_change(tx), tx.now)
+  LockedView { domain: format.Flat(shown), rejected }
 }
 
 pub fn lock(edit state: State, tx: Tx, name: DomainName) -> Domain {
@@ -139,7 +127,7 @@ pub fn lock(edit state: State, tx: Tx, name: DomainName) -> Domain {
   var domain = own_domain(state, Caller.of_change(tx), name)
   match domain.status {
     :locked => {}
-    :pending(_) => fail transfers.already_pending()
+    :pending(_) => fail domains.already_pending()
     :unlocked => {
       domain = Domain { ..domain, status: :locked, code: none }
       state.record(tx, name, domain, :locked)

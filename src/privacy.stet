@@ -112,7 +112,7 @@ spec fn has_part(registrar: Str, transfer: Transfer?) -> Bool {
 spec fn sends_live_code(call: Call, state: State, now: Moment) -> Bool {
   call is :request(name, _, code_hash)
     and state.domains.row(name) is some(domain)
-    and state.is_live(domain, now)
+    and state.code_is_live_for_claims(domain, now)
     and code_hash == domain.code?.hash
 }
 

@@ -111,7 +111,8 @@ pub State is store.Tables
 
 pub const database = saved_state.Database<State>.new()
 
-// The instant of `expires_at` is already too late.
+// This is the program's one test of whether a code is live. The rules and the claims check it with
+// tests of their own, in state_rules.stet. The instant of `expires_at` is already too late.
 pub fn State.live_code(self, domain: Domain, now: Moment) -> Code? {
   code = try domain.code
   is_current = @registrars.get(domain.registrar)?.generation == code.generation

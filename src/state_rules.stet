@@ -80,7 +80,8 @@ pub State is saved_state.Stored {
       transfers.all_changes(before.transfers, (_, was, now) => {
         if was is not none { return true }
         transfer = now else return false
-        before.domains.get(transfer.domain) is some(domain) and has_live_code(before, tx, domain)
+        before.domains.get(transfer.domain) is some(domain)
+          and code_is_live_for_rules(before, tx, domain)
       }),
     )
     proved require kept_consent
@@ -181,10 +182,18 @@ pub State is saved_state.Stored {
   }
 }
 
-fn has_live_code(state: State, tx: Tx, domain: Domain) -> Bool {
+// The rules and the claims each say for themselves what a live code is. Neither calls the program's
+// `State.live_code`, so that a slip there isn't repeated.
+fn code_is_live_for_rules(state: State, tx: Tx, domain: Domain) -> Bool {
   domain.code is some(code)
     and tx.now < code.expires_at
     and state.registrars.get(domain.registrar)?.generation == code.generation
+}
+
+pub spec fn State.code_is_live_for_claims(self, domain: Domain, now: Moment) -> Bool {
+  domain.code is some(code)
+    and now < code.expires_at
+    and @registrars.row(domain.registrar)?.generation == code.generation
 }
 
 fn is_fair_code_change(before: State, tx: Tx, was: Domain?, now: Domain) -> Bool {
@@ -193,7 +202,7 @@ fn is_fair_code_change(before: State, tx: Tx, was: Domain?, now: Domain) -> Bool
   was?.status == :unlocked
     and (was?.registrar == tx.user_id or tx.role == operator_role)
     and if now.code is some(code) {
-      has_live_code(before, tx, now) and code.expires_at <= tx.now + 24h * 30
+      code_is_live_for_rules(before, tx, now) and code.expires_at <= tx.now + 24h * 30
     } else {
       true
     }
@@ -203,7 +212,7 @@ fn is_fair_code_change(before: State, tx: Tx, was: Domain?, now: Domain) -> Bool
 fn only_forgets_ended_code(before: State, tx: Tx, was: Domain?, now: Domain?) -> Bool {
   domain = was else return false
   domain.code is not none
-    and not has_live_code(before, tx, domain)
+    and not code_is_live_for_rules(before, tx, domain)
     and now == Domain { ..domain, code: none }
 }
 
@@ -301,23 +310,15 @@ fn follows_transfer(domain: Domain?, id: Str, transfer: Transfer) -> Bool {
   }
 }
 
-// What claims mean by a live code. It doesn't call `live_code`, so that a slip there isn't
-// repeated.
-pub spec fn State.is_live(self, domain: Domain, now: Moment) -> Bool {
-  domain.code is some(code)
-    and now < code.expires_at
-    and @registrars.row(domain.registrar)?.generation == code.generation
-}
-
 // The harm from a leak. If a code is live after a change, by any clock, then that change didn't
 // replace its registrar's token, and didn't bring it back from an earlier replacement either.
 spec fn no_code_outlives_a_token(before: State, after: State) -> Bool {
   every name: DomainName, now: Moment {
-    if after.domains.row(name) is some(domain) and after.is_live(domain, now) {
+    if after.domains.row(name) is some(domain) and after.code_is_live_for_claims(domain, now) {
       after.registrars.row(domain.registrar)?.token_hash
           == before.registrars.row(domain.registrar)?.token_hash
         and if before.domains.row(name) is some(was) and was.code == domain.code {
-          before.is_live(was, now)
+          before.code_is_live_for_claims(was, now)
         }
     }
   }

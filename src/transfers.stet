@@ -1,15 +1,15 @@
 // Opening, closing and looking up transfers. answers.stet says who may close one.
-import codec
 import error
 import json { Json }
-import sha256
 import server/http { Request, Response, SignedIn }
 import server/rules
 import server/saved_state { Tx }
 import server/store
 import server/verbs { Verbs }
 import ./access { Caller }
+import ./codes
 import ./deadlines
+import ./domains
 import ./names { DomainName }
 import ./paging { Page }
 import ./quota
@@ -42,11 +42,9 @@ pub fn view(id: Str, transfer: Transfer) -> TransferView {
 // `code` may be any JSON, since every wrong one gets the same refusal.
 data NewTransfer is Json { domain: DomainName, code: json.Tree? = none }
 
-fn NewTransfer.code_hash(self) -> Text? { codec.hex(sha256.sha256(try @code?.as_text())) }
-
 fn create(signed_in: SignedIn<Text>, request: Request, new: NewTransfer) -> Response {
   quota.spend(signed_in)
-  code_hash = new.code_hash()
+  code_hash = codes.hash_of_sent(new.code?.as_text())
   deadlines.write(request, rules.caller(signed_in), :domain(new.domain), (state, tx) => {
     id = tx.new_id()
     http.json_of(201, view(id, open(edit state, tx, id, new.domain, code_hash)))
@@ -60,7 +58,7 @@ pub fn open(edit state: State, tx: Tx, id: Str, name: DomainName, code_hash: Str
       and (old state).domains.row(name) is some(was)
       and was.registrar != tx.user_id
       and was.status == :unlocked
-      and (old state).is_live(was, tx.now)
+      and (old state).code_is_live_for_claims(was, tx.now)
       and code_hash == was.code?.hash)
   claim if succeeds { state.transfers.row(id) == result and result.domain == name }
   claim state.domains.differs_only_at((old state).domains, name)
@@ -79,10 +77,8 @@ pub fn open(edit state: State, tx: Tx, id: Str, name: DomainName, code_hash: Str
     fail error.conflict("You already have that domain.", code: "already_yours")
   }
 
-  require_unlocked(domain)
-  if not is_live_code(state, domain, code_hash, tx.now) {
-    fail error.forbidden("That isn't the domain's authorization code.", code: "bad_code")
-  }
+  domains.require_unlocked(domain)
+  codes.require_right_code(state, domain, code_hash, tx.now)
 
   transfer = Transfer {
     domain: name,
@@ -112,24 +108,6 @@ pub fn close(
   registrar = if status.moves_domain { closed.gaining } else { closed.losing }
   state.record(tx, closed.domain, Domain { registrar, status: :unlocked }, status.action, id)
   closed
-}
-
-fn is_live_code(state: State, domain: Domain, hash: Str?, now: Moment) -> Bool {
-  claim result == (state.is_live(domain, now) and hash == domain.code?.hash)
-
-  state.live_code(domain, now) is some(code) and hash == code.hash
-}
-
-pub fn require_unlocked(domain: Domain) {
-  match domain.status {
-    :unlocked => {}
-    :locked => fail error.conflict("The domain is locked.", code: "locked")
-    :pending(_) => fail already_pending()
-  }
-}
-
-pub fn already_pending() -> error.Error {
-  error.conflict("A transfer of the domain is pending.", code: "transfer_pending")
 }
 
 fn show(signed_in: SignedIn<Text>, request: Request, id: Str) -> TransferView {
