@@ -17,9 +17,11 @@ pub table Answer | status: TransferStatus {
   cancel         | :canceled
 }
 
+pub const reject_route = "POST /transfers/:id/reject"
+
 pub fn add_routes(edit router: http.Router<Text>) {
   router.write("POST /transfers/:id/approve", approve)
-  router.write("POST /transfers/:id/reject", reject)
+  router.write(reject_route, reject)
   router.write("POST /transfers/:id/cancel", cancel)
 }
 

@@ -6,6 +6,7 @@ import settings
 import system { Path }
 import unix { DiskSpace, FileInfo }
 
+const setting: Literal = "KEEP_FREE_MB"
 const megabyte = 1_000_000
 
 pub data KeepFree { megabytes: Int, folders: List<Path> }
@@ -15,7 +16,7 @@ pub fn from_settings() -> KeepFree {
 
   // The journal is in the data folder and the tables are in store/, which may be linked to another
   // disk. Each has a reserve.
-  KeepFree { megabytes: settings.int("KEEP_FREE_MB", 0) else 1000, folders: [data, "{data}/store"] }
+  KeepFree { megabytes: settings.int(setting, 0) else 1000, folders: [data, "{data}/store"] }
 }
 
 pub fn require_room() {
@@ -24,14 +25,17 @@ pub fn require_room() {
   for folder in keep.folders {
     match FileInfo.disk_space(folder) {
       :ok(space) => if is_short(space, keep.megabytes) {
-        fail error.new(507, "the disk has less than KEEP_FREE_MB free", code: "full")
+        fail error.new(507, "the disk has less than {setting} free", code: "full")
       }
       :failed(:unsupported) => {}
-      :failed(cause) =>
-        fail cause.at_disk("the disk's free space couldn't be read for KEEP_FREE_MB")
+      :failed(cause) => fail cause.at_disk("the disk's free space couldn't be read for {setting}")
     }
   }
 }
+
+// Whether a line of the log is about a failure of `require_room`. The log's limit lets those
+// through, so each of that function's messages has to name the setting.
+pub fn is_own_failure(log_line: Str) -> Bool { log_line.contains(setting) }
 
 // A disk that doesn't report its space says that its size is 0.
 fn is_short(space: DiskSpace, megabytes: Int) -> Bool {

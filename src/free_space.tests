@@ -78,6 +78,17 @@ test "both of the data's disks need room" with FileInfo = FakeDisk.new() {
   expect require_room_given(1, answers) fails error.Error { status: 507, .. }
 }
 
+test "the log's limit knows both ways that the check for room can fail"
+    with FileInfo = FakeDisk.new() {
+  answer: FileInfo.disk_space = each(:ok(space(5_000_000, 0)), :failed(:other))
+  require_room_given(1, [answer]) catch failure {
+    expect is_own_failure(failure.server_line())
+    return
+  }
+
+  panic("there was no room")
+}
+
 test "a disk that fails isn't taken to have room, unless the setting is 0"
     with FileInfo = FakeDisk.new() {
   expect require_room_given(1000, [:failed(:other)]) fails error.Error { status: 503, .. }

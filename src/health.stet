@@ -1,10 +1,13 @@
 // A rejection that can't be saved counts as silence, so /healthz tells the operator of one.
 import error
 import server/http { Request }
+import ./answers
+import ./locks
 
+pub const route_path = "/healthz"
 const unhealthy_for = 1m
 
-const rejection_routes: List<Text> = ["/transfers/:id/reject", "/domains/:name/reject-and-lock"]
+const rejection_routes: List<Text> = [answers.reject_route, locks.reject_and_lock_route]
 
 // This is kept in memory, since the disk may be what has failed.
 pub data LastFailure { at: MonotonicTime? = none }
@@ -18,13 +21,13 @@ fn LastFailure.is_recent(self, now: MonotonicTime) -> Bool {
 pub locked port FailedRejections = LastFailure { record, is_recent }
 
 pub fn add_route(edit router: http.Router<Text>) {
-  router.health("/healthz", () => not FailedRejections.is_recent(Clock.monotonic()))
+  router.health(route_path, () => not FailedRejections.is_recent(Clock.monotonic()))
 }
 
 // This is given every request's failure. A handler couldn't catch them all, because the store stops
 // a request whose rows can't be read.
 pub fn note_failure(request: Request, failure: error.Error) {
-  if rejection_routes.has(request.route()) and is_about_data(failure) {
+  if is_about_data(failure) and rejection_routes.has("{request.method} {request.route()}") {
     FailedRejections.record(Clock.monotonic())
   }
 }

@@ -16,10 +16,12 @@ import ./quota
 import ./state { Domain, State, Transfer }
 import ./unsilenced
 
+pub const reject_and_lock_route = "POST /domains/:name/reject-and-lock"
+
 pub fn add_routes(edit router: http.Router<Text>) {
   router.write("PUT /domains/:name/lock", put_lock)
   router.write("DELETE /domains/:name/lock", delete_lock)
-  router.write("POST /domains/:name/reject-and-lock", post_reject_and_lock)
+  router.write(reject_and_lock_route, post_reject_and_lock)
 }
 
 fn put_lock(signed_in: SignedIn<Text>, request: Request, name: DomainName) -> Response {

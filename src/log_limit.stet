@@ -3,24 +3,26 @@ import error
 import rate_limit { Window, WindowLimit }
 import system { LogRecord }
 import server/http { Request }
+import ./free_space
+import ./health
 
 // The server logs 64 refusals of a batch at most, so a larger batch counts as 64.
 const max_refusals = WindowLimit { n: 64, per: 2s }
 const max_failures = WindowLimit { n: 30, per: 2s }
 
-// Each has its own allowance, so a flood of one doesn't hide the other.
-pub data Logged { refusals: Window = Window.new(), failures: Window = Window.new() }
+// Refusals and failures each have their own allowance, so a flood of one doesn't hide the other.
+pub data AllowancesSpent { refusals: Window = Window.new(), failures: Window = Window.new() }
 
-fn Logged.admit_refusals(edit self, count: Int, now: MonotonicTime) -> Bool {
+fn AllowancesSpent.admit_refusals(edit self, count: Int, now: MonotonicTime) -> Bool {
   logged = min(count, max_refusals.n)
   (@refusals.try_take_many(max_refusals, now, logged) is :allowed) catch _ { false }
 }
 
-fn Logged.admit_failure(edit self, now: MonotonicTime) -> Bool {
+fn AllowancesSpent.admit_failure(edit self, now: MonotonicTime) -> Bool {
   @failures.try_take(max_failures, now) is :allowed
 }
 
-pub locked port Allowances = Logged { admit_refusals, admit_failure }
+pub locked port Allowances = AllowancesSpent { admit_refusals, admit_failure }
 
 // Says whether the server should log a batch of the calls that its own checks have turned away.
 pub fn on_refusals(count: Int) -> http.AuditSinkResult {
@@ -32,18 +34,23 @@ pub fn on_refusals(count: Int) -> http.AuditSinkResult {
 pub fn log_failure(request: Request, failure: error.Error) {
   if failure.status is not 503 | 507 { return }
 
-  // One is among the refusals, and the other only repeats that something else has failed.
-  if failure.cause is :request_check or request.route() == "/healthz" { return }
+  // A call that the server's own checks turned away is logged through `on_refusals`.
+  if failure.cause is :request_check { return }
+
+  // A 503 from the health check only repeats that something else has failed.
+  if request.route() == health.route_path { return }
+
   if not Allowances.admit_failure(Clock.monotonic()) { return }
 
   call: LogLine = "({request.method} {request.route_for_log()}) (request {request.audit_id()})"
   Log.line("failed: {failure.status} {failure.server_line()} {call}")
 }
 
-// Only the operator can run into KEEP_FREE_MB, and `log_failure` isn't told that it was the reason.
+// Matches the server's own lines for a 503 or a 507. Those about free space are kept, because only
+// the operator can cause one, and `log_failure` isn't told that reason.
 fn could_flood(line: Str) -> Bool {
   (line.starts_with("http: 503 ") or line.starts_with("http: 507 "))
-    and not line.contains("KEEP_FREE_MB")
+    and not free_space.is_own_failure(line)
 }
 
 pub data WithoutFloods {}

@@ -73,7 +73,7 @@ pub fn serve(store_options: saved_state.Options) {
   with settings.Given = settings.give(daily_quota),
       settings.Given = settings.give(keep_free),
       health.FailedRejections = health.LastFailure {},
-      log_limit.Allowances = log_limit.Logged {},
+      log_limit.Allowances = log_limit.AllowancesSpent {},
       Log = log_limit.WithoutFloods {},
       saved_state.Store = saved_state_disk.open(database, store_options) {
     cores.each(config.core_count(port), _ => {

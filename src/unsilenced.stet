@@ -18,13 +18,9 @@ pub fn write(
   subject: Subject,
   edits: saved_state.Edit<State, Response>,
 ) -> Response {
-  deadlines.write(
-    request,
-    rules.caller(signed_in).ignore_idempotency_key(),
-    subject,
-    (state, tx) => {
-      tx.allow_when_full()
-      edits(edit state, edit tx)
-    },
-  )
+  by = rules.caller(signed_in).ignore_idempotency_key()
+  deadlines.write(request, by, subject, (state, tx) => {
+    tx.allow_when_full()
+    edits(edit state, edit tx)
+  })
 }
