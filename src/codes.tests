@@ -5,15 +5,15 @@ import server/scenarios {
   start, wait,
 }
 import ./desk {
-  actions, code_path, domain_path, holder, lock_path, open_transfer, operator, refusal, register,
-  reject_and_lock_path, with_desk, with_key,
+  actions, code_path, domain_path, history_path, holder, lock_path, open_transfer, operator,
+  refusal, register, reject_and_lock_path, with_desk, with_key,
 }
 
 with scenarios
 
 // The time from the domain's latest event, which has to be this issuing, until the code expires.
 fn validity_of(issued: Reply, by: Str) -> Duration? {
-  history = operator().get("/domains/a.example/history")
+  history = operator().get(history_path)
   event = "items.{history.int_at("items.size") - 1}"
   expect history.text_at("{event}.action") == "code_issued"
   expect history.text_at("{event}.by") == by and history.json_at("{event}.transfer") == "null"
@@ -140,7 +140,7 @@ test "a domain's registrar or the operator revokes its code, and a repeat finds 
     }
 
     expect actions() == ["registered", "code_issued", "code_revoked"]
-    history = operator().get("/domains/a.example/history")
+    history = operator().get(history_path)
     expect history.text_at("items.2.by") == by and history.json_at("items.2.transfer") == "null"
   })
 }

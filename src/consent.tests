@@ -5,7 +5,7 @@ import server/scenarios {
 }
 import ./desk {
   actions, add_domain, ask, code_path, column, domain_path, holder, issue_code, lock_path, operator,
-  refusal, reject_and_lock_path, set_period, with_desk, with_key,
+  refusal, reject_and_lock_path, set_period, transfer_path, with_desk, with_key,
 }
 
 with scenarios
@@ -20,7 +20,7 @@ test "a code outlasts a restart, moves the domain once, and is never saved or lo
     again = ask(with_key(bo, "k"), code)
     expect opened.status() == 201 and again.status() == 201 and again.body == opened.body
 
-    expect ann.post("/transfers/{opened.text_at("id")}/approve", "").status() == 200
+    expect ann.post("{transfer_path(opened)}/approve", "").status() == 200
     expect holder() == "bo unlocked" and bo.get(domain_path).json_at("code_expires_at") == "null"
     expect refusal(ask(with_key(cy, "k"), code)) == "403 bad_code"
     expect ask(cy, code, "not a name").status() == 400
@@ -73,8 +73,8 @@ test "the operator's code opens a transfer that the registrar can still reject" 
     again = with_key(operator(), "k").post(code_path, `{"valid_seconds":2592000}`)
     expect refusal(again) == "409 already_done"
     expect ann.get(domain_path).text_at("code_expires_at") == issued.text_at("expires_at")
-    id = ask(bo, issued.text_at("code")).text_at("id")
-    expect ann.post("/transfers/{id}/reject", "").status() == 200 and holder() == "ann unlocked"
+    transfer = transfer_path(ask(bo, issued.text_at("code")))
+    expect ann.post("{transfer}/reject", "").status() == 200 and holder() == "ann unlocked"
     expect refusal(ask(bo, issued.text_at("code"))) == "403 bad_code"
   })
 }
@@ -136,7 +136,7 @@ fn race_revocation(ann: TestClient, rivals: [TestClient], delay: Duration) -> Bo
 
   expect refusals == ["409 transfer_pending"]
   for opened in asked.filter(it => it.status() == 201) {
-    expect ann.post("/transfers/{opened.text_at("id")}/reject", "").status() == 200
+    expect ann.post("{transfer_path(opened)}/reject", "").status() == 200
   }
 
   false
@@ -178,10 +178,11 @@ test "whatever fails, one code opens one transfer" {
     code = issue_code(ann)
     first = simulate(() => ask(bo, code))
     wait(2m)
-    pending = column(ann.get("/transfers?pending=true"), "id")
+    listed = ann.get("/transfers?pending=true")
+    pending = column(listed, "id")
     if first.end is :status(201) { expect pending == [first.text_at("id")] }
-    for id in pending {
-      expect ann.post("/transfers/{id}/reject", "").status() == 200
+    for at in 0..pending.size {
+      expect ann.post("{transfer_path(listed, "items.{at}.id")}/reject", "").status() == 200
     }
 
     power_loss()

@@ -5,7 +5,8 @@ import server/scenarios {
 }
 import ./desk {
   actions, ask, ask_with_new_code, code_path, history_path, holder, issue_code, lock_path,
-  open_transfer, operator, refusal, reject_and_lock_path, set_period, with_desk, with_key,
+  open_transfer, operator, refusal, reject_and_lock_path, set_period, transfer_path, with_desk,
+  with_key,
 }
 
 with scenarios
@@ -18,7 +19,7 @@ test "silence approves a transfer at its deadline, and not before" {
     expect holder() == "ann pending"
     wait(2s)
     expect holder() == "bo unlocked" and bo.get(transfer).text_at("status") == "auto_approved"
-    expect operator().get("/domains/a.example/history").json_at("items.3.by") == "null"
+    expect operator().get(history_path).json_at("items.3.by") == "null"
 
     for (caller, verb) in [(ann, "approve"), (ann, "reject"), (bo, "cancel")] {
       expect refusal(caller.post("{transfer}/{verb}", "")) == "409 too_late"
@@ -49,7 +50,7 @@ test "that approval keeps its deadline, and has the time when it was recorded" {
     start([])
     wait(2s)
 
-    closed = bo.get("/transfers/{opened.text_at("id")}")
+    closed = bo.get(transfer_path(opened))
     expect closed.text_at("status") == "auto_approved"
     expect closed.text_at("deadline") == opened.text_at("deadline")
     expect time.parse(closed.text_at("closed_at")) is some(closed_at) and closed_at >= restarted_at

@@ -126,11 +126,16 @@ pub fn ask_with_new_code(registrar: TestClient) -> Reply {
   if issued.status() == 201 { ask(registrar, issued.text_at("code")) } else { issued }
 }
 
+// The path of the transfer whose id is in this field of a reply.
+pub fn transfer_path(reply: Reply, field: Str = "id") -> Text {
+  "/transfers/{reply.text_at(field)}"
+}
+
 // Returns the new transfer's path.
 pub fn open_transfer(registrar: TestClient) -> Text {
   opened = ask_with_new_code(registrar)
   expect opened.status() == 201
-  "/transfers/{opened.text_at("id")}"
+  transfer_path(opened)
 }
 
 pub const ample_bytes = 10_000_000_000

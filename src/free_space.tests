@@ -2,8 +2,8 @@
 import system { FakeDisk }
 import server/scenarios { anonymous, start }
 import ./desk {
-  add_domain, ask, issue_code, operator, refusal, register, set_free_bytes, set_period, with_desk,
-  with_key,
+  add_domain, ask, issue_code, operator, refusal, register, set_free_bytes, set_period,
+  transfer_path, with_desk, with_key,
 }
 
 test "a setting above the disk's size refuses names and registrars, but lets transfers go on"
@@ -19,8 +19,8 @@ test "a setting above the disk's size refuses names and registrars, but lets tra
 
     set_period(1h)
     expect operator().post("/registrars/cy/token", "").status() == 200
-    expect ann.post("/transfers/{ask(bo, issue_code(ann)).text_at("id")}/reject", "").status()
-      == 200
+    transfer = transfer_path(ask(bo, issue_code(ann)))
+    expect ann.post("{transfer}/reject", "").status() == 200
 
     start(["KEEP_FREE_MB=0"])
     set_free_bytes(0)

@@ -3,9 +3,9 @@ import json
 import tasks
 import server/scenarios { day, main_host, set_disk_fault, start, wait }
 import ./desk {
-  actions, add_domain, ample_bytes, ask, code_path, register, set_free_bytes, fill_disk,
-  health_status, history_path, holder, issue_code, lock_path, open_transfer, operator, refusal,
-  reject_and_lock_path, set_period, with_desk, with_key,
+  actions, add_domain, ample_bytes, ask, code_path, fill_disk, health_status, history_path, holder,
+  issue_code, lock_path, open_transfer, operator, refusal, register, reject_and_lock_path,
+  set_free_bytes, set_period, transfer_path, with_desk, with_key,
 }
 
 with scenarios
@@ -182,7 +182,7 @@ test "reject-and-lock works with no quota, a used key and a full disk, and a rep
     fill_disk()
 
     first = with_key(ann, "k").post(reject_and_lock_path, "")
-    expect first.status() == 200 and "/transfers/{first.text_at("rejected")}" == transfer
+    expect first.status() == 200 and transfer_path(first, "rejected") == transfer
     files_before = files()
     again = with_key(ann, "k").post(reject_and_lock_path, "")
     expect again.status() == 200 and again.json_at("rejected") == "null"

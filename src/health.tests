@@ -1,8 +1,8 @@
 import sim
 import server/scenarios { day, kill, main_host, move_clock, set_disk_fault, start, wait, write }
 import ./desk {
-  add_domain, code_path, fill_disk, health_status, holder, issue_code, open_transfer, register,
-  reject_and_lock_path, with_desk,
+  add_domain, fill_disk, health_status, holder, open_transfer, register, reject_and_lock_path,
+  with_desk,
 }
 
 with scenarios

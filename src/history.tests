@@ -2,7 +2,8 @@ import tasks
 import server/scenarios { Reply, TestClient, anonymous, kill, start, wait }
 import ./desk {
   add_domain, add_registrar, ask, code_path, column, history_path, issue_code, lock_path,
-  open_transfer, operator, refusal, reject_and_lock_path, set_period, with_desk, with_server,
+  open_transfer, operator, refusal, reject_and_lock_path, set_period, transfer_path, with_desk,
+  with_server,
 }
 
 with scenarios
@@ -10,13 +11,13 @@ with scenarios
 test "a name's history begins when it's registered" {
   with_server(() => {
     ann = add_registrar("ann")
-    expect operator().get("/domains/a.example/history").status() == 404
+    expect operator().get(history_path).status() == 404
     add_domain("a.example", "ann")
     add_domain("a.example.net", "ann")
     kill()
     start([])
 
-    history = operator().get("/domains/a.example/history")
+    history = operator().get(history_path)
     expect history.int_at("items.size") == 1 and history.int_at("items.0.number") == 1
     expect history.text_at("items.0.action") == "registered"
     expect history.text_at("items.0.by") == "registry:operator"
@@ -41,7 +42,7 @@ test "each event says who did what, when, and in which transfer" {
     ignored = open_transfer(cy)
     wait(2m)
 
-    history = operator().get("/domains/a.example/history")
+    history = operator().get(history_path)
     expect List.filled_by(history.int_at("items.size"), i => summary(history, i)) == [
       `registered by "registry:operator", held by ann`,
       `locked by "ann", held by ann`,
@@ -123,8 +124,8 @@ test "requesting a domain gives no right to its history" {
 
 test "the right to read a history goes with the domain" {
   with_desk((ann, bo, cy) => {
-    id = ask(bo, issue_code(ann)).text_at("id")
-    expect ann.post("/transfers/{id}/approve", "").status() == 200
+    transfer = transfer_path(ask(bo, issue_code(ann)))
+    expect ann.post("{transfer}/approve", "").status() == 200
 
     history = bo.get(history_path)
     expect history.status() == 200 and history.text_at("items.3.registrar") == "bo"

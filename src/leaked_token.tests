@@ -2,8 +2,8 @@
 import tasks
 import server/scenarios { day, kill, move_clock, power_loss, set_disk_fault, start, wait }
 import ./desk {
-  actions, add_domain, ask, code_path, holder, issue_code, open_transfer, operator, refusal,
-  with_desk, with_new_token, with_key, fill_disk, set_free_bytes, ample_bytes, with_token,
+  actions, add_domain, ample_bytes, ask, code_path, fill_disk, holder, issue_code, open_transfer,
+  operator, refusal, set_free_bytes, with_desk, with_key, with_new_token, with_token,
 }
 
 with scenarios

@@ -1,9 +1,9 @@
 import tasks
 import server/scenarios { TestClient, day, power_loss, start, wait }
 import ./desk {
-  actions, add_domain, ask, ask_with_new_code, column, holder, issue_code, lock_path, open_transfer,
-  operator, set_period, refusal, reject_and_lock_path, set_up_desk, with_desk, with_key,
-  with_two_keys,
+  actions, add_domain, ask, ask_with_new_code, column, history_path, holder, issue_code, lock_path,
+  open_transfer, operator, refusal, reject_and_lock_path, set_period, set_up_desk, transfer_path,
+  with_desk, with_key, with_two_keys,
 }
 
 with scenarios
@@ -69,7 +69,7 @@ test "one call rejects a transfer and locks its domain, for good" {
     for _ in 0..2 {
       expect holder() == "ann locked" and bo.get(transfer).text_at("status") == "rejected"
       for rival in [bo, cy] { expect refusal(ask(rival, "")) == "409 locked" }
-      history = operator().get("/domains/a.example/history")
+      history = operator().get(history_path)
       expect column(history, "action")
         == ["registered", "code_issued", "requested", "rejected", "locked"]
       expect column(history, "by")[3..] == ["ann", "ann"]
@@ -96,7 +96,7 @@ test "with nothing pending, reject-and-lock just locks, and a repeat acts on the
     expect actions() == ["registered", "locked"]
     expect ann.delete(lock_path).status() == 200
     transfer = open_transfer(bo)
-    expect "/transfers/{client.post(reject_and_lock_path, "").text_at("rejected")}" == transfer
+    expect transfer_path(client.post(reject_and_lock_path, ""), "rejected") == transfer
   })
 }
 
@@ -163,9 +163,7 @@ fn pester(rival: TestClient, pause: Duration, cancels: Bool) {
   while not Rivals.are_stopped() {
     wait(pause)
     asked = ask_with_new_code(rival)
-    if cancels and asked.status() == 201 {
-      _ = rival.post("/transfers/{asked.text_at("id")}/cancel", "")
-    }
+    if cancels and asked.status() == 201 { _ = rival.post("{transfer_path(asked)}/cancel", "") }
   }
 }
 

@@ -4,8 +4,8 @@ import server/access_test { Customer }
 import server/request_search
 import server/scenarios
 import ./desk {
-  actions, add_domain, add_registrar, ask, issue_code, operator, set_period, with_desk, with_key,
-  with_server,
+  actions, add_domain, add_registrar, ask, issue_code, operator, set_period, transfer_path,
+  with_desk, with_key, with_server,
 }
 
 with scenarios
@@ -36,10 +36,8 @@ fn set_up_customer(name: Str) -> Customer {
     expect losing.delete("/domains/{domain}/lock").status() == 200
     _ = issue_code(losing, domain)
     expect losing.delete("/domains/{domain}/code").status() == 200
-    id = ask(gaining, issue_code(losing, domain), domain).text_at("id")
-    if verb != "" {
-      expect caller.post("/transfers/{id}/{verb}", "").status() == 200
-    }
+    transfer = transfer_path(ask(gaining, issue_code(losing, domain), domain))
+    if verb != "" { expect caller.post("{transfer}/{verb}", "").status() == 200 }
   }
 
   Customer {

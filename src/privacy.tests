@@ -3,7 +3,7 @@ import server/scenarios { TestClient, anonymous }
 import server/two_worlds
 import ./desk {
   add_domain, add_registrar, ask, code_path, history_path, issue_code, lock_path, open_transfer,
-  operator, set_up_desk, with_server,
+  operator, set_up_desk, transfer_path, with_server,
 }
 
 with scenarios
@@ -31,7 +31,7 @@ test "a registrar can't tell that a transfer between others was rejected or canc
     })
 
     for verb in ["approve", "reject", "cancel"] {
-      expect cy.post("/transfers/{closed.text_at("id")}/{verb}", "").status() == 404
+      expect cy.post("{transfer_path(closed)}/{verb}", "").status() == 404
     }
 
     add_own_transfers(cy)
@@ -46,14 +46,14 @@ test "nor can it tell from the history, once the domain is its own" {
     (ann, bo, cy) = set_up_desk()
     code = issue_code(ann)
     closed = worlds.secretly(owner: ann, outsiders: [cy, anonymous()], () => {
-      transfer = "/transfers/{ask(bo, code).text_at("id")}"
+      transfer = transfer_path(ask(bo, code))
       if is_canceled { bo.post("{transfer}/cancel", "") } else { ann.post("{transfer}/reject", "") }
     })
 
     expect ann.post("{open_transfer(cy)}/approve", "").status() == 200
     expect cy.get(history_path).int_at("items.size") == 5
     for verb in ["approve", "reject", "cancel"] {
-      expect cy.post("/transfers/{closed.text_at("id")}/{verb}", "").status() == 404
+      expect cy.post("{transfer_path(closed)}/{verb}", "").status() == 404
     }
 
     // Cy may make up its cursors, and try those past the end.
@@ -79,7 +79,7 @@ test "a registrar can't tell who has requested a pending domain" {
     add_own_transfers(cy)
     expect ask(cy, code).status() == 409
     for verb in ["approve", "reject", "cancel"] {
-      expect cy.post("/transfers/{opened.text_at("id")}/{verb}", "").status() == 404
+      expect cy.post("{transfer_path(opened)}/{verb}", "").status() == 404
     }
 
     worlds.also_get(lists)

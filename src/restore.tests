@@ -1,8 +1,8 @@
 // What README.md says that a restore undoes, and that its advice works.
 import server/scenarios { day, kill, main_host, move_clock, send_sigterm, start, wait }
 import ./desk {
-  add_domain, ask, holder, issue_code, open_transfer, operator, refusal, reject_and_lock_path,
-  with_desk, with_new_token,
+  add_domain, ask, holder, issue_code, open_transfer, refusal, reject_and_lock_path, with_desk,
+  with_new_token,
 }
 
 with scenarios

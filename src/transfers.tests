@@ -3,8 +3,8 @@ import tasks
 import time
 import server/scenarios { Reply }
 import ./desk {
-  actions, add_domain, ask, column, holder, issue_code, lock_path, open_transfer, operator, refusal,
-  set_period, with_desk,
+  actions, add_domain, ask, column, history_path, holder, issue_code, lock_path, open_transfer,
+  operator, refusal, set_period, transfer_path, with_desk,
 }
 
 with scenarios
@@ -21,10 +21,10 @@ test "a request opens a transfer, which its two registrars and the operator can 
     expect opened.text_at("losing") == "ann" and opened.text_at("gaining") == "bo"
     expect holder() == "ann pending"
 
-    path = "/transfers/{opened.text_at("id")}"
+    path = transfer_path(opened)
     for viewer in [ann, bo, operator()] { expect viewer.get(path).body == opened.body }
     expect cy.get(path).status() == 404
-    event = operator().get("/domains/a.example/history")
+    event = operator().get(history_path)
     expect event.text_at("items.2.transfer") == opened.text_at("id")
   })
 }
@@ -69,7 +69,7 @@ test "every wrong code gets the same refusal, and leaves the right one to be use
 
     opened = ask(bo, second)
     expect opened.status() == 201
-    expect bo.post("/transfers/{opened.text_at("id")}/cancel", "").status() == 200
+    expect bo.post("{transfer_path(opened)}/cancel", "").status() == 200
     expect ask(bo, second).body == missing.body
     expect actions() == ["registered", "code_issued", "code_issued", "requested", "canceled"]
   })
@@ -112,7 +112,7 @@ test "when a lock and two requests race, the first that's recorded wins" {
       else => ask(cy, code)
     }))
 
-    history = operator().get("/domains/a.example/history")
+    history = operator().get(history_path)
     expect history.int_at("items.size") == 3
     winner = history.text_at("items.2.by")
     expect holder() == if winner == "ann" { "ann locked" } else { "ann pending" }

@@ -1,8 +1,8 @@
 // Opens data folders that earlier builds wrote, less their reserves.
 import server/scenarios { day, move_clock, wait }
 import ./desk {
-  actions, ask, column, history_path, holder, issue_code, operator, refusal, with_files,
-  with_new_token,
+  actions, ask, column, history_path, holder, issue_code, operator, refusal, transfer_path,
+  with_files, with_new_token,
 }
 
 with scenarios
@@ -24,10 +24,11 @@ test "a name that was saved before there were codes has none until one is issued
 test "a transfer that was opened before there were codes goes on" {
   with_files(old_data, () => {
     ann = with_new_token("ann")
-    [id] = column(ann.get("/transfers?pending=true"), "id") else panic("Bo's request is pending")
+    pending = ann.get("/transfers?pending=true")
+    expect pending.int_at("items.size") == 1
     ending = each("approved", "auto_approved")
     if ending == "approved" {
-      expect ann.post("/transfers/{id}/approve", "").status() == 200
+      expect ann.post("{transfer_path(pending, "items.0.id")}/approve", "").status() == 200
     } else {
       move_clock(day * 365)
       wait(3s)
