@@ -116,6 +116,11 @@ pub fn issue_code(by: TestClient, name: Str = "a.example") -> Text {
   issued.text_at("code")
 }
 
+// The domain's `code_expires_at` as this caller sees it, in JSON.
+pub fn expiry_shown(viewer: TestClient) -> Text {
+  viewer.get(domain_path).json_at("code_expires_at")
+}
+
 pub fn ask(registrar: TestClient, code: Str, name: Str = "a.example") -> Reply {
   registrar.post("/transfers", json.object().put("domain", name).put("code", code).finish())
 }

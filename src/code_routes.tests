@@ -1,11 +1,12 @@
+// The calls that issue, show and revoke a code: who may make them, and what they reply. A test of
+// whether a code still opens a transfer goes in code_lifetime.tests.
 import tasks
 import time
 import server/scenarios {
-  Reply, TestClient, checkpoint, count_writes_containing, move_clock, power_loss, set_disk_fault,
-  start, wait,
+  Reply, checkpoint, count_writes_containing, power_loss, set_disk_fault, start, wait,
 }
 import ./desk {
-  actions, code_path, domain_path, history_path, holder, lock_path, open_transfer, operator,
+  actions, code_path, expiry_shown, history_path, holder, lock_path, open_transfer, operator,
   refusal, register, reject_and_lock_path, with_desk, with_key,
 }
 
@@ -89,10 +90,6 @@ test "a registrar's issuing spends its quota, and the operator's needs KEEP_FREE
   })
 }
 
-fn expiry_shown(viewer: TestClient, path: Str = domain_path) -> Text {
-  viewer.get(path).json_at("code_expires_at")
-}
-
 test "only a domain's registrar and the operator see when its code expires, and only until then" {
   with_desk((ann, bo, _) => {
     expect register("b.example", "ann").json_at("code_expires_at") == "null"
@@ -109,17 +106,6 @@ test "only a domain's registrar and the operator see when its code expires, and 
       expect ann.delete(lock_path).json_at("code_expires_at") == shown
       expect expiry_shown(bo) == "null"
     }
-  })
-}
-
-test "either kind of lock ends a code, and unlocking doesn't bring it back" {
-  with_desk((ann, _, _) => {
-    expect ann.post(code_path, `{}`).status() == 201
-    (method, path) = each(("PUT", lock_path), ("POST", reject_and_lock_path))
-    expect ann.call(method, path, "").json_at("code_expires_at") == "null"
-    expect ann.delete(lock_path).json_at("code_expires_at") == "null"
-    expect expiry_shown(ann) == "null"
-    expect actions() == ["registered", "code_issued", "locked", "unlocked"]
   })
 }
 
@@ -152,18 +138,6 @@ test "a revocation touches neither a pending transfer nor a lock" {
     expect ann.post(reject_and_lock_path, "").status() == 200
     expect ann.delete(code_path).body == was_not_revoked and holder() == "ann locked"
     expect not actions().has("code_revoked")
-  })
-}
-
-test "a code that's revoked after it has expired stays dead, though the clock is set back" {
-  with_desk((ann, _, _) => {
-    expect ann.post(code_path, `{"valid_seconds":60}`).status() == 201
-    move_clock(1h)
-    expect ann.delete(code_path).body == was_not_revoked
-    power_loss()
-    move_clock(-1h)
-    start([])
-    expect expiry_shown(ann) == "null" and actions() == ["registered", "code_issued"]
   })
 }
 

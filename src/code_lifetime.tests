@@ -1,11 +1,13 @@
-// A code's whole life, from issuing to the request. codes.tests has the routes for codes alone.
+// When a code opens a transfer, and what ends it: use, expiry, a lock or a revocation.
+// leaked_token.tests has the last way, a new token. code_routes.tests has the calls about codes.
 import tasks
 import server/scenarios {
   TestClient, checkpoint, count_writes_containing, kill, move_clock, power_loss, start, wait,
 }
 import ./desk {
-  actions, add_domain, ask, code_path, column, domain_path, holder, issue_code, lock_path, operator,
-  refusal, reject_and_lock_path, set_period, transfer_path, with_desk, with_key,
+  actions, add_domain, ask, code_path, column, domain_path, expiry_shown, holder, issue_code,
+  lock_path, operator, refusal, reject_and_lock_path, set_period, transfer_path, with_desk,
+  with_key,
 }
 
 with scenarios
@@ -21,7 +23,7 @@ test "a code outlasts a restart, moves the domain once, and is never saved or lo
     expect opened.status() == 201 and again.status() == 201 and again.body == opened.body
 
     expect ann.post("{transfer_path(opened)}/approve", "").status() == 200
-    expect holder() == "bo unlocked" and bo.get(domain_path).json_at("code_expires_at") == "null"
+    expect holder() == "bo unlocked" and expiry_shown(bo) == "null"
     expect refusal(ask(with_key(cy, "k"), code)) == "403 bad_code"
     expect ask(cy, code, "not a name").status() == 400
     expect actions() == ["registered", "code_issued", "requested", "approved"]
@@ -30,15 +32,18 @@ test "a code outlasts a restart, moves the domain once, and is never saved or lo
   })
 }
 
-test "a code opens nothing after either kind of lock" {
+test "either kind of lock ends a code, and unlocking doesn't bring it back" {
   with_desk((ann, bo, _) => {
     code = issue_code(ann)
     (method, path) = each(("PUT", lock_path), ("POST", reject_and_lock_path))
-    expect ann.call(method, path, "").status() == 200
+    locked = ann.call(method, path, "")
+    expect locked.status() == 200 and locked.json_at("code_expires_at") == "null"
     expect refusal(ask(bo, code)) == "409 locked"
     for caller in [ann, operator()] { expect refusal(caller.post(code_path, `{}`)) == "409 locked" }
-    expect ann.delete(lock_path).status() == 200
-    expect refusal(ask(bo, code)) == "403 bad_code"
+
+    unlocked = ann.delete(lock_path)
+    expect unlocked.status() == 200 and unlocked.json_at("code_expires_at") == "null"
+    expect expiry_shown(ann) == "null" and refusal(ask(bo, code)) == "403 bad_code"
     expect actions() == ["registered", "code_issued", "locked", "unlocked"]
   })
 }
@@ -106,11 +111,24 @@ test "setting the clock back doesn't revive a code that was ended after it had e
     code = ann.post(code_path, `{"valid_seconds":60}`).text_at("code")
     move_clock(1h)
     (method, path) = each(("DELETE", code_path), ("PUT", lock_path), ("POST", reject_and_lock_path))
-    expect ann.call(method, path, "").status() == 200 and ann.delete(lock_path).status() == 200
-    kill()
+    ended = ann.call(method, path, "")
+    expect ended.status() == 200
+    if path == code_path {
+      expect ended.body == `{"name":"a.example","revoked":false}`
+    } else {
+      expect ann.delete(lock_path).status() == 200
+    }
+
+    if each(false, true) { power_loss() } else { kill() }
     move_clock(-1h)
     start([])
-    expect refusal(ask(bo, code)) == "403 bad_code"
+    expect expiry_shown(ann) == "null" and refusal(ask(bo, code)) == "403 bad_code"
+    expect actions().join(" ")
+      == if path == code_path {
+        "registered code_issued"
+      } else {
+        "registered code_issued locked unlocked"
+      }
   })
 }
 
