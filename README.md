@@ -14,6 +14,8 @@ An HTTP service where registrars move domain names between them. The customer ge
 | `HOST`, `PORT` | 127.0.0.1, 8080 | Where it listens. Put a proxy with TLS in front of it |
 | `HOSTS` | | The host names that it answers to |
 | `DATA` | data | The folder for its data |
+| `DATA_THERE` | | With 1, the desk refuses to start without its data. Otherwise it would serve an empty registry |
+| `MORE_DATA` | | If the data's store/ folder is a link to another place, that place has to be named here |
 | `DAILY_QUOTA` | 100000 | How many transfer requests, unlocks and calls for a new code one registrar may send in a day |
 | `KEEP_FREE_MB` | 1000 | While the data's disk has fewer megabytes (of 1,000,000 bytes) free, new names and registrars, and the operator's new codes, get 507. With 0, or a disk that doesn't report its space, they're let through |
 
@@ -140,6 +142,10 @@ These can still use up the reserve, and then a rejection gets 507. So watch the 
 If another program fills the disk at a stroke, the registrations and the operator's codes that were waiting to be saved at that moment still go into the reserve. No later one does.
 
 The setting doesn't watch memory, where registrars are kept. About 135,000 of them filled 48 MB, and rejections then got 507.
+
+## After a crash
+
+A journal that's cut short after a crash can lose a rejection that was acknowledged. The desk can't tell that from a write that the crash tore, so it starts with the transfer pending again.
 
 ## Restoring a backup
 
