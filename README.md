@@ -1,224 +1,236 @@
 # Domain Transfer Desk
 
-An HTTP service where registrars move domain names between them. The customer gets an authorization code from the losing registrar, and the gaining one requests a transfer with it. The losing one then has until a deadline to approve or reject it. Silence approves it. A registrar can lock its domains against requests, and read their history. The registry's operator sets the response period and reviews each name's history.
+The desk is an HTTP service that moves a domain name from one registrar to another.
 
-## Running it
+- A **registrar** is a company that manages domain names for its customers. Each name has exactly one.
+- In a transfer, the **losing** registrar is the one that has the name, and the **gaining** registrar is the one that asks for it.
+- The **operator** runs the registry and this service. It adds the registrars and the names, sets how long a registrar has to answer, and can review every name's history.
+
+A customer who wants to move gets an authorization code from the losing registrar, and gives it to the gaining one, which requests the transfer. The losing registrar then has until a deadline to approve or reject it. If it says nothing, the transfer is approved automatically. A registrar can also lock a domain, which blocks requests for it.
+
+You can [try a transfer](#try-a-transfer), read the part [for registrars](#for-registrars) or [for the operator](#for-the-operator), or see [what is proved and what is only tested](#what-is-proved-and-what-is-only-tested). NOTES.md has the rules that must always hold, and some finer points.
+
+## Try a transfer
+
+Paste all of this into bash, in the project's folder. It needs curl 7.82 or later, openssl, python3 and a free port 8080. It builds the desk, starts it on temporary data, moves example.com from the registrar ann to the registrar bo, and cleans up.
 
     stet build
-    export OPERATOR_TOKEN=$(openssl rand -hex 24)
-    tmp/main &
+    (
+      export OPERATOR_TOKEN=$(openssl rand -hex 24) DATA=$(mktemp -d) KEEP_FREE_MB=0 PORT=8080
+      tmp/main > tmp/example.log 2>&1 &
+      trap "kill $!; wait; rm -r $DATA" EXIT
+      curl -s -o /dev/null --retry 10 --retry-connrefused "127.0.0.1:$PORT/healthz"
 
-| Setting | Default | |
+      call() { curl -s -w '\n' -H "authorization: Bearer $1" "127.0.0.1:$PORT$2" "${@:3}"; }
+      field() { python3 -c "import json, sys; print(json.load(sys.stdin)['$1'])"; }
+
+      echo "1. The operator adds ann and bo, and registers a name to ann."
+      ann=$(call $OPERATOR_TOKEN /registrars --json '{"id": "ann"}' | field token)
+      bo=$(call $OPERATOR_TOKEN /registrars --json '{"id": "bo"}' | field token)
+      call $OPERATOR_TOKEN /domains --json '{"name": "example.com", "registrar": "ann"}'
+
+      echo "2. ann issues a code, bo requests the name with it, and ann finds the request."
+      code=$(call $ann /domains/example.com/code --json '{}' | field code)
+      id=$(call $bo /transfers --json '{"domain": "example.com", "code": "'$code'"}' | field id)
+      call $ann '/transfers?pending=true'
+
+      echo "3. ann approves it."
+      call $ann /transfers/$id/approve -X POST
+
+      echo "4. The name is now bo's."
+      call $bo /domains/example.com
+    )
+
+After the build, which may take a minute or two, it prints these lines with its own id and times. If it doesn't, look in tmp/example.log.
+
+    1. The operator adds ann and bo, and registers a name to ann.
+    {"name":"example.com","registrar":"ann","status":"unlocked","code_expires_at":null}
+    2. ann issues a code, bo requests the name with it, and ann finds the request.
+    {"items":[{"id":"0664750322bf4041dafb86aa23c5818a","domain":"example.com","losing":"ann","gaining":"bo","status":"pending","requested_at":"2027-01-07T06:33:06.824Z","deadline":"2027-01-12T06:33:06.824Z","closed_at":null}],"next":null}
+    3. ann approves it.
+    {"id":"0664750322bf4041dafb86aa23c5818a","domain":"example.com","losing":"ann","gaining":"bo","status":"approved","requested_at":"2027-01-07T06:33:06.824Z","deadline":"2027-01-12T06:33:06.824Z","closed_at":"2027-01-07T06:33:07.009Z"}
+    4. The name is now bo's.
+    {"name":"example.com","registrar":"bo","status":"unlocked","code_expires_at":null}
+
+## For registrars
+
+### Your calls
+
+Send the token that the operator gave you with every call, as `authorization: Bearer TOKEN`. A body is JSON, of up to 65,536 bytes.
+
+| Call | Who may make it | What it does |
 |-|-|-|
-| `OPERATOR_TOKEN` | required | The operator's token, of at least 16 bytes |
-| `HOST`, `PORT` | 127.0.0.1, 8080 | Where it listens. Put a proxy with TLS in front of it |
-| `HOSTS` | | The host names that it answers to |
-| `DATA` | data | The folder for its data |
-| `DATA_THERE` | | With 1, the desk refuses to start without its data. Otherwise it would serve an empty registry |
-| `MORE_DATA` | | If the data's store/ folder is a link to another place, that place has to be named here |
-| `DAILY_QUOTA` | 100000 | How many transfer requests, unlocks and calls for a new code one registrar may send in a day |
-| `KEEP_FREE_MB` | 1000 | While the data's disk has fewer megabytes (of 1,000,000 bytes) free, new names and registrars, and the operator's new codes, get 507. With 0, or a disk that doesn't report its space, they're let through |
+| `GET /policy` | any caller | Shows the response period, as `response_seconds`. |
+| `GET /domains` | any caller | Lists your domains. |
+| `GET /domains/:name` | any caller | Shows its `registrar`, its `code_expires_at`, and its `status`, which is `unlocked`, `locked` or `pending`. |
+| `GET /domains/:name/history` | its registrar | Lists its events, oldest first. |
+| `PUT`, `DELETE /domains/:name/lock` | its registrar | Locks or unlocks it. |
+| `POST /domains/:name/reject-and-lock` | its registrar | Rejects any pending transfer and locks the domain. The reply has the domain's fields and `rejected`, which is that transfer's id or null. |
+| `POST /domains/:name/code` `{"valid_seconds"}` | its registrar | Issues a code for an unlocked domain. It lasts from a second to 30 days, or 14 days if you send `{}`. The reply has `name`, `expires_at` and `code`. |
+| `DELETE /domains/:name/code` | its registrar | Revokes its code. The reply has `name` and `revoked`, which says whether this call ended a live code. |
+| `POST /transfers` `{"domain", "code"}` | another registrar | Requests a transfer to you, and uses up the code. |
+| `POST /transfers/:id/approve`, `/reject` | the losing side | Answers the request. |
+| `POST /transfers/:id/cancel` | the gaining side | Withdraws the request. |
+| `GET /transfers/:id` | either side | Shows the transfer. Its `status` is `pending`, `approved`, `auto_approved`, `rejected` or `canceled`. |
+| `GET /transfers` | any caller | Lists your transfers. Add `?pending=true` for the open ones. |
 
-A whole transfer, from the same shell:
+A list comes as `{"items", "next"}`, with 100 items to a page. Pass `next` as `?from=` to get the following page, or use `?limit=` to get up to 1,000 items.
 
-    call() { token=$1 path=$2; shift 2; curl -s -H "authorization: Bearer $token" "127.0.0.1:8080$path" "$@"; }
-    field() { python3 -c "import json, sys; print(json.load(sys.stdin)['$1'])"; }
+A refusal comes as `{"error", "message"}`. In a 409, `error` is `locked`, `transfer_pending`, `already_yours`, `too_late`, `already_approved`, `already_rejected`, `already_canceled` or `already_exists`, unless it's about an idempotency key.
 
-    ann=$(call $OPERATOR_TOKEN /registrars --json '{"id": "ann"}' | field token)
-    bo=$(call $OPERATOR_TOKEN /registrars --json '{"id": "bo"}' | field token)
-    call $OPERATOR_TOKEN /domains --json '{"name": "example.com", "registrar": "ann"}'
+### Answering in time
 
-    code=$(call $ann /domains/example.com/code --json '{}' | field code)
-    id=$(call $bo /transfers --json '{"domain": "example.com", "code": "'$code'"}' | field id)
-    call $ann '/transfers?pending=true'
-    call $ann /transfers/$id/approve -X POST
-    call $OPERATOR_TOKEN /domains/example.com/history
+The desk doesn't notify you of a request, so poll `GET /transfers?pending=true`.
 
-## The API
+- **The deadline** is the time of the request plus the response period. A later change to the period doesn't move it.
+- **The first answer is final,** whether it's an approval, a rejection or a cancellation. It has to come before the deadline, to the millisecond, so the exact instant is too late.
+- **Send a rejection again after a 5xx or a lost reply,** before the deadline. It's only sure to be kept once you've had a 200, and one that wasn't kept counts as silence. A 409 `already_rejected` means that the first try worked.
+- **To keep a domain, call reject-and-lock.** No request can come between its rejection and its lock. Send it again after a 5xx or a lost reply, and the repeat gets 200. From the deadline on, the approval stands and you get 403.
+- **A lock and a request exclude each other.** Whichever is recorded second gets 409.
+- **A read may still say `pending` just after the deadline,** because a background job records automatic approvals. The job catches up after a restart. If it's behind, a request, a lock, an unlock, a call about a code or a late answer records the approval first.
 
-Every route but `GET /healthz` needs `authorization: Bearer TOKEN`.
+### Authorization codes
 
-| Route | Who | |
+- **A code is live** until it's used, replaced, revoked or expired, its domain is locked, or its registrar's token is replaced. The instant of `expires_at` is too late. After a rejection, a cancellation or an unlock, the customer needs a new code.
+- **A code is shown only once,** because the desk saves only its hash. If it's lost, issue another, which replaces it.
+- **A request without the live code gets 403 `bad_code`,** whatever was wrong with the code, unless it's refused for another reason first. A refused request leaves the code live.
+- **Only the domain's registrar and the operator see `code_expires_at`.** It's null for anyone else, and when there's no live code.
+- **Revoking a code doesn't stop a pending transfer.** Reject the transfer to do that. Send a revocation again after a 5xx or a lost reply.
+
+### Retries and the quota
+
+A write can carry an `idempotency-key` header, so that retrying it within a day doesn't do it twice. You can use 100,000 keys a day, and after that a new key gets 429 `too_many`. A retry of a call that issued a code gets 409 `already_done`, since the code can't be shown again.
+
+Requests, unlocks and new codes spend a daily quota that the operator sets, and get 429 when it has run out.
+
+Answers, reject-and-lock and revocations are never refused because of a key or the quota, and count toward neither limit. If you repeat an answer, you get the first reply again under any key, and 409 without one. A repeated reject-and-lock or revocation acts on the domain as it is by then.
+
+### History
+
+You can read a domain's history as soon as `GET /domains/:name` shows you as its registrar, and for as long as it does. Any other registrar gets 403, even with a request pending.
+
+You see every event, including those from before the domain was yours, except the events of a transfer in which you had no part. Reject-and-lock adds two events with the same time. A code adds `code_issued`, and `code_revoked` if it's revoked while live.
+
+Your events are numbered from 1 with no gaps, so your numbers may be lower than the operator's. Use an event's `at` to point the operator to it. Later pages take longer, and the last page of 230,000 events took a third of a second.
+
+### If your token leaks
+
+Have the operator replace it. That ends every code on your domains at once, whoever issued them, so customers who hold one will need another. It adds nothing to history.
+
+Your locks and pending transfers stay as the thief left them, so check them. Reject any pending transfer that your customer didn't ask for, and cancel any request that you didn't make. Lock any domain that should be locked. Each domain's history says what was done in your name.
+
+## For the operator
+
+### Running the desk
+
+`stet build` writes the program to tmp/main. It reads these settings from its environment, and exits with 2 if one is wrong.
+
+| Setting | Default | What it does |
 |-|-|-|
-| `POST /registrars` `{"id"}` | operator | Adds a registrar. The reply has its `token`, which is shown only once |
-| `POST /registrars/:id/token` | operator | Replaces its token, and ends every code on its domains |
-| `GET /registrars` | operator | Lists the registrars |
-| `PUT /policy` `{"response_seconds"}` | operator | Sets the response period, from a second to 365 days. It starts at five days |
-| `GET /policy` | any | Shows it |
-| `POST /domains` `{"name", "registrar"}` | operator | Registers a name |
-| `GET /domains/:name` | any | Its `registrar`, its `code_expires_at`, and its `status`: `unlocked`, `locked` or `pending` |
-| `GET /domains` | any | A registrar's own domains, or all of them for the operator |
-| `GET /domains/:name/history` | its registrar, operator | Its events, oldest first. A registrar isn't shown transfers between others |
-| `PUT`, `DELETE /domains/:name/lock` | its registrar | Locks or unlocks it |
-| `POST /domains/:name/reject-and-lock` | its registrar | Rejects any pending transfer and locks it, in one step. The reply has the domain's fields, and `rejected`: that transfer's id, or null |
-| `POST /domains/:name/code` `{"valid_seconds"}` | its registrar, operator | Issues a code for an unlocked domain, valid for a second to 30 days, or 14 days with `{}`. The reply has `name`, `expires_at` and the `code`, which is shown only once |
-| `DELETE /domains/:name/code` | its registrar, operator | Revokes it. The reply has `name`, and `revoked`: whether this call ended a live code |
-| `POST /transfers` `{"domain", "code"}` | another registrar | Requests a transfer to the caller, and uses up the code |
-| `POST /transfers/:id/approve`, `/reject` | losing registrar | Answers it |
-| `POST /transfers/:id/cancel` | gaining registrar | Withdraws it |
-| `GET /transfers/:id` | either side, operator | Its `status` is `pending`, `approved`, `auto_approved`, `rejected` or `canceled` |
-| `GET /transfers` | any | A registrar's own transfers, or all of them for the operator. Add `?pending=true` for the open ones |
+| `OPERATOR_TOKEN` | required | This is your token. It needs at least 16 bytes. |
+| `HOST`, `PORT` | 127.0.0.1, 8080 | The desk listens here. Put a proxy with TLS in front of it. |
+| `HOSTS` | | The desk answers to these host names. |
+| `DATA` | data | The desk keeps its data in this folder. |
+| `DATA_THERE` | | Set this to 1 after the first start. The desk then refuses to start without its data, where it would otherwise serve an empty registry. |
+| `MORE_DATA` | | If the data's store/ folder is a link, as to another disk, name the place that it leads to here. The desk won't start otherwise. |
+| `DAILY_QUOTA` | 100000 | Each registrar may send this many requests, unlocks and calls for a new code in a day. |
+| `KEEP_FREE_MB` | 1000 | You can't add names, registrars or codes while the disk has fewer megabytes than this free. See [When the disk fills](#when-the-disk-fills). |
 
-A list is `{"items", "next"}`. Pass `next` as `?from=` for the following page, and `?limit=` for up to 1,000 items in place of 100.
+### Your calls
 
-A refusal is `{"error", "message"}`. A 409's `error` is `locked`, `transfer_pending`, `already_yours`, `too_late`, `already_approved`, `already_rejected`, `already_canceled` or `already_exists`. A write can carry an `idempotency-key` header, so that retrying it within a day doesn't do it twice. Keys have their own 409s, and a limit of 100,000 a day for each caller, past which a new key gets 429 `too_many`.
+| Call | What it does |
+|-|-|
+| `POST /registrars` `{"id"}` | Adds a registrar. The reply has its `token`, which is shown only once. |
+| `POST /registrars/:id/token` | Replaces its token, and ends every code on its domains. This works on a full disk. |
+| `GET /registrars` | Lists the registrars. |
+| `POST /domains` `{"name", "registrar"}` | Registers a name. |
+| `PUT /policy` `{"response_seconds"}` | Sets the response period, from a second to 365 days. It starts at five days. |
+| `GET /healthz` | Reports the desk's health. This is the only call that needs no token. |
 
-An approval, a rejection or a cancellation is never refused because of its key, and doesn't count toward that limit. If its sender has already given that answer, it gets the first reply again under any key, and 409 without one. Reject-and-lock and a revocation take no notice of a key, so a repeat acts on the domain as it then is.
+Only you can make the first five. You can also make every `GET` in the registrars' table, and you see all domains, transfers and events. You can issue and revoke any domain's code, but you can't request, answer, cancel, lock or unlock for a registrar.
 
-## History
+### Health
 
-- **The right to read it goes with the domain.** It passes to a new registrar as soon as `GET /domains/:name` shows that one. Any other registrar gets 403, even with a request pending.
-- **The operator sees every event.** A registrar sees the same ones, including those from before the domain was its own, except the events of a transfer in which it had no part.
-- **A registrar's events are numbered from 1 with no gaps,** so where a transfer was left out, the later numbers are lower than the operator's. Use `at` to point the operator to an event.
-- **A registrar's later pages take longer,** because each counts the events before it. The last page of 230,000 events took a third of a second.
+**`GET /healthz` gets 503 for a minute after a rejection or a reject-and-lock fails because the data couldn't be read or saved.** Alert on that, and look in the log for the cause, because deadlines keep running. The desk still takes every call that it can, so don't let a proxy stop sending them. A refusal on a sound disk never causes the 503, but a shutdown or a stuck core does.
 
-## Authorization codes
+A 200 doesn't promise that a rejection can be saved. The check knows nothing of a fault that no rejection has met in the last minute, or since the last restart, so it gets 200 on a full disk while the reserve lasts. Nor does it notice a rejection that's slow, that's waiting for a disk that has hung, or that's turned away because the desk is overloaded.
 
-- **A code is live** until it's used, replaced, revoked or expired, its domain is locked in either way, or its registrar's token is replaced. The instant of `expires_at` is too late. After a rejection, a cancellation or an unlock, the customer needs a new one.
-- **A request without the live code gets 403 `bad_code`,** whatever was wrong with it, once every other refusal has been ruled out. A refused request leaves the code live.
-- **Only a hash is saved,** so a lost code can't be shown again, and a retry of the issuing under its key gets 409 `already_done`. Issue another, which replaces it.
-- **`code_expires_at`** is in every reply that shows a domain. It's null if there's no live code, and always for anyone but the domain's registrar and the operator.
-- **A revocation never touches a pending transfer.** To stop one, reject it. Send a revocation again after a 5xx or a lost reply.
-- **History** has `code_issued`, and `code_revoked` if the code was live.
+### The log
 
-Data from before there were codes opens as it is. Its names start without one, and its pending transfers go on. Codes that an earlier program issued stay live. Once a code has been issued or a token replaced, an earlier program may refuse the data, so going back takes a backup. Read "Restoring a backup" first.
+The log goes to standard error. It records failures to read or save, callers who were turned away for their token or their role, and your new registrars, replaced tokens and changes of period. It never holds a token or a code. Other writes aren't logged, since history is the record of a domain.
 
-## When a token leaks
+**Whatever a registrar sends, the log grows by less than 100 KB a second,** but it still needs rotating. A flood adds about 10 KB a second, and 70 KB more if it runs into a damaged file. In any two seconds the log takes 64 refusals, even with `STET_AUDIT=all`, and 30 lines for a 503 or a 507. It drops the rest, so in a flood a reply's `x-request-id` may be missing from it. Lines about your own changes, and the store's own reports, are never dropped.
 
-Have the operator replace it. That ends every code on the registrar's domains at once, whoever issued them, and works on a full disk. It adds nothing to history. Customers who were given one of those codes need another.
+### The clock
 
-**Then check your locks and pending transfers,** which stay as the thief left them. Reject any in `GET /transfers?pending=true` that your customer didn't ask for, before its deadline, and cancel any request that you didn't make. Lock again whatever `GET /domains` shows as unlocked and shouldn't be. Each domain's history says what was done in your name.
+The desk trusts the machine's clock, so keep that accurate.
 
-Earlier programs didn't record that a token was replaced. So if one leaked before this upgrade, replace it once more, to end the codes from then.
+- **A fast clock approves transfers for good.** Putting the clock right doesn't reopen them.
+- **A step back of up to a minute may not extend a deadline,** because writes keep to the latest time that one of them has seen. A rejection can then get 409 `too_late`, though the clock is before the deadline and a read has just said `pending`.
+- **A larger step back extends the deadlines of pending transfers, and can revive an expired code.** A code that ended in any other way stays ended.
 
-## Deadlines, cancellations and races
+### When the disk fills
 
-- **The deadline** is the time of the request plus the response period at that time. A later change to the period doesn't move it.
-- **The exact instant is too late.** An answer counts only before the deadline, to the millisecond.
-- **Send a rejection again after a 5xx or a lost reply,** and before the deadline. It's only sure to be kept once it has been answered with 200, and one that wasn't kept counts as silence. 409 `already_rejected` means that the first try worked. The same goes for reject-and-lock, whose repeat gets 200.
-- **A cancellation** is an answer like the others: it has to come before the deadline, and before any other answer.
-- **A background job records automatic approvals,** and catches up after a restart. If it's behind, a request, a lock, an unlock, a call about a code or a late answer records the approval before it replies. Reads show only what's been saved, so they may say `pending` until then.
-- **A lock and a request exclude each other.** Whichever is recorded second gets 409. After a plain rejection the domain is unlocked, but a rival needs a new code to ask again.
-- **To keep a domain, call reject-and-lock.** Nothing comes between its rejection and its lock, which are two events in history with the same time. From the deadline on, the approval stands and the old registrar gets 403.
+The desk's store holds a reserve of up to 350 MB, so that a rejection can still be saved on a full disk. `KEEP_FREE_MB` keeps your imports away from it. While less than that is free, your calls that add a name, a registrar or a code get 507 and save nothing. A megabyte here is 1,000,000 bytes. The check is off if the setting is 0, or if the disk doesn't report its space.
 
-## The clock
+**Don't set it below 400.** On a full disk the store gives up its reserve as free space, which a lower setting could mistake for room.
 
-The desk trusts the machine's clock, and can't tell which time was right. So keep it in step.
+**Watch the disk, and act as soon as registrations are refused.** Once the reserve is gone, a rejection gets 507. Any of these can use it up:
 
-- **A fast clock approves for good.** Once a transfer has been approved because the clock passed its deadline, putting the clock right doesn't reopen it.
-- **A small step back may not extend a deadline.** Through a step of up to a minute, writes keep to the latest time that one of them has seen. So a rejection can get 409 `too_late`, though the clock is before the deadline and a read has just said `pending`.
-- **A large step back can revive an expired code,** and extends the deadlines of the transfers that are still pending. A code that ended in any other way stays ended.
+- Registrars may make a great many answers, locks and revocations, and automatic approvals count too. Each domain can take one closed transfer or revocation, and one lock.
+- You may keep setting the period or replacing tokens.
+- A log, a backup or another program on the same disk may take the space as the store gives it up. If it fills the disk at a stroke, your writes that had already passed the check go into the reserve too.
+- An import may get past the check, if the setting is too low, the check is off, or what runs out is a user's disk quota.
 
-## Health
+The setting doesn't watch memory, where registrars are kept. In one trial, about 135,000 of them filled 48 MB, and rejections then got 507.
 
-**`GET /healthz` gets 503 for a minute after each rejection or reject-and-lock that failed because the data couldn't be read or saved.** It's then 200 again by itself, and no refusal on a sound disk changes it. Alert on it, and look in the log for the cause, because deadlines run meanwhile. The desk still takes every call that it can, so don't let a proxy stop sending them on that 503. It's also 503 while the desk is shutting down, or if one of its cores is stuck.
+### After a crash
 
-It misses these, so 200 doesn't promise that a rejection can be saved:
+The desk keeps every change that it has acknowledged, so long as its files are intact. **But a journal that's cut short after a crash can lose an acknowledged rejection.** The journal is the file of recent changes in the data folder, and the desk can't tell such damage from a write that the crash interrupted. It logs one line and starts with the transfer pending again, so treat that as you would a restore.
 
-- A fault that no rejection has run into in the last minute, whether nobody has sent one or its sender has given up. Other calls' failures don't count, so it's 200 on a full disk while the reserve lasts.
-- A failure from before a restart.
-- A rejection that's only slow, or is still waiting for a disk that has hung.
-- One that's turned away before it starts because the desk is overloaded, even if a slow disk is why.
+### Restoring a backup
 
-## The log
+**A restore can give a domain away.** It undoes everything since the backup, and the desk can't tell. A rejected transfer is pending again, and if its deadline has passed, it's approved as soon as the desk starts. Nothing can hold that back. Later locks are gone, a leaked token works again, and so does a code that had been used or ended.
 
-The log goes to standard error. It has failures to read or save, callers who were turned away at sign-in or for their role, and the operator's new registrars, replaced tokens and changes of period. It never has a token or a code. Other writes have no lines of their own, since history is the record of a domain.
-
-**Whatever a registrar sends, it grows by less than 100 KB a second.** In any two seconds it takes 64 of those refusals, even with `STET_AUDIT=all`, and 30 lines for a 503 or a 507. The rest are dropped, so in a flood a reply's `x-request-id` may not be there. The operator's lines and the store's own are never dropped for that. A flood adds up to about 10 KB a second, and 70 KB more if it runs into a damaged file, so the log still needs rotating.
-
-## When the disk fills
-
-The store holds a reserve of up to 350 MB, so that a rejection can still be saved on a full disk. `KEEP_FREE_MB` keeps an import away from it: `POST /domains`, `POST /registrars` and the operator's issuing of codes get 507 and save nothing until there's room again.
-
-**Don't set it below 400.** On a full disk the store gives its reserve up as free space, and a lower setting could take that for room. The rest is for the registrations that have already been let through.
-
-These can still use up the reserve, and then a rejection gets 507. So watch the disk, and act when registrations start to be refused.
-
-- Answers, automatic approvals, locks, reject-and-lock and revocations, if there are a great many. Each domain can take one closing or revocation, and one lock, so a registrar with many domains or requests can use a lot.
-- The operator's other writes, which set the period or replace a token.
-- Anything else that writes to the same disk, such as a log or a backup. It can take the space as the store gives it up.
-- An import, if the setting is too low, the disk doesn't report its space, or what runs out is a user's disk quota, which the free space may not show.
-
-If another program fills the disk at a stroke, the registrations and the operator's codes that were waiting to be saved at that moment still go into the reserve. No later one does.
-
-The setting doesn't watch memory, where registrars are kept. About 135,000 of them filled 48 MB, and rejections then got 507.
-
-## After a crash
-
-A journal that's cut short after a crash can lose a rejection that was acknowledged. The desk can't tell that from a write that the crash tore, so it starts with the transfer pending again.
-
-## Restoring a backup
-
-**A restore can give a domain away.** It undoes everything since the backup, including rejections, locks, revocations and replaced tokens, and the desk can't tell. A rejected transfer is pending again, and if its deadline has passed, it's approved as soon as the desk starts. Nothing can hold that back. A leaked token works again, and so does a code that has since been used or ended.
-
-So restore only if the current data can't be used, and keep that data and the log. Then:
+So restore only if the current data can't be used, and keep that data and the log. Then take these steps.
 
 1. Start the desk where only you can reach it.
-2. Replace every registrar's token, which also ends every code. Add again the registrars and names that are missing, and set the period again. The log has the registrars and the period.
+2. Replace every registrar's token, which also ends every code. Add the missing registrars and names again, and set the period again. The log has the registrars and the period.
 3. Let the registrars in, and tell them when the backup was taken. They need to send their rejections and locks again at once, since deadlines are running, and then their other calls.
-4. In `GET /transfers`, find each `auto_approved` one that closed after the restore, and ask its two registrars whether it had been rejected or canceled. You can't move a domain back yourself. Issue a code for it to the old registrar, which requests it, and have the new one approve.
+4. In `GET /transfers`, find each `auto_approved` transfer that closed after the restore, and ask its two registrars whether it had been rejected or canceled. You can't move a domain back yourself. Issue a code for it to the old registrar, which requests it, and have the new one approve.
 
-## What's proved
+### Upgrading
 
-The proofs trust the store, the sign-in and the machine's clock. Changes are made one at a time, and **"before the deadline" means that a call got its turn by then.** It isn't proved that a rejection which arrives in time gets its turn in time, and on a busy server or a slow disk it may not.
+The desk opens the data of its earlier versions. Pending transfers go on, earlier codes stay live, and a name from before there were codes starts without one. Once a code has been issued or a token replaced, an earlier version may refuse the data, so going back means restoring a backup.
 
-### For every change that's saved
+Versions from before a new token ended codes didn't record that one was replaced. If a token leaked under one of those, replace it once more to end its codes.
 
-These hold for every change that any route or job can save, starting from an empty store, and are also checked as it's saved. Rows that were saved before a rule was added aren't checked again.
+## What is proved and what is only tested
 
-- A transfer that's been rejected, canceled or approved never changes again, so no automatic approval follows a rejection.
-- Only the losing registrar approves or rejects, and only the gaining one cancels, each before the deadline. Automatic approval never comes before the deadline, and a deadline never moves.
-- A domain always has one registrar, which exists. That changes when a transfer to the new one is approved, and at no other time.
-- A transfer only opens on an unlocked domain, and only a domain's registrar locks or unlocks it.
-- A transfer only opens while its domain has a code that hasn't expired or been ended by a new token, and that ends the code. So does a lock.
-- Only a domain's registrar or the operator gives it a code, for at most 30 days and only while it's unlocked. Nobody else removes one, except by opening a transfer.
-- Only the operator adds registrars and names, replaces tokens or sets the period.
-- Each change to a domain adds exactly one event to its history, with the right time, caller, registrar, action and transfer. The exceptions are a rejection with a lock, which adds exactly those two, and the removal of a code that had already ended, which adds none. An automatic approval is in nobody's name. No other event is added, and none is edited or removed.
+`stet prove` checks the proofs, which cover every input. They trust the store, the sign-in and the machine's clock. Changes are made one at a time, and "before the deadline" here means that a call got its turn by then. **It isn't proved that a rejection which arrives in time gets its turn in time,** and on a busy server or a slow disk it may not.
 
-It's also proved, with no check at run time, that a domain has at most one pending transfer, is never both locked and pending, and has an event for each time that a transfer of it opens or closes. So is this: replacing a registrar's token ends every code on its domains, and no later change or time makes one live again.
+**It's proved that no saved change breaks these rules,** starting from an empty store. Most are also checked as each change is saved, but older rows aren't checked again.
 
-### That a fair call is taken
+- A closed transfer never changes, so no automatic approval follows a rejection.
+- Only the right side answers a transfer, and only before its deadline. A deadline never moves, and no automatic approval comes before it.
+- A domain has one registrar and at most one pending transfer, and only an approved transfer moves it.
+- A transfer opens only on an unlocked domain with a live code. The request ends that code, as a lock does. A new token ends all of its registrar's codes for good.
+- Only a domain's registrar locks or unlocks it, and only it or the operator issues or revokes a code. Only the operator adds registrars and names, replaces tokens or sets the period.
+- History has a true event for each change to a domain, except for clearing away a code that had already ended. It has no other events, and is never rewritten.
 
-The functions behind the routes never refuse these, and change no other domain:
+**It's proved that a fair call is taken once it gets its turn,** unless the disk fails or the program panics. That covers an answer in time, a request with the live code, a lock, an unlock, reject-and-lock, issuing, revoking and an automatic approval that's due. Each makes the change that was asked for and touches no other domain, and no request opens without the live code. Before its turn, a call can still be refused for its form, its token, overload, its idempotency key, the quota or a full disk. But the handlers for answers, reject-and-lock and revocations are proved to spend no quota, to refuse nothing themselves, and to allow the use of the disk's reserve. The operator adds a name, a registrar or a code only after the check of free space has passed.
 
-- an answer from the right side, before the deadline. That answer is the one that's saved, and it leaves the domain unlocked, even if it's a rejection
-- a request for another registrar's unlocked domain, with its live code. No other request opens, and one that's refused changes nothing
-- an issuing by the domain's registrar or the operator, if it's unlocked. The new code replaces any other, and expires when the reply says
-- a revocation by the domain's registrar or the operator. It leaves no code, live or not, says whether there was a live one, and touches no transfer
-- a lock by the domain's registrar, unless a transfer is pending
-- reject-and-lock by the domain's registrar, unless a pending transfer is due. It leaves the domain theirs and locked, with no transfer of it pending, and says which one it rejected. It never touches a transfer that's closed or due
-- an unlock by the domain's registrar, which lifts a lock and does nothing else
-- the automatic approval of a transfer that's due
+**It's proved that transfers and codes are private.** Every route but `/healthz` needs a token. Calls about one domain or one transfer tell a registrar nothing of another's code, unless it sends that code, and nothing of a transfer between others, beyond the domain's registrar and status. Its list of transfers has only its own. Only the operator and a domain's registrar can read its history, and the registrar is shown no id of a transfer between others and no gap in the numbers. These proofs leave out `GET /domains`, the paging of lists, the rest of a history's contents, how long a reply takes, and the hint in a transfer's id (see NOTES.md).
 
-Those proofs start once the change has its turn, and don't cover a panic or a disk that fails. Before that, a call can be refused because it's malformed or too large, its token was replaced, or the server is overloaded. A request, an issuing, a lock or an unlock can also be refused for its idempotency key, and all but the lock for the quota or a store that's nearly full.
+**The rest is only tested.** In particular, tests are the only check of these:
 
-The handlers for answers, revocations and reject-and-lock are proved to spend no quota, to refuse nothing themselves, and to allow the use of the disk's reserve. It's only tested that nothing else on the way refuses them: an idempotency key, the check for an overdue approval, or the three routes that pass answers to their handler.
+- Each route calls its proved function for the real caller, and replies with what that returned and saved. Lists are complete and in order.
+- No idempotency key stops an answer, a reject-and-lock or a revocation, and nothing else on the way to its handler does.
+- The job finds every due transfer, and a write records an overdue approval first.
+- Acknowledged changes survive crashes and disk faults, and racing callers get the right replies.
+- Each code is new and random, is hashed the same way when it's issued and sent, and is never saved or logged.
+- A call that began with a token which has since been replaced saves nothing.
+- `KEEP_FREE_MB` refuses just when it should, and leaves room for a rejection.
+- Sign-in, the quota, the spelling of names, `/healthz` and the log work as described.
 
-It isn't proved that any of the reserve is left (see "When the disk fills"). The routes that add a name or a registrar, and the operator's issuing, are proved to write only after the check of free space has passed. What that check decides is only tested.
-
-### That transfers and codes are private
-
-- Every route but `/healthz` needs a token.
-- Looking up a domain or a transfer, locking, unlocking, issuing, revoking, requesting, answering and reject-and-lock tell a registrar nothing about transfers between others, beyond each domain's registrar and status. That goes for refusals too, and for any series of those calls.
-- Nor do they tell it anything about the code of another's domain, or whether there is one, unless it sends the live code.
-- A registrar's list of transfers has only its own.
-- A request for a domain's history is answered for the operator and that domain's registrar, and for nobody else.
-- A registrar's history never has the id of a transfer between others, and its numbers have no gaps that would give one away.
-
-Nothing more is proved of a history's pages. It's only tested that they have the right domain's events, and no other trace of a rejected or canceled transfer between others. They do show who held the domain before (see NOTES.md).
-
-Apart from the first, these are proved of the functions behind the routes. The handlers around them, `GET /domains` and the paging of other lists are only tested. The proofs say nothing of how long a reply takes, or of a new transfer's id, which does give a little away (see NOTES.md).
-
-## What's only tested
-
-- That a write records an overdue approval first, and then goes ahead. So it's only tested that `too_late` means the approval has been saved, and that a late reject-and-lock gets 403.
-- That each code is new and random, that the one in a request is hashed as it was when issued, and that its text is never saved or logged. So the proofs that an ended code opens nothing take it that the same one isn't drawn again.
-- That a call which began with a token that has since been replaced saves nothing, and so issues no code. And that a new token leaves locks, pending transfers and other registrars' codes alone.
-- What `/healthz` says, what's logged, and how fast the log can grow.
-- That the job finds every due transfer, and that each route calls the right function for the real caller.
-- That acknowledged changes survive crashes, power losses and disk faults, and that racing callers get the right replies.
-- That lists, history among them, are complete, in order and up to date, and that a reply shows what was saved.
-- That `KEEP_FREE_MB` refuses just when it should, and that this leaves room for a rejection.
-- Sign-in, that only the operator is staff, idempotency keys, the spelling of names and the quota.
-
-The tests compare every list with a plain model of three domains, simulate faults, races, a full disk and a clock that jumps, and compare what an outsider is sent with and without a hidden transfer or code. They also open data folders that two earlier programs wrote. Scripts run the built program with 30,000 pending transfers in 64 MB of memory, with more names than would fit in its memory, with `KEEP_FREE_MB` above the real disk's size, with a history of 23,000 events, with a registrar that floods it, and with a registrar that has used all 100,000 of its keys.
+`stet test --scripts` runs the tests. They compare the desk with a plain model, simulate faults, races and a clock that jumps, open earlier versions' data, and run the built program under load. One of them runs the example above.
