@@ -30,7 +30,7 @@ None.
 ### Transfers and locks
 - A rejection is received when the desk takes it up, in the one order that all changes share. Waiting for the disk to save it doesn't count against the sender, but time on the network, or queued at an overloaded server, does.
 - An outage doesn't extend a deadline. One that passes while the service is down, or can't save, is an approval.
-- The time that writes keep to after a small step back of the clock is forgotten at a restart.
+- After the clock is set back by up to a minute, the desk's time only stands still until a restart. From then on it follows the clock.
 - A domain arrives at its new registrar unlocked and with no code. After any transfer has closed, it can be requested again as soon as it has a new one.
 - Locking a locked domain, or unlocking one that isn't locked, succeeds and changes nothing. That unlock leaves a code live.
 - A transfer is 404 to a registrar that has no part in it.
