@@ -220,6 +220,11 @@ fn reject_and_lock_is_safe(edit one: State, edit other: State, tx: Tx, name: Dom
 
   in_one = outcome_of(edit one, tx, :reject_and_lock(name))
   in_other = outcome_of(edit other, tx, :reject_and_lock(name))
+
+  // Taking refusals and successes apart saves the prover a long search.
+  prove if were_alike { (in_one is :locked(_)) == (in_other is :locked(_)) }
+  prove if were_alike and not is_own { identical(in_one, in_other) }
+  prove if were_alike and in_one is :locked(_) { identical(in_one, in_other) }
   prove if were_alike { identical(in_one, in_other) }
   prove if were_alike { domains_look_alike(one, other) }
   prove if were_alike { codes_look_alike(one, other, tx.user_id) }
