@@ -205,9 +205,6 @@ fn reject_and_lock_is_safe(edit one: State, edit other: State, tx: Tx, name: Dom
     and look_alike(one, other, tx.user_id)
     and one.is_consistent()
     and other.is_consistent()
-  prove if were_alike {
-    have_same_status(one.domains.row(name), other.domains.row(name))
-  }
 
   // The caller has a part in its own domain's pending transfer, so it sees the whole of both rows.
   spec is_own = one.domains.row(name)?.registrar == tx.user_id
@@ -221,11 +218,12 @@ fn reject_and_lock_is_safe(edit one: State, edit other: State, tx: Tx, name: Dom
   in_one = outcome_of(edit one, tx, :reject_and_lock(name))
   in_other = outcome_of(edit other, tx, :reject_and_lock(name))
 
-  // Taking refusals and successes apart saves the prover a long search.
+  // Settling the refusals first saves the prover a long search.
   prove if were_alike { (in_one is :locked(_)) == (in_other is :locked(_)) }
   prove if were_alike and not is_own { identical(in_one, in_other) }
-  prove if were_alike and in_one is :locked(_) { identical(in_one, in_other) }
   prove if were_alike { identical(in_one, in_other) }
+
+  // The states still look alike, in each of the three ways that a call could change.
   prove if were_alike { domains_look_alike(one, other) }
   prove if were_alike { codes_look_alike(one, other, tx.user_id) }
   prove if were_alike { transfers_look_alike(one, other, tx.user_id) }
