@@ -206,6 +206,11 @@ fn reject_and_lock_is_safe(edit one: State, edit other: State, tx: Tx, name: Dom
     and one.is_consistent()
     and other.is_consistent()
 
+  // The domain has the same registrar in both states, so anyone else is refused in both.
+  prove if were_alike {
+    have_same_status(one.domains.row(name), other.domains.row(name))
+  }
+
   // The caller has a part in its own domain's pending transfer, so it sees the whole of both rows.
   spec is_own = one.domains.row(name)?.registrar == tx.user_id
   prove if were_alike and is_own {
@@ -221,6 +226,9 @@ fn reject_and_lock_is_safe(edit one: State, edit other: State, tx: Tx, name: Dom
   // Settling the refusals first saves the prover a long search.
   prove if were_alike { (in_one is :locked(_)) == (in_other is :locked(_)) }
   prove if were_alike and not is_own { identical(in_one, in_other) }
+
+  // So does settling the successes.
+  prove if were_alike and in_one is :locked(_) { identical(in_one, in_other) }
   prove if were_alike { identical(in_one, in_other) }
 
   // The states still look alike, in each of the three ways that a call could change.
